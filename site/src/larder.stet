@@ -1,0 +1,103 @@
+// The pond's account of food, in whole numbers. Other modules can change a Larder only through
+// these methods, so its rules hold whatever the beetles, the fish and the viewer do.
+
+pub type CrumbId = Size
+pub type Value = Int where 1 <= it <= 100
+
+// `reserves` has what each beetle is carrying. `lost` is food that sank, or that a fish took along
+// with a beetle.
+pub type Larder {
+  pub readonly reserves: List<Size>,
+  pub readonly afloat: Map<CrumbId, Value> = Map(),
+  pub readonly supplied: Size,
+  pub readonly burned: Size = 0,
+  pub readonly lost: Size = 0,
+  next_id: CrumbId = 0,
+}
+  // Food is never made or mislaid: all that came in can be accounted for.
+  claim @supplied == @afloat.values().sum() + @reserves.sum() + @burned + @lost
+  claim every id, _ in @afloat { id < @next_id }
+
+pub fn Larder.new(reserves: List<Size>) -> Larder {
+  claim result.reserves == reserves and result.afloat.is_empty()
+
+  Larder { reserves, supplied: reserves.sum() }
+}
+
+// A crumb is gone once it has been eaten or has sunk. Each method claims that it stays gone.
+spec fn Larder.is_gone(self, crumb: Int) -> Bool {
+  0 <= crumb < @next_id and not @afloat.has(crumb)
+}
+
+pub fn Larder.drop(edit self, value: Value) -> CrumbId {
+  claim @afloat.get(result) == value and not (old @afloat).has(result)
+  claim every id, worth in old @afloat { @afloat.get(id) == worth }
+  claim every id: CrumbId { not (old self).is_gone(id) or @is_gone(id) }
+  claim @reserves == old @reserves and @supplied == old @supplied + value
+
+  id = @next_id
+  @afloat[id] = value
+  @supplied += value
+  @next_id += 1
+  id
+}
+
+// Gives a crumb's whole value to one beetle, even a full one. Returns false if it isn't afloat.
+pub fn Larder.eat(edit self, crumb: CrumbId, beetle: Size) -> Bool {
+  require beetle < @reserves.size
+  claim result == (old @afloat).has(crumb)
+  claim if (old self).is_gone(crumb) { @reserves == old @reserves }
+  claim if result { @is_gone(crumb) } else { identical(self, old self) }
+  claim @reserves.size == old @reserves.size
+  claim @reserves[beetle] == old @reserves[beetle] + ((old @afloat).get(crumb) else 0)
+  claim every other in 0..@reserves.size {
+    other == beetle or @reserves[other] == (old @reserves)[other]
+  }
+
+  claim every id, worth in old @afloat { id == crumb or @afloat.get(id) == worth }
+  claim every id: CrumbId { not (old self).is_gone(id) or @is_gone(id) }
+
+  value = @afloat.swap_remove(crumb) else return false
+  @reserves[beetle] += value
+  true
+}
+
+pub fn Larder.sink(edit self, crumb: CrumbId) {
+  claim not @afloat.has(crumb) and @reserves == old @reserves
+  claim every id, worth in old @afloat { id == crumb or @afloat.get(id) == worth }
+  claim every id: CrumbId { not (old self).is_gone(id) or @is_gone(id) }
+
+  value = @afloat.swap_remove(crumb) else return
+  @lost += value
+}
+
+// Burns a little of a beetle's reserve. A fuller beetle burns more, so a feast soon wears off.
+pub fn Larder.digest(edit self, beetle: Size) {
+  require beetle < @reserves.size
+  claim @reserves.size == old @reserves.size and identical(@afloat, old @afloat)
+  claim @reserves[beetle] < old @reserves[beetle] or @reserves[beetle] == 0
+  claim every other in 0..@reserves.size {
+    other == beetle or @reserves[other] == (old @reserves)[other]
+  }
+
+  claim every id: CrumbId { not (old self).is_gone(id) or @is_gone(id) }
+
+  amount = min(@reserves[beetle], 1 + @reserves[beetle] / 40)
+  @reserves[beetle] -= amount
+  @burned += amount
+}
+
+// A fish has taken this beetle, so the one that takes its place starts with nothing.
+pub fn Larder.forfeit(edit self, beetle: Size) {
+  require beetle < @reserves.size
+  claim @reserves.size == old @reserves.size and identical(@afloat, old @afloat)
+  claim @reserves[beetle] == 0
+  claim every other in 0..@reserves.size {
+    other == beetle or @reserves[other] == (old @reserves)[other]
+  }
+
+  claim every id: CrumbId { not (old self).is_gone(id) or @is_gone(id) }
+
+  @lost += @reserves[beetle]
+  @reserves[beetle] = 0
+}
