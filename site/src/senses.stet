@@ -1,0 +1,52 @@
+// All that a beetle can know of the pond: the bodies near it, and the ripples passing under it.
+// Only `sense` can make a Senses, and everything in one is measured from the beetle itself.
+import shading { Vec2 }
+import ./ripple { Cause, Ripple }
+
+pub const sight: F32 = 5
+
+pub data Body { at: Vec2, velocity: Vec2 }
+
+pub data Neighbor { offset: Vec2, velocity: Vec2 }
+
+// A ripple as it's felt. It tells which way its source lies, but not how far off.
+pub data Tremor { cause: Cause, toward: Vec2, strength: F32 }
+
+pub type Senses { pub readonly neighbors: List<Neighbor>, pub readonly tremors: List<Tremor> }
+
+// A beetle's own body is at no distance, so it isn't a neighbor.
+pub fn Body.is_near(self, at: Vec2) -> Bool {
+  claim if result { (@at - at).length_squared() < sight * sight }
+
+  0 < (@at - at).length_squared() < sight * sight
+}
+
+fn Body.seen_from(self, at: Vec2) -> Neighbor { Neighbor { offset: @at - at, velocity: @velocity } }
+
+fn feel(ripple: Ripple, at: Vec2) -> Tremor {
+  toward = (ripple.origin - at).normalize_or_zero()
+  Tremor { cause: ripple.cause, toward, strength: ripple.strength() }
+}
+
+pub fn sense(at: Vec2, bodies: [Body], ripples: [Ripple]) -> Senses {
+  claim result.neighbors.size == bodies.count(body => body.is_near(at))
+  claim result.tremors.size == ripples.count(ripple => ripple.touches(at))
+
+  Senses {
+    neighbors: bodies.filter(body => body.is_near(at)).map(body => body.seen_from(at)),
+    tremors: ripples.filter(ripple => ripple.touches(at)).map(ripple => feel(ripple, at)),
+  }
+}
+
+// Take away every body that's out of sight, and every ripple that isn't passing under the beetle,
+// and it senses exactly the same.
+pub proof fn only_what_is_near_is_sensed(at: Vec2, bodies: [Body], ripples: [Ripple]) {
+  claim identical(
+    sense(at, bodies, ripples),
+    sense(
+      at,
+      bodies.filter(body => body.is_near(at)),
+      ripples.filter(ripple => ripple.touches(at)),
+    ),
+  )
+}
