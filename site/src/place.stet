@@ -1,0 +1,45 @@
+// A beetle's estimate of its place in the raft. In the middle, bodies and wakes come evenly from
+// all sides. At the rim they all come from one side, which must be the way in.
+import shading { Vec2, mix, saturate }
+import ./appetite { Depth }
+import ./senses { Senses }
+
+// Single glimpses are noisy, so these are running averages. `pull` adds up the directions of the
+// bodies and wakes, and `company` adds up their weights.
+pub type Place { pull: Vec2 = Vec2.zero(), company: F32 = 0, depth: F32 = 0 }
+
+// With less company than this, a beetle can't be deep in anything, however evenly it's surrounded.
+const full_company: F32 = 9
+const neighbor_weight: F32 = 0.15
+
+// A faint wake counts as much as a strong one, since it's the far ones that tell of the raft's
+// shape.
+const wake_weight: F32 = 0.6
+
+pub fn Place.new() -> Place { Place {} }
+
+pub fn Place.reckon(edit self, senses: Senses) {
+  var pull = Vec2.zero(), company: F32 = 0
+  for neighbor in senses.neighbors {
+    pull += neighbor.offset.normalize_or_zero() * neighbor_weight
+    company += neighbor_weight
+  }
+
+  for tremor in senses.tremors {
+    if tremor.cause != :wake { continue }
+    pull += tremor.toward * wake_weight
+    company += wake_weight
+  }
+
+  @pull = @pull.mix(pull, 0.22)
+  @company = mix(@company, company, 0.22)
+  evenness = saturate((0.95 - @pull.length() / max(@company, 0.001)) / 0.88)
+  @depth = mix(@depth, evenness * saturate(@company / full_company).sqrt(), 0.15)
+}
+
+pub fn Place.depth(self) -> Depth { (@depth * 100).to_int_clamped(0, 100) }
+
+// The way to the middle, which is zero for a beetle that's all alone.
+pub fn Place.inward(self) -> Vec2 {
+  if @company < 0.02 { Vec2.zero() } else { @pull.normalize_or_zero() }
+}
