@@ -1,0 +1,85 @@
+// Everything that lives in the pond, and the order in which it moves. Nothing here draws.
+import random { Rng }
+import shading { Vec2, direction, vec2 }
+import ./appetite { Hunger }
+import ./beetle { Beetle }
+import ./larder { Larder }
+import ./ripple { Ripple }
+import ./senses
+import ./shore { Shore }
+
+pub const steps_a_second = 60
+pub const step_seconds: F32 = 1.0 / 60.0
+
+// Each beetle does these things once in so many steps. They take turns, which evens out the work.
+const steps_between_thoughts = 4
+const steps_between_wakes = 90
+const steps_between_digesting = 120
+
+// Where the rafts begin, as shares of the way from the middle to the bank.
+const homes: List<Vec2> = [
+  vec2(0.02, -0.04),
+  vec2(-0.6, 0.46),
+  vec2(0.62, -0.45),
+  vec2(0.55, 0.52),
+  vec2(-0.52, -0.48),
+]
+
+// A beetle has the same number in `beetles` as in the larder.
+pub type Pond {
+  pub readonly shore: Shore,
+  pub readonly beetles: List<Beetle>,
+  pub readonly larder: Larder,
+  pub readonly ripples: List<Ripple> = [],
+  pub readonly steps: Size = 0,
+  rng: Rng,
+}
+
+pub fn Pond.new(seed: Int, aspect: F32, rafts: [Size] = [150, 90, 110, 70, 60]) -> Pond {
+  shore = Shore(aspect)
+  var rng = random.new(seed), beetles = List<Beetle>()
+  for raft, count in rafts {
+    spin: F32 = if raft % 2 == 0 { 1 } else { -1 }
+    for k in 0..count {
+      // Turning by the golden angle each time packs a disc evenly.
+      outward = direction(F32(k) * 2.39996)
+      at = homes[raft] * shore.half_size + outward * (F32(k).sqrt() * 1.25)
+      beetles.push(Beetle(at, outward.perpendicular() * -spin, spin, F32(rng.float())))
+    }
+  }
+
+  reserves = List.filled_by(beetles.size, _ => Size(rng.between(5, appetite.full_reserve)))
+  Pond { shore, beetles, larder: Larder(reserves), rng }
+}
+
+pub fn Pond.hunger(self, beetle: Size) -> Hunger { appetite.hunger_of(@larder.reserves[beetle]) }
+
+pub fn Pond.step(edit self) {
+  @steps += 1
+  ripple.spread(edit @ripples, step_seconds)
+  @think()
+  @swim()
+}
+
+fn Pond.is_turn_of(self, beetle: Size, interval: Int) -> Bool {
+  (@steps + beetle * 7) % interval == 0
+}
+
+fn Pond.think(edit self) {
+  bodies = @beetles.map(beetle => beetle.body())
+  for k, body in bodies {
+    if @is_turn_of(k, steps_between_thoughts) {
+      @beetles[k].think(senses.sense(body.at, bodies, @ripples), @hunger(k))
+    }
+  }
+}
+
+fn Pond.swim(edit self) {
+  for k in 0..@beetles.size {
+    @beetles[k].swim(step_seconds, @shore.push(@beetles[k].at))
+    if @is_turn_of(k, steps_between_digesting) { @larder.digest(k) }
+    if @is_turn_of(k, steps_between_wakes) {
+      @ripples.push(Ripple { cause: :wake, origin: @beetles[k].at })
+    }
+  }
+}

@@ -1,0 +1,46 @@
+// The velocity that a calm beetle wishes for. This is the only place where hunger moves it.
+import shading { Vec2, mix, smoothstep }
+import ./appetite { Fear, Hunger }
+import ./place { Place }
+import ./senses { Senses }
+
+const elbow_room: F32 = 2.9
+const rim_speed: F32 = 6.5
+const middle_speed: F32 = 2.2
+
+// `spin` runs from -1 to 1, and says which way round the raft the beetle goes.
+pub data Mood { hunger: Hunger, fear: Fear, spin: F32 }
+
+pub fn wish(senses: Senses, place: Place, mood: Mood) -> Vec2 {
+  seek_depth(place, mood) + circle(place, mood.spin) + keep_clear(senses)
+}
+
+fn seek_depth(place: Place, mood: Mood) -> Vec2 {
+  urge = F32(appetite.inward_urge(mood.hunger, mood.fear, place.depth()))
+
+  // Any beetle that has slipped off the edge hurries back.
+  straying = smoothstep(24, 6, F32(place.depth()))
+  place.inward() * (urge * 0.045 + straying * 4 + 0.9)
+}
+
+fn circle(place: Place, spin: F32) -> Vec2 {
+  speed = mix(rim_speed, middle_speed, smoothstep(30, 100, F32(place.depth())))
+  place.inward().perpendicular() * (spin * speed)
+}
+
+fn keep_clear(senses: Senses) -> Vec2 {
+  var push = Vec2.zero()
+  for neighbor in senses.neighbors {
+    closeness = max(1 - neighbor.offset.length() / elbow_room, 0)
+    push -= neighbor.offset.normalize_or_zero() * (closeness * 9)
+  }
+
+  push
+}
+
+// How fast the neighbors are going round. A beetle falls in with them, so a raft agrees on a spin.
+pub fn flow_round(senses: Senses, place: Place) -> F32 {
+  around = place.inward().perpendicular()
+  total = senses.neighbors.sum(neighbor => neighbor.velocity.dot(around))
+  total / F32(max(senses.neighbors.size, 1))
+}

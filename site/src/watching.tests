@@ -1,0 +1,37 @@
+// Helpers that measure a pond from outside, as no beetle can.
+import shading { Vec2 }
+import ./pond { Pond }
+
+pub fn run_for(edit world: Pond, seconds: Int) {
+  for _ in 0..seconds * pond.steps_a_second { world.step() }
+}
+
+pub fn center(world: Pond) -> Vec2 {
+  var total = Vec2.zero()
+  for beetle in world.beetles { total += beetle.at }
+  total / F32(world.beetles.size)
+}
+
+pub fn mean(numbers: [F32]) -> F32 { numbers.sum() / F32(numbers.size) }
+
+// How far each beetle is from the center of them all.
+pub fn distances(world: Pond) -> List<F32> {
+  middle = center(world)
+  world.beetles.map(beetle => (beetle.at - middle).length())
+}
+
+// This is 1 or -1 if they all circle the center the same way, and 0 if they don't agree at all.
+pub fn swirl(world: Pond) -> F32 {
+  middle = center(world)
+  mean(world.beetles.map(beetle => (beetle.at - middle).normalize_or_zero().cross(beetle.heading)))
+}
+
+// The mean distance from the center of the beetles whose hunger is in this range.
+pub fn distance_of(world: Pond, least: Int, most: Int) -> F32 {
+  var found = List<F32>()
+  for k, distance in distances(world) {
+    if least <= world.hunger(k) <= most { found.push(distance) }
+  }
+
+  mean(found)
+}
