@@ -14,7 +14,7 @@ fn estimate_in_raft(at: Vec2, strangers: [Body] = []) -> Place {
     wakes = List.filled_by(raft.size, k => Ripple {
       cause: :wake,
       origin: raft[k].at,
-      radius: shading.random(k + round * 1000) * 15,
+      radius: shading.random(k + round * 1000) * 17,
     })
 
     place.reckon(senses.sense(at, raft + strangers, wakes))

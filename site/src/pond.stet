@@ -12,7 +12,7 @@ pub const steps_a_second = 60
 pub const step_seconds: F32 = 1.0 / 60.0
 
 // Each beetle does these things once in so many steps. They take turns, which evens out the work.
-const steps_between_thoughts = 4
+const steps_between_thoughts = 5
 const steps_between_wakes = 90
 const steps_between_digesting = 120
 
@@ -35,7 +35,7 @@ pub type Pond {
   rng: Rng,
 }
 
-pub fn Pond.new(seed: Int, aspect: F32, rafts: [Size] = [150, 90, 110, 70, 60]) -> Pond {
+pub fn Pond.new(seed: Int, aspect: F32, rafts: [Size] = [130, 100, 110, 80, 70]) -> Pond {
   shore = Shore(aspect)
   var rng = random.new(seed), beetles = List<Beetle>()
   for raft, count in rafts {
@@ -43,7 +43,7 @@ pub fn Pond.new(seed: Int, aspect: F32, rafts: [Size] = [150, 90, 110, 70, 60]) 
     for k in 0..count {
       // Turning by the golden angle each time packs a disc evenly.
       outward = direction(F32(k) * 2.39996)
-      at = homes[raft] * shore.half_size + outward * (F32(k).sqrt() * 1.25)
+      at = homes[raft] * shore.half_size + outward * (F32(k).sqrt() * 1.35)
       beetles.push(Beetle(at, outward.perpendicular() * -spin, spin, F32(rng.float())))
     }
   }
@@ -53,6 +53,10 @@ pub fn Pond.new(seed: Int, aspect: F32, rafts: [Size] = [150, 90, 110, 70, 60]) 
 }
 
 pub fn Pond.hunger(self, beetle: Size) -> Hunger { appetite.hunger_of(@larder.reserves[beetle]) }
+
+pub fn Pond.seconds(self) -> F32 { F32(@steps) * step_seconds }
+
+pub fn Pond.reshape(edit self, aspect: F32) { @shore = Shore(aspect) }
 
 pub fn Pond.step(edit self) {
   @steps += 1

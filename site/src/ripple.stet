@@ -5,7 +5,7 @@ import shading { Vec2 }
 // A ripple is a ring that spreads at `speed` until it has gone `reach`. Behind its front comes a
 // train of waves, which is `train` wide.
 pub table Cause | speed: F32 | reach: F32 | train: F32 {
-  wake          | 9          | 15         | 4
+  wake          | 10         | 17         | 4
   food          | 8          | 17         | 4
   fin           | 12         | 15         | 4
   splash        | 30         | 34         | 7
@@ -22,6 +22,7 @@ pub fn spread(edit ripples: List<Ripple>, seconds: F32) {
 pub fn Ripple.touches(self, at: Vec2) -> Bool {
   claim if result { (@origin - at).length_squared() <= @radius * @radius }
 
+  if (@origin.x - at.x).abs() > @radius { return false }
   square = (@origin - at).length_squared()
   square <= @radius * @radius and square.sqrt() >= @radius - @cause.train
 }

@@ -18,7 +18,8 @@ pub type Senses { pub readonly neighbors: List<Neighbor>, pub readonly tremors: 
 pub fn Body.is_near(self, at: Vec2) -> Bool {
   claim if result { (@at - at).length_squared() < sight * sight }
 
-  0 < (@at - at).length_squared() < sight * sight
+  // Most bodies are far off, and the first test is a cheap way to rule them out.
+  (@at.x - at.x).abs() < sight and 0 < (@at - at).length_squared() < sight * sight
 }
 
 fn Body.seen_from(self, at: Vec2) -> Neighbor { Neighbor { offset: @at - at, velocity: @velocity } }

@@ -4,7 +4,7 @@ import ./appetite { Fear, Hunger }
 import ./place { Place }
 import ./senses { Senses }
 
-const elbow_room: F32 = 2.9
+const elbow_room: F32 = 2.7
 const rim_speed: F32 = 6.5
 const middle_speed: F32 = 2.2
 
@@ -20,7 +20,7 @@ fn seek_depth(place: Place, mood: Mood) -> Vec2 {
 
   // Any beetle that has slipped off the edge hurries back.
   straying = smoothstep(24, 6, F32(place.depth()))
-  place.inward() * (urge * 0.045 + straying * 4 + 0.9)
+  place.inward() * (urge * 0.06 + straying * 4 + 1.7)
 }
 
 fn circle(place: Place, spin: F32) -> Vec2 {

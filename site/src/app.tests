@@ -1,0 +1,61 @@
+import shading { Vec2 }
+import test_tabs { BrowserTab, TestColor, css, open_blank_tab, open_tab, wait }
+import ./pond { Pond }
+
+with test_tabs
+
+const width = 640
+const height = 400
+
+// The page's GPU is drawn in software, so it's given few frames, and draws only those we look at.
+fn open_pond() -> BrowserTab {
+  tab = open_blank_tab()
+  tab.add_gpu()
+  tab.resize(width, height)
+  tab.set_frame_rate(10)
+  tab.visit("/")
+  wait(200ms)
+  tab
+}
+
+// The same pond as the page's, after so many frames. It tells a test where to look.
+fn twin(frames: Int) -> Pond {
+  var world = Pond(seed, F32(width) / F32(height))
+  for _ in 0..frames * 6 { world.step() }
+  world
+}
+
+fn on_screen(world: Pond, at: Vec2) -> (F64, F64) {
+  share = (at / world.shore.half_size + 1) / 2
+  (F64(share.x) * F64(width), F64(share.y) * F64(height))
+}
+
+fn color_on(tab: BrowserTab, world: Pond, at: Vec2) -> TestColor {
+  (x, y) = on_screen(world, at)
+  tab.color_at(css("canvas"), x, y)
+}
+
+// The colors at the first twenty beetles whose hunger is in this range.
+fn beetle_colors(tab: BrowserTab, world: Pond, least: Int, most: Int) -> List<TestColor> {
+  var colors = List<TestColor>()
+  for k, beetle in world.beetles {
+    if least <= world.hunger(k) <= most and colors.size < 20 {
+      colors.push(color_on(tab, world, beetle.at))
+    }
+  }
+
+  colors
+}
+
+fn is_ember(color: TestColor) -> Bool { color.r > 150 and color.r > color.b + 40 }
+fn is_ice(color: TestColor) -> Bool { color.b > 150 and color.b > color.r + 30 }
+
+test "each beetle is drawn where it is, in the color of its hunger" {
+  (tab, world) = (open_pond(), twin(2))
+  expect beetle_colors(tab, world, 85, 100).count(is_ember) >= 18
+  expect beetle_colors(tab, world, 0, 15).count(is_ice) >= 18
+}
+
+test "a browser with no GPU is told so" {
+  expect open_tab("/").is_visible("This page needs WebGPU.")
+}

@@ -1,0 +1,32 @@
+// What every shader needs to know about the moment that it's drawing.
+import shading { Camera2d, Rgb, Vec2, Vec3, rgb, saturate, vec3 }
+
+// `pixel` is the width of one pixel on the pond. `sun` points from the water toward the light.
+pub data Scene {
+  camera: Camera2d,
+  pixel: F32,
+  time: F32,
+  sun: Vec3 = vec3(0.5, -0.5, 0.707),
+  sunlight: Rgb = rgb(1.3, 1.1, 0.8),
+  sky: Rgb = rgb(0.2, 0.35, 0.45),
+}
+
+// How much of a pixel a shape covers, given how far outside the shape the pixel's center is.
+pub fn Scene.coverage(self, outside: F32) -> F32 { saturate(0.5 - outside / @pixel) }
+
+// The light that falls on a matte surface.
+pub fn Scene.light_on(self, normal: Vec3) -> Rgb {
+  @sunlight * saturate(normal.dot(@sun)) + @sky * 0.7
+}
+
+// The highlight on a wet surface, which is smaller the more polished it is.
+pub fn Scene.glint_on(self, normal: Vec3, polish: F32) -> Rgb {
+  halfway = (@sun + vec3(0, 0, 1)).normalize_or_zero()
+  @sunlight * ((normal.dot(halfway) - 1) * polish).exp()
+}
+
+// The distance from a point to the nearest part of a line's segment.
+pub fn distance_to_line(at: Vec2, from: Vec2, to: Vec2) -> F32 {
+  along = saturate((at - from).dot(to - from) / max((to - from).length_squared(), 1e-6))
+  (at - from.mix(to, along)).length()
+}
