@@ -59,3 +59,24 @@ test "each beetle is drawn where it is, in the color of its hunger" {
 test "a browser with no GPU is told so" {
   expect open_tab("/").is_visible("This page needs WebGPU.")
 }
+
+fn brightness(color: TestColor) -> Int { color.r + color.g + color.b }
+
+// The colors at every other pixel along a row, starting from this place.
+fn colors_along(tab: BrowserTab, world: Pond, from: Vec2, count: Size) -> List<TestColor> {
+  (x, y) = on_screen(world, from)
+  List.filled_by(count, k => tab.color_at(css("canvas"), x + F64(k) * 2.0, y))
+}
+
+fn contrast(colors: [TestColor]) -> Int {
+  levels = colors.map(brightness)
+  (levels.max() else 0) - (levels.min() else 0)
+}
+
+test "the deep water is a smooth blue-green, and pebbles show in the shallows" {
+  (tab, world) = (open_pond(), twin(2))
+  deep = colors_along(tab, world, shading.vec2(-4, -30), 15)
+  expect deep.all(color => color.b > color.r + 20 and color.g > color.r + 20)
+  expect contrast(deep) < 30
+  expect contrast(colors_along(tab, world, shading.vec2(76, -55), 25)) > 50
+}

@@ -10,7 +10,7 @@ const peckish_color = srgb(0xf0e6a0)
 const starving_color = srgb(0xff4a1a)
 const chitin = srgb(0x0c1014)
 
-pub data Figure { at: Vec2, heading: Vec2, size: F32, color: Rgb, phase: F32 }
+pub data Figure { at: Vec2, heading: Vec2, speed: F32, size: F32, color: Rgb, phase: F32 }
 
 pub fn hunger_color(hunger: Hunger) -> Rgb {
   share = F32(hunger) / 100
@@ -25,6 +25,7 @@ pub fn figures(pond: Pond) -> List<Figure> {
     Figure {
       at: beetle.at,
       heading: beetle.heading,
+      speed: beetle.speed,
       size: 0.9 + beetle.quirk * 0.22,
       color: hunger_color(pond.hunger(k)),
       phase: beetle.quirk * 90,

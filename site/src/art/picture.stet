@@ -1,22 +1,57 @@
 // Draws the pond, from the bottom up.
 import browser
 import gpu
-import graphics { Frame }
-import shading { Camera2d, srgb }
+import graphics { Frame, RenderPass, Texture }
+import shading { Camera2d, Rgb, Vec2, black, direction, transparent }
 import ../pond { Pond }
-import ./beetles
+import ./bed
+import ./beetles { Figure }
+import ./glow
 import ./scene { Scene }
+import ./water
+import ./waves
 
 pub fn draw(canvas: HTMLCanvasElement, pond: Pond, camera: Camera2d) {
-  frame = Frame.new(canvas)
-  scene = Scene { camera, pixel: camera.size.y / F32(frame.height), time: pond.seconds() }
-  frame.render_to_screen(srgb(0x0c2a2c), (edit pass) => {
+  var frame = Frame.new(canvas)
+  scene = Scene {
+    camera,
+    pond_half_size: pond.shore.half_size,
+    pixel: camera.size.y / F32(frame.height),
+    time: pond.seconds(),
+  }
+
+  swimmers = gpu.Buffer.of(beetles.figures(pond))
+  surface = waves.draw(edit frame, scene, pond.ripples, swimmers)
+  depths = draw_depths(edit frame, scene, swimmers)
+  whole = frame.render_to_texture(frame.width, frame.height, transparent, (edit pass) => {
     pass.camera = camera
+    pass.fill(pixel => water.color_at(pixel, scene, depths, surface))
     pass.draw_quads(
-      gpu.Buffer.of(beetles.figures(pond)),
+      swimmers,
       :alpha,
       beetle => beetle.quad(),
       (pixel, beetle) => beetle.color_at(pixel, scene),
     )
   })
+
+  glow.develop(frame, whole)
+}
+
+// What's under the water is drawn at half size, which is quicker, and blurs it as the water would.
+fn draw_depths(edit frame: Frame, scene: Scene, swimmers: gpu.Buffer<Figure>) -> Texture {
+  frame.render_to_texture(
+    frame.width.ceil_div(2),
+    frame.height.ceil_div(2),
+    transparent,
+    (edit pass) => {
+      pass.camera = scene.camera
+      pass.fill(pixel => bed.color_at(pixel.position_2d(), scene))
+      pass.draw_quads(
+        swimmers,
+        :multiply,
+        beetle => bed.shadow_quad(beetle, scene),
+        (pixel, _) => bed.shadow_tint(pixel.uv).opaque(),
+      )
+    },
+  )
 }

@@ -1,9 +1,10 @@
 // What every shader needs to know about the moment that it's drawing.
-import shading { Camera2d, Rgb, Vec2, Vec3, rgb, saturate, vec3 }
+import shading { Camera2d, Rgb, Vec2, Vec3, noise, rgb, saturate, smoothstep, vec2, vec3 }
 
 // `pixel` is the width of one pixel on the pond. `sun` points from the water toward the light.
 pub data Scene {
   camera: Camera2d,
+  pond_half_size: Vec2,
   pixel: F32,
   time: F32,
   sun: Vec3 = vec3(0.5, -0.5, 0.707),
@@ -13,6 +14,15 @@ pub data Scene {
 
 // How much of a pixel a shape covers, given how far outside the shape the pixel's center is.
 pub fn Scene.coverage(self, outside: F32) -> F32 { saturate(0.5 - outside / @pixel) }
+
+// How much sun gets through the trees that stand round the pond, from 0 to 1.
+pub fn Scene.sunshine(self, at: Vec2) -> F32 {
+  sway = vec2((@time * 0.4).sin(), (@time * 0.27).cos()) * 0.05
+  smoothstep(0.25, 0.7, noise(at * 0.022 + 3.3) * 0.7 + noise(at * 0.1 + sway) * 0.3)
+}
+
+// From something on the surface to its shadow on the bottom.
+pub fn Scene.shadow_offset(self) -> Vec2 { @sun.xy() * -4.5 }
 
 // The light that falls on a matte surface.
 pub fn Scene.light_on(self, normal: Vec3) -> Rgb {
