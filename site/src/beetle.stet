@@ -13,6 +13,8 @@ pub type Beetle {
   pub readonly place: Place = Place(),
   pub readonly spin: F32,
   pub readonly quirk: F32,
+  pub readonly since_meal: F32 = 99,
+  scent: Vec2 = Vec2.zero(),
   wish: Vec2 = Vec2.zero(),
   age: F32 = 0,
 }
@@ -26,13 +28,24 @@ pub fn Beetle.body(self) -> Body { Body { at: @at, velocity: @heading * @speed }
 pub fn Beetle.think(edit self, senses: Senses, hunger: Hunger) {
   @place.reckon(senses)
   @spin = clamp(@spin + steering.flow_round(senses, @place) * 0.02, -1, 1)
-  @wish = steering.wish(senses, @place, Mood { hunger, fear: 0, spin: @spin })
+  @scent *= 0.94
+  for tremor in senses.tremors {
+    if tremor.cause == :food and tremor.strength > @scent.length() * 0.6 {
+      @scent = tremor.toward * min(tremor.strength * 1.6, 1)
+    }
+  }
+
+  @wish = steering.wish(senses, @place, Mood { hunger, fear: 0, spin: @spin, scent: @scent })
 }
+
+pub fn Beetle.swallow(edit self) { (@since_meal, @scent) = (0, Vec2.zero()) }
 
 // `push` is how hard the bank turns it away.
 pub fn Beetle.swim(edit self, seconds: F32, push: Vec2) {
   // The age wraps round before an F32 gets too coarse to count in steps.
   @age = (@age + seconds) % 1000
+
+  @since_meal += seconds
 
   // A whirligig never stops, so one that wishes for nothing keeps going.
   goal = @wish + push + @heading * 1.2

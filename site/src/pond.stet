@@ -1,11 +1,13 @@
 // Everything that lives in the pond, and the order in which it moves. Nothing here draws.
+import math
 import random { Rng }
 import shading { Vec2, direction, vec2 }
 import ./appetite { Hunger }
 import ./beetle { Beetle }
-import ./larder { Larder }
+import ./food { Crumb }
+import ./larder { Larder, Value }
 import ./ripple { Ripple }
-import ./senses
+import ./senses { Body }
 import ./shore { Shore }
 
 pub const steps_a_second = 60
@@ -14,7 +16,13 @@ pub const step_seconds: F32 = 1.0 / 60.0
 // Each beetle does these things once in so many steps. They take turns, which evens out the work.
 const steps_between_thoughts = 5
 const steps_between_wakes = 90
-const steps_between_digesting = 120
+const steps_between_digesting = 140
+
+// Each beetle's share of the midges. It's about what a half-fed beetle burns.
+const midges_a_second = 0.0072
+
+// This keeps a viewer who never stops sprinkling from slowing the page.
+const most_crumbs = 300
 
 // Where the rafts begin, as shares of the way from the middle to the bank.
 const homes: List<Vec2> = [
@@ -30,6 +38,7 @@ pub type Pond {
   pub readonly shore: Shore,
   pub readonly beetles: List<Beetle>,
   pub readonly larder: Larder,
+  pub readonly crumbs: List<Crumb> = [],
   pub readonly ripples: List<Ripple> = [],
   pub readonly steps: Size = 0,
   rng: Rng,
@@ -61,7 +70,10 @@ pub fn Pond.reshape(edit self, aspect: F32) { @shore = Shore(aspect) }
 pub fn Pond.step(edit self) {
   @steps += 1
   ripple.spread(edit @ripples, step_seconds)
-  @think()
+  bodies = @beetles.map(beetle => beetle.body())
+  @think(bodies)
+  @drop_midges(bodies)
+  @feed(bodies)
   @swim()
 }
 
@@ -69,8 +81,7 @@ fn Pond.is_turn_of(self, beetle: Size, interval: Int) -> Bool {
   (@steps + beetle * 7) % interval == 0
 }
 
-fn Pond.think(edit self) {
-  bodies = @beetles.map(beetle => beetle.body())
+fn Pond.think(edit self, bodies: [Body]) {
   for k, body in bodies {
     if @is_turn_of(k, steps_between_thoughts) {
       @beetles[k].think(senses.sense(body.at, bodies, @ripples), @hunger(k))
@@ -87,3 +98,45 @@ fn Pond.swim(edit self) {
     }
   }
 }
+
+// ## Food
+
+// Scatters a pinch of bread around a place.
+pub fn Pond.drop_bread(edit self, at: Vec2, count: Size) {
+  for _ in 0..count {
+    toss = @random_direction() * F32(@rng.float() * 16.0)
+    @drop(:bread, Value(@rng.between(40, 70)), at, toss)
+  }
+}
+
+// A midge lands on open water upstream of some beetle, so food always drifts in from outside.
+fn Pond.drop_midges(edit self, bodies: [Body]) {
+  if not @rng.chance(midges_a_second * F64(bodies.size) / F64(steps_a_second)) { return }
+  downstream = (@rng.choice(bodies) else return).at
+  for _ in 0..8 {
+    upstream = food.current(downstream, @seconds()) * F32(@rng.float() * -12.0)
+    at = downstream + upstream + @random_direction() * 14
+    if @shore.has(at) and bodies.all(body => (body.at - at).length() > 7) {
+      return @drop(:midge, Value(@rng.between(65, 100)), at, Vec2.zero())
+    }
+  }
+}
+
+fn Pond.drop(edit self, kind: food.Kind, value: Value, at: Vec2, toss: Vec2) {
+  if @crumbs.size < most_crumbs {
+    @crumbs.push(Crumb { id: @larder.drop(value), kind, at, toss })
+  }
+}
+
+fn Pond.feed(edit self, bodies: [Body]) {
+  time = @seconds()
+  for edit crumb in @crumbs {
+    crumb.drift(time, step_seconds, edit @ripples)
+    if crumb.serve(bodies, edit @larder) is some(eater) { @beetles[eater].swallow() }
+    if crumb.age >= food.steps_afloat { @larder.sink(crumb.id) }
+  }
+
+  @crumbs.retain(crumb => @larder.afloat.has(crumb.id))
+}
+
+fn Pond.random_direction(edit self) -> Vec2 { direction(F32(@rng.float() * math.tau)) }

@@ -8,11 +8,15 @@ const elbow_room: F32 = 2.7
 const rim_speed: F32 = 6.5
 const middle_speed: F32 = 2.2
 
-// `spin` runs from -1 to 1, and says which way round the raft the beetle goes.
-pub data Mood { hunger: Hunger, fear: Fear, spin: F32 }
+// `spin` runs from -1 to 1, and says which way round the raft the beetle goes. `scent` points
+// toward the last food that it felt, and fades.
+pub data Mood { hunger: Hunger, fear: Fear, spin: F32, scent: Vec2 }
 
 pub fn wish(senses: Senses, place: Place, mood: Mood) -> Vec2 {
-  seek_depth(place, mood) + circle(place, mood.spin) + keep_clear(senses)
+  seek_depth(place, mood)
+    + chase_food(place.inward(), mood)
+    + circle(place, mood.spin)
+    + keep_clear(senses)
 }
 
 fn seek_depth(place: Place, mood: Mood) -> Vec2 {
@@ -21,6 +25,13 @@ fn seek_depth(place: Place, mood: Mood) -> Vec2 {
   // Any beetle that has slipped off the edge hurries back.
   straying = smoothstep(24, 6, F32(place.depth()))
   place.inward() * (urge * 0.06 + straying * 4 + 1.7)
+}
+
+// Any beetle leans toward food. Hunger adds a dash, but never the part of one that would lead
+// inward.
+fn chase_food(inward: Vec2, mood: Mood) -> Vec2 {
+  dash = mood.scent - inward * max(mood.scent.dot(inward), 0)
+  mood.scent * 1.5 + dash * ((F32(mood.hunger) / 100).powi(2) * 17)
 }
 
 fn circle(place: Place, spin: F32) -> Vec2 {

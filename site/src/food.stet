@@ -1,0 +1,75 @@
+// The crumbs that float on the pond. This says where they are, and the larder says what they're
+// worth.
+import shading { Vec2, direction, noise, vec2 }
+import ./larder { CrumbId, Larder, Value }
+import ./ripple { Ripple }
+import ./senses { Body }
+
+// A beetle has reached a crumb when its middle is this close.
+const reach: F32 = 1.3
+const steps_between_ripples = 100
+pub const steps_afloat = 2400
+
+// Midges fall by themselves, and bread is dropped by the viewer.
+pub type Kind = midge | bread
+
+// `toss` is the speed that's left from its fall, and `age` is in steps.
+pub data Crumb { id: CrumbId, kind: Kind, at: Vec2, toss: Vec2 = Vec2.zero(), age: Size = 0 }
+
+// The breeze moves the surface film, and slowly swings all the way round.
+pub fn current(at: Vec2, time: F32) -> Vec2 {
+  direction(time * 0.03 + noise(at * 0.02 + vec2(time * 0.02, 0)) * 1.2) * 2.4
+}
+
+// A crumb trembles as it soaks, and that's how beetles find it.
+pub fn Crumb.drift(edit self, time: F32, seconds: F32, edit ripples: List<Ripple>) {
+  if @age % steps_between_ripples == 0 {
+    ripples.push(Ripple { cause: :food, origin: @at, power: if @age == 0 { 1 } else { 0.6 } })
+  }
+
+  @age += 1
+  @toss *= 1 - seconds * 4
+  @at += (current(@at, time) + @toss) * seconds
+}
+
+fn Crumb.gap_to(self, body: Body) -> F32 { (body.at - @at).length_squared() }
+
+fn Crumb.is_reached_by(self, body: Body) -> Bool {
+  claim if result { (body.at - @at).length_squared() <= reach * reach }
+
+  (body.at.x - @at.x).abs() <= reach and @gap_to(body) <= reach * reach
+}
+
+// The nearest of the beetles that have reached the crumb. In a dead heat, it's the first of them.
+fn Crumb.finder(self, bodies: [Body]) -> Size? {
+  claim if result is some(k) { k < bodies.size and @is_reached_by(bodies[k]) }
+  claim (result is none) == (every body in bodies { not @is_reached_by(body) })
+
+  var nearest: Size? = none
+  for k, body in bodies {
+    if not @is_reached_by(body) { continue }
+    if nearest is some(rival) and @gap_to(bodies[rival]) <= @gap_to(body) { continue }
+    nearest = k
+  }
+
+  nearest
+}
+
+// Feeds the crumb to a beetle that has reached it, if there is one, and says which.
+pub fn Crumb.serve(self, bodies: [Body], edit larder: Larder) -> Size? {
+  require bodies.size == larder.reserves.size
+  spec value = (old larder.afloat).get(@id)
+  claim (result is not none) == (value is not none and bodies.any(body => @is_reached_by(body)))
+  claim if result is none { identical(larder, old larder) }
+  claim if result is some(eater) {
+    eater < bodies.size and @is_reached_by(bodies[eater]) and not larder.afloat.has(@id)
+  }
+
+  claim larder.reserves.size == bodies.size
+  claim every k in 0..bodies.size {
+    larder.reserves[k] == (old larder.reserves)[k] + (if result == k { value else 0 } else { 0 })
+  }
+
+  eater = try @finder(bodies)
+  if larder.eat(@id, eater) { eater } else { none }
+}

@@ -1,0 +1,25 @@
+fn resting(x: F32, y: F32) -> Body { Body { at: vec2(x, y), velocity: Vec2.zero() } }
+
+test "the nearest of several beetles gets all of a crumb, and gets it once" {
+  var store = Larder([0, 0, 0, 0])
+  crumb = Crumb { id: store.drop(61), kind: :bread, at: vec2(5, 5) }
+  bodies = [resting(6, 5), resting(5, 5.5), resting(4.2, 5), resting(9, 9)]
+  expect crumb.serve(bodies, edit store) == 1
+  expect crumb.serve(bodies, edit store) is none
+  expect store.reserves == [0, 61, 0, 0]
+}
+
+test "a dead heat isn't split" {
+  var store = Larder([0, 0])
+  crumb = Crumb { id: store.drop(61), kind: :bread, at: vec2(0, 0) }
+  expect crumb.serve([resting(1, 0), resting(-1, 0)], edit store) == 0
+  expect store.reserves == [61, 0]
+}
+
+test "a crumb that's just out of reach, or has no beetles, stays afloat" {
+  var store = Larder([0]), empty = Larder([])
+  crumb = Crumb { id: store.drop(61), kind: :bread, at: vec2(0, 0) }
+  expect crumb.serve([resting(1, 1)], edit store) is none
+  expect crumb.serve([], edit empty) is none
+  expect store.afloat.has(crumb.id)
+}
