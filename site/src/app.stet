@@ -2,6 +2,7 @@
 import browser
 import gpu
 import graphics
+import ./controls
 import ./world { World }
 
 const seed = 1
@@ -40,6 +41,7 @@ task play {
     if @has_gpu != true { continue }
 
     world.resize(fit(canvas))
+    for request in controls.take_requests() { world.obey(request) }
     world.advance(seconds)
     world.draw(canvas)
   }
@@ -51,6 +53,7 @@ view Page() {
       role="img"
       aria-label="Rafts of whirligig beetles, swirling on a pond"
       on.mount={@screen = element}
+      on.pointerdown={controls.press(event)}
     ></canvas>
     if @has_gpu == false { <p>"This page needs WebGPU."</p> }
   </main>

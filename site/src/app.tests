@@ -80,3 +80,27 @@ test "the deep water is a smooth blue-green, and pebbles show in the shallows" {
   expect contrast(deep) < 30
   expect contrast(colors_along(tab, world, shading.vec2(76, -55), 25)) > 50
 }
+
+fn tap_at(tab: BrowserTab, world: Pond, at: Vec2) {
+  (x, y) = on_screen(world, at)
+  tab.point_at(css("canvas"), x, y)
+  tab.pointer_down()
+  tab.pointer_up()
+}
+
+const open_water = shading.vec2(0, -36)
+
+test "a tap drops bread there, which makes ripples" {
+  tab = open_pond()
+  var world = twin(2)
+  tap_at(tab, world, open_water)
+  wait(600ms)
+  world.drop_bread(open_water, 8)
+  for _ in 0..36 { world.step() }
+
+  bread = world.crumbs.filter(crumb => crumb.kind == :bread)
+  expect bread.count(crumb => is_golden(color_on(tab, world, crumb.at))) == 8
+  expect contrast(colors_along(tab, world, open_water + shading.vec2(-4, -4.5), 15)) > 40
+}
+
+fn is_golden(color: TestColor) -> Bool { color.r > 150 and color.r > color.b }

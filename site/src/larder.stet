@@ -71,7 +71,7 @@ pub fn Larder.sink(edit self, crumb: CrumbId) {
   @lost += value
 }
 
-// Burns a little of a beetle's reserve. A fuller beetle burns more, so a feast soon wears off.
+// Burns a little of a beetle's reserve. A stuffed beetle burns more, so a feast soon wears off.
 pub fn Larder.digest(edit self, beetle: Size) {
   require beetle < @reserves.size
   claim @reserves.size == old @reserves.size and identical(@afloat, old @afloat)
@@ -82,7 +82,7 @@ pub fn Larder.digest(edit self, beetle: Size) {
 
   claim every id: CrumbId { not (old self).is_gone(id) or @is_gone(id) }
 
-  amount = min(@reserves[beetle], 1 + @reserves[beetle] / 40)
+  amount = min(@reserves[beetle], 1 + @reserves[beetle] / 100)
   @reserves[beetle] -= amount
   @burned += amount
 }

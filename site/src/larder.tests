@@ -20,10 +20,10 @@ test "a crumb that has sunk feeds nobody" {
   expect (larder.reserves[0], larder.lost) == (0, 40)
 }
 
-test "a fuller beetle burns more, and an empty one burns nothing" {
-  var larder = Larder.new([0, 10, 100])
+test "a stuffed beetle burns more, and an empty one burns nothing" {
+  var larder = Larder.new([0, 10, 200])
   for beetle in 0..3 { larder.digest(beetle) }
-  expect larder.reserves == [0, 9, 97]
+  expect larder.reserves == [0, 9, 197]
   expect larder.burned == 4
 }
 

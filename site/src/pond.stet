@@ -16,10 +16,10 @@ pub const step_seconds: F32 = 1.0 / 60.0
 // Each beetle does these things once in so many steps. They take turns, which evens out the work.
 const steps_between_thoughts = 5
 const steps_between_wakes = 90
-const steps_between_digesting = 140
+const steps_between_digesting = 80
 
-// Each beetle's share of the midges. It's about what a half-fed beetle burns.
-const midges_a_second = 0.0072
+// Each beetle's share of the midges. It's a little more than a beetle burns, since some sink.
+const midges_a_second = 0.0102
 
 // This keeps a viewer who never stops sprinkling from slowing the page.
 const most_crumbs = 300
@@ -57,7 +57,7 @@ pub fn Pond.new(seed: Int, aspect: F32, rafts: [Size] = [130, 100, 110, 80, 70])
     }
   }
 
-  reserves = List.filled_by(beetles.size, _ => Size(rng.between(5, appetite.full_reserve)))
+  reserves = List.filled_by(beetles.size, _ => Size(rng.between(5, 110)))
   Pond { shore, beetles, larder: Larder(reserves), rng }
 }
 
@@ -104,7 +104,7 @@ fn Pond.swim(edit self) {
 // Scatters a pinch of bread around a place.
 pub fn Pond.drop_bread(edit self, at: Vec2, count: Size) {
   for _ in 0..count {
-    toss = @random_direction() * F32(@rng.float() * 16.0)
+    toss = @random_direction() * F32(@rng.float().sqrt() * 26.0)
     @drop(:bread, Value(@rng.between(40, 70)), at, toss)
   }
 }
@@ -117,7 +117,7 @@ fn Pond.drop_midges(edit self, bodies: [Body]) {
     upstream = food.current(downstream, @seconds()) * F32(@rng.float() * -12.0)
     at = downstream + upstream + @random_direction() * 14
     if @shore.has(at) and bodies.all(body => (body.at - at).length() > 7) {
-      return @drop(:midge, Value(@rng.between(65, 100)), at, Vec2.zero())
+      return @drop(:midge, Value(@rng.between(75, 100)), at, Vec2.zero())
     }
   }
 }

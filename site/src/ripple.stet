@@ -6,7 +6,7 @@ import shading { Vec2 }
 // train of waves, which is `train` wide.
 pub table Cause | speed: F32 | reach: F32 | train: F32 {
   wake          | 10         | 17         | 4
-  food          | 8          | 17         | 4
+  food          | 7          | 14         | 4
   fin           | 12         | 15         | 4
   splash        | 30         | 34         | 7
 }

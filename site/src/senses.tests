@@ -9,7 +9,7 @@ test "a beetle sees near bodies from where it is, but neither far ones nor its o
 }
 
 test "a ripple is felt only while it passes, and points back to its source" {
-  var ripples: List<Ripple> = [Ripple { cause: :food, origin: vec2(10, 0) }]
+  var ripples: List<Ripple> = [Ripple { cause: :food, origin: vec2(7, 0) }]
   var felt_at = List<F32>()
   while ripples.first() is some(ring) {
     for tremor in sense(vec2(0, 0), [], ripples).tremors {
@@ -20,5 +20,5 @@ test "a ripple is felt only while it passes, and points back to its source" {
     ripple.spread(edit ripples, 0.125)
   }
 
-  expect felt_at == [10, 11, 12, 13, 14]
+  expect felt_at == [7, 7.875, 8.75, 9.625, 10.5]
 }

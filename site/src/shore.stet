@@ -4,7 +4,7 @@ import shading { Vec2, vec2 }
 const area: F32 = 23_000
 
 // How far from the bank a beetle begins to turn away.
-const margin: F32 = 9
+const margin: F32 = 22
 
 pub type Shore { pub readonly half_size: Vec2 }
 
@@ -19,5 +19,6 @@ pub fn Shore.has(self, at: Vec2) -> Bool { at.x.abs() < @half_size.x and at.y.ab
 // The velocity that turns a swimmer back toward open water.
 pub fn Shore.push(self, at: Vec2) -> Vec2 {
   limit = @half_size - margin
-  (at.max(limit * -1).min(limit) - at) * 1.6
+  back = at.max(limit * -1).min(limit) - at
+  back * min(back.length() * 0.025, 1)
 }

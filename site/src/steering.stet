@@ -24,14 +24,14 @@ fn seek_depth(place: Place, mood: Mood) -> Vec2 {
 
   // Any beetle that has slipped off the edge hurries back.
   straying = smoothstep(24, 6, F32(place.depth()))
-  place.inward() * (urge * 0.06 + straying * 4 + 1.7)
+  place.inward() * (urge * 0.06 + straying * 4 + 1.9)
 }
 
 // Any beetle leans toward food. Hunger adds a dash, but never the part of one that would lead
 // inward.
 fn chase_food(inward: Vec2, mood: Mood) -> Vec2 {
   dash = mood.scent - inward * max(mood.scent.dot(inward), 0)
-  mood.scent * 1.5 + dash * ((F32(mood.hunger) / 100).powi(2) * 17)
+  mood.scent + dash * ((F32(mood.hunger) / 100).powi(3) * 17)
 }
 
 fn circle(place: Place, spin: F32) -> Vec2 {

@@ -1,8 +1,11 @@
 // The pond together with the viewer's window on it. app.stet calls these methods.
 import browser
-import shading { Camera2d, vec2 }
+import shading { Camera2d, Vec2, vec2 }
 import ./art/picture
 import ./pond { Pond, step_seconds }
+
+// A Vec2 here is a spot in the window, from (0, 0) to (1, 1).
+pub type Request = feed(Vec2)
 
 // `unspent` is time that has passed, but isn't yet enough for a step.
 pub type World { pond: Pond, aspect: F32, unspent: F32 = step_seconds / 4 }
@@ -14,6 +17,14 @@ pub fn World.resize(edit self, aspect: F32) {
   if aspect != @aspect { @pond.reshape(aspect) }
   @aspect = aspect
 }
+
+pub fn World.obey(edit self, request: Request) {
+  match request {
+    :feed(spot) => @pond.drop_bread(@place_of(spot), 8)
+  }
+}
+
+fn World.place_of(self, spot: Vec2) -> Vec2 { @camera().top_left + spot * @camera().size }
 
 // Steps are all the same length. A hidden tab gets no frames, so a long gap is cut short.
 pub fn World.advance(edit self, seconds: F32) {

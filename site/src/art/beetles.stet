@@ -1,6 +1,8 @@
 // How a beetle looks: a glossy oval, with rowing legs and a shell that shows its hunger.
 import graphics { Fragment }
-import shading { Quad, Rgb, Rgba, Vec2, Vec3, abs, direction, sin, smoothstep, sqrt, srgb, vec2 }
+import shading {
+  Quad, Rgb, Rgba, Vec2, Vec3, abs, direction, exp, sin, smoothstep, sqrt, srgb, vec2, white,
+}
 import ../appetite { Hunger }
 import ../pond { Pond }
 import ./scene { Scene, distance_to_line }
@@ -19,6 +21,7 @@ pub fn hunger_color(hunger: Hunger) -> Rgb {
     .mix(starving_color, smoothstep(0.48, 0.85, share))
 }
 
+// A beetle flashes as it swallows a crumb.
 pub fn figures(pond: Pond) -> List<Figure> {
   List.filled_by(pond.beetles.size, k => {
     beetle = pond.beetles[k]
@@ -27,7 +30,7 @@ pub fn figures(pond: Pond) -> List<Figure> {
       heading: beetle.heading,
       speed: beetle.speed,
       size: 0.9 + beetle.quirk * 0.22,
-      color: hunger_color(pond.hunger(k)),
+      color: hunger_color(pond.hunger(k)) + white * (exp(beetle.since_meal * -3) * 2.5),
       phase: beetle.quirk * 90,
     }
   })

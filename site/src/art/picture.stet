@@ -6,6 +6,7 @@ import shading { Camera2d, Rgb, Vec2, black, direction, transparent }
 import ../pond { Pond }
 import ./bed
 import ./beetles { Figure }
+import ./crumbs
 import ./glow
 import ./scene { Scene }
 import ./water
@@ -26,6 +27,12 @@ pub fn draw(canvas: HTMLCanvasElement, pond: Pond, camera: Camera2d) {
   whole = frame.render_to_texture(frame.width, frame.height, transparent, (edit pass) => {
     pass.camera = camera
     pass.fill(pixel => water.color_at(pixel, scene, depths, surface))
+    pass.draw_quads(
+      gpu.Buffer.of(crumbs.morsels(pond)),
+      :alpha,
+      morsel => morsel.quad(scene),
+      (pixel, morsel) => morsel.color_at(pixel, scene),
+    )
     pass.draw_quads(
       swimmers,
       :alpha,

@@ -30,5 +30,5 @@ fn reflection(at: Vec2, scene: Scene) -> Rgb {
   blown = at * 0.016 + vec2(0.012, 0.004) * scene.time
   cloud =
     smoothstep(0.45, 0.9, noise(blown) * 0.6 + noise(blown * 2.7) * 0.28 + noise(blown * 7) * 0.12)
-  scene.sky * 0.012 + (scene.sky + scene.sunlight * 0.3) * (cloud * 0.04)
+  scene.sky * 0.012 + (scene.sky + scene.sunlight * 0.06) * (cloud * 0.07)
 }

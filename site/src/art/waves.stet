@@ -15,7 +15,7 @@ data Ring { origin: Vec2, radius: F32, train: F32, wavelength: F32, steepness: F
 
 table look(cause: Cause) -> (F32, F32) {
   :wake   => (1.3, 0.07)
-  :food   => (1.35, 0.4)
+  :food   => (1.7, 0.6)
   :fin    => (2.6, 0.3)
   :splash => (2.6, 1.1)
 }
