@@ -1,6 +1,7 @@
 // One whirligig. It thinks several times a second, and swims all the time.
-import shading { Vec2, clamp, direction, mix, noise, vec2 }
+import shading { Vec2, clamp, direction, mix, noise, smoothstep, vec2 }
 import ./appetite { Hunger }
+import ./nerves { Nerves }
 import ./place { Place }
 import ./senses { Body, Senses }
 import ./steering { Mood }
@@ -11,9 +12,10 @@ pub type Beetle {
   pub readonly heading: Vec2,
   pub readonly speed: F32 = 4,
   pub readonly place: Place = Place(),
-  pub readonly spin: F32,
+  pub readonly nerves: Nerves = Nerves(),
   pub readonly quirk: F32,
   pub readonly since_meal: F32 = 99,
+  spin: F32,
   scent: Vec2 = Vec2.zero(),
   wish: Vec2 = Vec2.zero(),
   age: F32 = 0,
@@ -27,15 +29,23 @@ pub fn Beetle.body(self) -> Body { Body { at: @at, velocity: @heading * @speed }
 
 pub fn Beetle.think(edit self, senses: Senses, hunger: Hunger) {
   @place.reckon(senses)
-  @spin = clamp(@spin + steering.flow_round(senses, @place) * 0.02, -1, 1)
+  @nerves.notice(senses)
+  @follow_scent(senses)
+  if not @nerves.is_bolting() {
+    @spin = clamp(@spin + steering.flow_round(senses, @place) * 0.02, -1, 1)
+  }
+
+  mood = Mood { hunger, fear: @nerves.fear(), spin: @spin, scent: @scent }
+  @wish = steering.wish(senses, @place, mood) - @nerves.threat * 6
+}
+
+fn Beetle.follow_scent(edit self, senses: Senses) {
   @scent *= 0.94
   for tremor in senses.tremors {
     if tremor.cause == :food and tremor.strength > @scent.length() * 0.6 {
       @scent = tremor.toward * min(tremor.strength * 1.6, 1)
     }
   }
-
-  @wish = steering.wish(senses, @place, Mood { hunger, fear: 0, spin: @spin, scent: @scent })
 }
 
 pub fn Beetle.swallow(edit self) { (@since_meal, @scent) = (0, Vec2.zero()) }
@@ -44,16 +54,31 @@ pub fn Beetle.swallow(edit self) { (@since_meal, @scent) = (0, Vec2.zero()) }
 pub fn Beetle.swim(edit self, seconds: F32, push: Vec2) {
   // The age wraps round before an F32 gets too coarse to count in steps.
   @age = (@age + seconds) % 1000
-
   @since_meal += seconds
+  @nerves.settle(seconds)
 
-  // A whirligig never stops, so one that wishes for nothing keeps going.
-  goal = @wish + push + @heading * 1.2
-  turn = @heading.cross(goal).atan2(@heading.dot(goal))
-  wander = (noise(vec2(@age * 2.2, @quirk * 500)) - 0.5) * 9
-  turning = clamp(turn * 7, -9, 9) + wander
-
+  (turning, speed) = if @nerves.is_bolting() { @bolt(push) } else { @cruise(push) }
   @heading = @heading.rotate(direction(turning * seconds)).normalize_or_zero()
-  @speed = mix(@speed, clamp(goal.dot(@heading), 1.5, 13), seconds * 5)
+  @speed = mix(@speed, speed, seconds * (5 + @nerves.panic * 12))
   @at += @heading * (@speed * seconds)
 }
+
+// This and `bolt` give how fast to turn, in radians a second, and how fast to swim.
+fn Beetle.cruise(self, push: Vec2) -> (F32, F32) {
+  // A whirligig never stops, so one that wishes for nothing keeps going.
+  goal = @wish + push + @heading * 1.2
+  turning = clamp(@angle_to(goal) * 7, -9, 9) + @whim(2.2) * 4.5
+  (turning, clamp(goal.dot(@heading), 1.5, 13))
+}
+
+fn Beetle.bolt(self, push: Vec2) -> (F32, F32) {
+  away = (@nerves.threat * -1).rotate(direction(@whim(0.1)))
+  loops = clamp(@whim(1.1) * 9, -1, 1) * (6 + @quirk * 6)
+  free = mix(@angle_to(away) * 22, loops, @nerves.looping())
+  (mix(free, @angle_to(push) * 9, smoothstep(3, 12, push.length())), @nerves.speed())
+}
+
+fn Beetle.angle_to(self, goal: Vec2) -> F32 { @heading.cross(goal).atan2(@heading.dot(goal)) }
+
+// A number from -1 to 1 that's the beetle's own, and changes about this many times a second.
+fn Beetle.whim(self, rate: F32) -> F32 { noise(vec2(@age * rate, @quirk * 500)) * 2 - 1 }

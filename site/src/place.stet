@@ -1,6 +1,6 @@
 // A beetle's estimate of its place in the raft. In the middle, bodies and wakes come evenly from
 // all sides. At the rim they all come from one side, which must be the way in.
-import shading { Vec2, mix, saturate }
+import shading { Vec2, mix, saturate, smoothstep }
 import ./appetite { Depth }
 import ./senses { Senses }
 
@@ -38,6 +38,9 @@ pub fn Place.reckon(edit self, senses: Senses) {
 }
 
 pub fn Place.depth(self) -> Depth { (@depth * 100).to_int_clamped(0, 100) }
+
+// This is 1 for a beetle with next to no company, and 0 for one that's in a raft.
+pub fn Place.loneliness(self) -> F32 { smoothstep(5.5, 2.5, @company) }
 
 // The way to the middle, which is zero for a beetle that's all alone.
 pub fn Place.inward(self) -> Vec2 {

@@ -99,6 +99,10 @@ fn Pond.swim(edit self) {
   }
 }
 
+pub fn Pond.slap(edit self, at: Vec2, power: F32 = 1) {
+  @ripples.push(Ripple { cause: :splash, origin: at, power })
+}
+
 // ## Food
 
 // Scatters a pinch of bread around a place.

@@ -54,3 +54,42 @@ test "bread that nobody finds sinks, and there's a limit to how much floats" {
   run_for(edit world, 40)
   expect world.crumbs.is_empty() and world.larder.lost == world.larder.supplied
 }
+
+fn bolting(world: Pond) -> Int { world.beetles.count(beetle => beetle.nerves.is_bolting()) }
+
+test "a slap scatters a raft, which then calms down and regroups" {
+  var world = Pond(each(1, 2, 3), 1.6, rafts: [80])
+  run_for(edit world, 5)
+  spread = mean(distances(world))
+  expect bolting(world) == 0
+
+  world.slap(watching.center(world) + vec2(3, 0))
+  run_for(edit world, 1)
+  expect bolting(world) == 80 and mean(distances(world)) > spread * 2
+
+  run_for(edit world, 4)
+  expect bolting(world) == 0
+
+  // A slap may split off a small raft, but hardly any beetle is left on its own.
+  run_for(edit world, 30)
+  rafts = watching.rafts(world)
+  expect rafts[0] >= 45 and rafts.filter(size => size >= 10).sum() >= 74
+}
+
+test "a slap across the pond goes unnoticed" {
+  var world = Pond(1, 1.6, rafts: [80])
+  world.slap(vec2(70, 0))
+  for _ in 0..3 {
+    run_for(edit world, 1)
+    expect bolting(world) == 0
+  }
+}
+
+test "however much the water is slapped, the beetles stay on the pond" {
+  var world = Pond(1, each(0.45, 1.6), rafts: [40, 40])
+  for round in 0..30 {
+    world.slap(world.beetles[round].at * 0.9)
+    run_for(edit world, 1)
+    expect world.beetles.all(beetle => world.shore.has(beetle.at))
+  }
+}

@@ -17,6 +17,7 @@ pub fn wish(senses: Senses, place: Place, mood: Mood) -> Vec2 {
     + chase_food(place.inward(), mood)
     + circle(place, mood.spin)
     + keep_clear(senses)
+    + roam(senses, place)
 }
 
 fn seek_depth(place: Place, mood: Mood) -> Vec2 {
@@ -36,7 +37,14 @@ fn chase_food(inward: Vec2, mood: Mood) -> Vec2 {
 
 fn circle(place: Place, spin: F32) -> Vec2 {
   speed = mix(rim_speed, middle_speed, smoothstep(30, 100, F32(place.depth())))
-  place.inward().perpendicular() * (spin * speed)
+  place.inward().perpendicular() * (spin * speed * (1 - place.loneliness() * 0.8))
+}
+
+// A few beetles are no raft. They travel together until they come across more.
+fn roam(senses: Senses, place: Place) -> Vec2 {
+  var flow = Vec2.zero()
+  for neighbor in senses.neighbors { flow += neighbor.velocity }
+  flow.normalize_or_zero() * (place.loneliness() * 6)
 }
 
 fn keep_clear(senses: Senses) -> Vec2 {

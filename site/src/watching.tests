@@ -35,3 +35,20 @@ pub fn distance_of(world: Pond, least: Int, most: Int) -> F32 {
 
   mean(found)
 }
+
+// The sizes of the groups, in which each beetle is within 7 of another.
+pub fn rafts(world: Pond) -> List<Int> {
+  var left = world.beetles.map(beetle => beetle.at), sizes = List<Int>()
+  while left.pop() is some(first) {
+    var waiting: List<Vec2> = [first], size = 0
+    while waiting.pop() is some(member) {
+      size += 1
+      waiting.extend(left.filter(at => (at - member).length() < 7))
+      left.retain(at => (at - member).length() >= 7)
+    }
+
+    sizes.push(size)
+  }
+
+  sizes.sorted_by(size => -size)
+}
