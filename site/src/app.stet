@@ -54,6 +54,7 @@ view Page() {
       aria-label="Rafts of whirligig beetles, swirling on a pond"
       on.mount={@screen = element}
       on.pointerdown={controls.press(event)}
+      on.contextmenu={event.prevent_default()}
     ></canvas>
     if @has_gpu == false { <p>"This page needs WebGPU."</p> }
   </main>

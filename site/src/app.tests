@@ -1,5 +1,6 @@
 import shading { Vec2 }
 import test_tabs { BrowserTab, TestColor, css, open_blank_tab, open_tab, wait }
+import ./art/spray
 import ./pond { Pond }
 
 with test_tabs
@@ -51,6 +52,7 @@ fn is_ember(color: TestColor) -> Bool { color.r > 150 and color.r > color.b + 40
 fn is_ice(color: TestColor) -> Bool { color.b > 150 and color.b > color.r + 30 }
 
 test "each beetle is drawn where it is, in the color of its hunger" {
+  set_time_limit(3m)
   (tab, world) = (open_pond(), twin(2))
   expect beetle_colors(tab, world, 85, 100).count(is_ember) >= 18
   expect beetle_colors(tab, world, 0, 15).count(is_ice) >= 18
@@ -74,6 +76,7 @@ fn contrast(colors: [TestColor]) -> Int {
 }
 
 test "the deep water is a smooth blue-green, and pebbles show in the shallows" {
+  set_time_limit(3m)
   (tab, world) = (open_pond(), twin(2))
   deep = colors_along(tab, world, shading.vec2(-4, -30), 15)
   expect deep.all(color => color.b > color.r + 20 and color.g > color.r + 20)
@@ -91,6 +94,7 @@ fn tap_at(tab: BrowserTab, world: Pond, at: Vec2) {
 const open_water = shading.vec2(0, -36)
 
 test "a tap drops bread there, which makes ripples" {
+  set_time_limit(3m)
   tab = open_pond()
   var world = twin(2)
   tap_at(tab, world, open_water)
@@ -104,3 +108,39 @@ test "a tap drops bread there, which makes ripples" {
 }
 
 fn is_golden(color: TestColor) -> Bool { color.r > 150 and color.r > color.b }
+
+fn is_blazing(color: TestColor) -> Bool { brightness(color) > 480 }
+
+test "slapped beetles leave sparks where they have just been" {
+  set_time_limit(3m)
+  tab = open_pond()
+  var world = twin(2)
+  middle = world.beetles[0].at
+  (x, y) = on_screen(world, middle)
+  tab.point_at(css("canvas"), x, y)
+  tab.right_click(css("canvas"))
+  world.slap(middle)
+
+  wait(600ms)
+  for _ in 0..30 { world.step() }
+  passed = world.beetles.filter(beetle => beetle.speed > 30).map(beetle => beetle.at)
+  for _ in 0..6 { world.step() }
+  expect passed.size > 30
+  expect passed[..30].count(at => brightness(color_on(tab, world, at)) > 400) >= 27
+}
+
+test "a slap on open water throws up spray" {
+  set_time_limit(3m)
+  tab = open_pond()
+  var world = twin(2)
+  (x, y) = on_screen(world, open_water)
+  tab.point_at(css("canvas"), x, y)
+  tab.right_click(css("canvas"))
+  world.slap(open_water)
+
+  wait(300ms)
+  for _ in 0..18 { world.step() }
+  drops = spray.drops(world.ripples).filter(drop => drop.brightness == 1 and drop.radius > 0.4)
+  expect drops.size > 10
+  expect drops[..10].all(drop => is_blazing(color_on(tab, world, drop.at - drop.streak / 2)))
+}

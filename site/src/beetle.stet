@@ -73,7 +73,7 @@ fn Beetle.cruise(self, push: Vec2) -> (F32, F32) {
 
 fn Beetle.bolt(self, push: Vec2) -> (F32, F32) {
   away = (@nerves.threat * -1).rotate(direction(@whim(0.1)))
-  loops = clamp(@whim(1.1) * 9, -1, 1) * (6 + @quirk * 6)
+  loops = clamp(@whim(1.1) * 9, -1, 1) * (5 + @quirk * 6)
   free = mix(@angle_to(away) * 22, loops, @nerves.looping())
   (mix(free, @angle_to(push) * 9, smoothstep(3, 12, push.length())), @nerves.speed())
 }

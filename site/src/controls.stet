@@ -11,4 +11,6 @@ fn spot(event: PointerEvent) -> Vec2 {
   vec2(F32(event.x / max(event.width, 1.0)), F32(event.y / max(event.height, 1.0)))
 }
 
-pub fn press(event: PointerEvent) { @requests.push(:feed(spot(event))) }
+pub fn press(event: PointerEvent) {
+  @requests.push(if event.button == 2 { :slap(spot(event)) } else { :feed(spot(event)) })
+}

@@ -25,7 +25,7 @@ pub fn Nerves.is_bolting(self) -> Bool { @panic > 0 }
 pub fn Nerves.speed(self) -> F32 { mix(7, bolting_speed, @panic) }
 
 // A bolt begins with a straight dash, and then breaks into loops. This runs from 0 to 1 as it does.
-pub fn Nerves.looping(self) -> F32 { smoothstep(0.15, 0.45, @since_start) }
+pub fn Nerves.looping(self) -> F32 { smoothstep(0.2, 0.65, @since_start) }
 
 pub fn Nerves.notice(edit self, senses: Senses) {
   for tremor in senses.tremors {

@@ -2,13 +2,19 @@
 import browser
 import shading { Camera2d, Vec2, vec2 }
 import ./art/picture
+import ./art/trails { Trails }
 import ./pond { Pond, step_seconds }
 
 // A Vec2 here is a spot in the window, from (0, 0) to (1, 1).
-pub type Request = feed(Vec2)
+pub type Request = feed(Vec2) | slap(Vec2)
 
 // `unspent` is time that has passed, but isn't yet enough for a step.
-pub type World { pond: Pond, aspect: F32, unspent: F32 = step_seconds / 4 }
+pub type World {
+  pond: Pond,
+  aspect: F32,
+  trails: Trails = Trails(),
+  unspent: F32 = step_seconds / 4,
+}
 
 // `aspect` is the window's width over its height.
 pub fn World.new(seed: Int, aspect: F32) -> World { World { pond: Pond(seed, aspect), aspect } }
@@ -21,6 +27,7 @@ pub fn World.resize(edit self, aspect: F32) {
 pub fn World.obey(edit self, request: Request) {
   match request {
     :feed(spot) => @pond.drop_bread(@place_of(spot), 8)
+    :slap(spot) => @pond.slap(@place_of(spot))
   }
 }
 
@@ -41,4 +48,6 @@ fn World.camera(self) -> Camera2d {
   Camera2d { top_left: size * -0.5, size }
 }
 
-pub fn World.draw(self, canvas: HTMLCanvasElement) { picture.draw(canvas, @pond, @camera()) }
+pub fn World.draw(edit self, canvas: HTMLCanvasElement) {
+  picture.draw(canvas, @pond, @camera(), edit @trails)
+}

@@ -9,10 +9,12 @@ import ./beetles { Figure }
 import ./crumbs
 import ./glow
 import ./scene { Scene }
+import ./spray
+import ./trails { Trails }
 import ./water
 import ./waves
 
-pub fn draw(canvas: HTMLCanvasElement, pond: Pond, camera: Camera2d) {
+pub fn draw(canvas: HTMLCanvasElement, pond: Pond, camera: Camera2d, edit trails: Trails) {
   var frame = Frame.new(canvas)
   scene = Scene {
     camera,
@@ -21,12 +23,16 @@ pub fn draw(canvas: HTMLCanvasElement, pond: Pond, camera: Camera2d) {
     time: pond.seconds(),
   }
 
-  swimmers = gpu.Buffer.of(beetles.figures(pond))
+  figures = beetles.figures(pond)
+  swimmers = gpu.Buffer.of(figures)
+  streaks = trails.draw(edit frame, scene, figures)
   surface = waves.draw(edit frame, scene, pond.ripples, swimmers)
   depths = draw_depths(edit frame, scene, swimmers)
   whole = frame.render_to_texture(frame.width, frame.height, transparent, (edit pass) => {
     pass.camera = camera
-    pass.fill(pixel => water.color_at(pixel, scene, depths, surface))
+    pass.fill(
+      pixel => water.color_at(pixel, scene, depths, surface) + streaks.sample(pixel.uv).rgb()
+    )
     pass.draw_quads(
       gpu.Buffer.of(crumbs.morsels(pond)),
       :alpha,
@@ -38,6 +44,12 @@ pub fn draw(canvas: HTMLCanvasElement, pond: Pond, camera: Camera2d) {
       :alpha,
       beetle => beetle.quad(),
       (pixel, beetle) => beetle.color_at(pixel, scene),
+    )
+    pass.draw_quads(
+      gpu.Buffer.of(spray.drops(pond.ripples)),
+      :add,
+      drop => drop.quad(),
+      (pixel, drop) => drop.color_at(pixel, scene),
     )
   })
 

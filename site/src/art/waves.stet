@@ -13,11 +13,12 @@ const visible_wake: F32 = 11
 
 data Ring { origin: Vec2, radius: F32, train: F32, wavelength: F32, steepness: F32 }
 
+// Each kind of ripple has a wavelength and a steepness.
 table look(cause: Cause) -> (F32, F32) {
-  :wake   => (1.3, 0.07)
-  :food   => (1.7, 0.6)
+  :wake   => (1.3, 0.05)
+  :food   => (1.7, 0.5)
   :fin    => (2.6, 0.3)
-  :splash => (2.6, 1.1)
+  :splash => (3, 1.5)
 }
 
 fn ring(ripple: Ripple) -> Ring? {
@@ -29,7 +30,7 @@ fn ring(ripple: Ripple) -> Ring? {
     radius: ripple.radius,
     train: ripple.cause.train,
     wavelength,
-    steepness: steepness * ripple.power * (1 - ripple.radius / reach).powi(2),
+    steepness: steepness * ripple.power * (1 - ripple.radius / reach).pow(1.5),
   }
 }
 
