@@ -4,11 +4,13 @@ import random { Rng }
 import shading { Vec2, direction, vec2 }
 import ./appetite { Hunger }
 import ./beetle { Beetle }
+import ./fish { Fish }
 import ./food { Crumb }
 import ./larder { Larder, Value }
 import ./ripple { Ripple }
 import ./senses { Body }
 import ./shore { Shore }
+import ./tally { Tally, Zone }
 
 pub const steps_a_second = 60
 pub const step_seconds: F32 = 1.0 / 60.0
@@ -38,13 +40,20 @@ pub type Pond {
   pub readonly shore: Shore,
   pub readonly beetles: List<Beetle>,
   pub readonly larder: Larder,
+  pub readonly fish: Fish?,
+  pub readonly tally: Tally = Tally {},
   pub readonly crumbs: List<Crumb> = [],
   pub readonly ripples: List<Ripple> = [],
   pub readonly steps: Size = 0,
   rng: Rng,
 }
 
-pub fn Pond.new(seed: Int, aspect: F32, rafts: [Size] = [130, 100, 110, 80, 70]) -> Pond {
+pub fn Pond.new(
+  seed: Int,
+  aspect: F32,
+  rafts: [Size] = [130, 100, 110, 80, 70],
+  has_fish: Bool = true,
+) -> Pond {
   shore = Shore(aspect)
   var rng = random.new(seed), beetles = List<Beetle>()
   for raft, count in rafts {
@@ -58,10 +67,18 @@ pub fn Pond.new(seed: Int, aspect: F32, rafts: [Size] = [130, 100, 110, 80, 70])
   }
 
   reserves = List.filled_by(beetles.size, _ => Size(rng.between(5, 110)))
-  Pond { shore, beetles, larder: Larder(reserves), rng }
+  Pond {
+    shore,
+    beetles,
+    larder: Larder(reserves),
+    fish: if has_fish { Fish(shore) } else { none },
+    rng,
+  }
 }
 
 pub fn Pond.hunger(self, beetle: Size) -> Hunger { appetite.hunger_of(@larder.reserves[beetle]) }
+
+pub fn Pond.zone(self, beetle: Size) -> Zone { tally.zone_at(@beetles[beetle].place.depth()) }
 
 pub fn Pond.seconds(self) -> F32 { F32(@steps) * step_seconds }
 
@@ -74,6 +91,7 @@ pub fn Pond.step(edit self) {
   @think(bodies)
   @drop_midges(bodies)
   @feed(bodies)
+  @move_fish(bodies)
   @swim()
 }
 
@@ -99,8 +117,33 @@ fn Pond.swim(edit self) {
   }
 }
 
+// ## Danger
+
 pub fn Pond.slap(edit self, at: Vec2, power: F32 = 1) {
   @ripples.push(Ripple { cause: :splash, origin: at, power })
+  if edit @fish is some(pike) { pike.startle(at) }
+}
+
+fn Pond.move_fish(edit self, bodies: [Body]) {
+  var pike = @fish else return
+  strike = pike.hunt(step_seconds, bodies)
+  pike.swim(step_seconds, @seconds(), @shore, bodies)
+  pike.stir(step_seconds, edit @ripples)
+  @fish = pike
+
+  if strike is some(bite) {
+    @ripples.push(Ripple { cause: :splash, origin: bite.at, power: 0.7 })
+    if bite.victim is some(victim) { @lose(victim) }
+  }
+}
+
+// For each beetle that's taken, a starving newcomer sets out from the bank.
+fn Pond.lose(edit self, victim: Size) {
+  @tally.in_zone(@zone(victim)).taken += 1
+  @larder.forfeit(victim)
+  outward = @random_direction()
+  bank = outward / outward.max_abs_component() * @shore.half_size * 0.99
+  @beetles[victim] = Beetle(bank, outward * -1, 1, F32(@rng.float()))
 }
 
 // ## Food
@@ -136,7 +179,11 @@ fn Pond.feed(edit self, bodies: [Body]) {
   time = @seconds()
   for edit crumb in @crumbs {
     crumb.drift(time, step_seconds, edit @ripples)
-    if crumb.serve(bodies, edit @larder) is some(eater) { @beetles[eater].swallow() }
+    if crumb.serve(bodies, edit @larder) is some(eater) {
+      @beetles[eater].swallow()
+      @tally.in_zone(tally.zone_at(@beetles[eater].place.depth())).meals += 1
+    }
+
     if crumb.age >= food.steps_afloat { @larder.sink(crumb.id) }
   }
 

@@ -1,7 +1,7 @@
 import ./watching { distance_of, distances, mean, run_for, swirl }
 
 test "a raft holds together, and keeps swirling" {
-  var world = Pond(each(1, 2), 1.6, rafts: [80])
+  var world = Pond(each(1, 2), 1.6, rafts: [80], has_fish: false)
   for _ in 0..4 {
     run_for(edit world, 5)
     for k, distance in distances(world) {
@@ -14,14 +14,14 @@ test "a raft holds together, and keeps swirling" {
 }
 
 test "hungry beetles work outward, and full ones slip inward" {
-  var world = Pond(each(1, 2), 1.6, rafts: [80])
+  var world = Pond(each(1, 2), 1.6, rafts: [80], has_fish: false)
   run_for(edit world, 20)
   expect distance_of(world, 75, 100) > distance_of(world, 0, 40) * 1.5
 }
 
 test "each beetle goes out to the rim to feed, and back in to digest" {
   set_time_limit(120s)
-  var world = Pond(1, 1.6, rafts: [80])
+  var world = Pond(1, 1.6, rafts: [80], has_fish: false)
   var has_been_out = List.filled(80, false), has_come_back = List.filled(80, false)
   var meals = List<F32>(), everyone = List<F32>()
   for _ in 0..240 {
@@ -40,7 +40,7 @@ test "each beetle goes out to the rim to feed, and back in to digest" {
 }
 
 test "bread beside a raft is all found and eaten" {
-  var world = Pond(1, 1.6, rafts: [80])
+  var world = Pond(1, 1.6, rafts: [80], has_fish: false)
   run_for(edit world, 5)
   world.drop_bread(watching.center(world) + vec2(-20, 0), 6)
   run_for(edit world, 15)
@@ -58,7 +58,7 @@ test "bread that nobody finds sinks, and there's a limit to how much floats" {
 fn bolting(world: Pond) -> Int { world.beetles.count(beetle => beetle.nerves.is_bolting()) }
 
 test "a slap scatters a raft, which then calms down and regroups" {
-  var world = Pond(each(1, 2, 3), 1.6, rafts: [80])
+  var world = Pond(each(1, 2, 3), 1.6, rafts: [80], has_fish: false)
   run_for(edit world, 5)
   spread = mean(distances(world))
   expect bolting(world) == 0
@@ -77,7 +77,7 @@ test "a slap scatters a raft, which then calms down and regroups" {
 }
 
 test "a slap across the pond goes unnoticed" {
-  var world = Pond(1, 1.6, rafts: [80])
+  var world = Pond(1, 1.6, rafts: [80], has_fish: false)
   world.slap(vec2(70, 0))
   for _ in 0..3 {
     run_for(edit world, 1)
@@ -92,4 +92,37 @@ test "however much the water is slapped, the beetles stay on the pond" {
     run_for(edit world, 1)
     expect world.beetles.all(beetle => world.shore.has(beetle.at))
   }
+}
+
+test "the fish takes beetles from the rim, and newcomers keep up the numbers" {
+  set_time_limit(3m)
+  var world = Pond(each(1, 2), 1.6, rafts: [80])
+  run_for(edit world, 240)
+  (rim, middle) = (world.tally.rim, world.tally.middle)
+  expect rim.taken >= 3 and middle.taken == 0
+  expect rim.meals > middle.meals * 10
+  expect world.beetles.size == 80 and world.larder.lost > 0
+}
+
+fn run_until_stalked(edit world: Pond) {
+  while world.fish?.mode != :stalking { world.step() }
+}
+
+test "beetles feel the fish coming before it strikes" {
+  var world = Pond(1, 1.6, rafts: [80])
+  run_until_stalked(edit world)
+  expect world.beetles.all(beetle => beetle.nerves.fear() == 0)
+  while world.fish?.mode == :stalking { world.step() }
+  expect world.fish?.mode == :lunging and bolting(world) == 0
+  expect world.beetles.count(beetle => beetle.nerves.fear() > 10) >= 3
+}
+
+test "a slap near the fish calls off its hunt, and a far one doesn't" {
+  var world = Pond(1, 1.6, rafts: [80])
+  run_until_stalked(edit world)
+  snout = world.fish?.at else panic("there's a fish")
+  world.slap(snout + vec2(40, 0))
+  expect world.fish?.mode == :stalking
+  world.slap(snout + vec2(10, 0))
+  expect world.fish?.mode == :diving
 }

@@ -7,7 +7,7 @@ import shading { Vec2 }
 pub table Cause | speed: F32 | reach: F32 | train: F32 {
   wake          | 10         | 17         | 4
   food          | 7          | 14         | 4
-  fin           | 12         | 15         | 4
+  fin           | 18         | 24         | 4
   splash        | 30         | 34         | 7
 }
 

@@ -40,6 +40,9 @@ fn Trails.extend_to(edit self, figures: [Figure]) -> List<Stroke> {
   var strokes = List<Stroke>()
   for k, from in replace(edit @ends, figures.map(figure => figure.at)) {
     figure = figures[k]
+
+    // No beetle swims this far in a frame, so it's a newcomer in the place of one that was taken.
+    if (figure.at - from).length() > 8 { continue }
     heat = smoothstep(12, 38, figure.speed)
     color = figure.color * (0.26 + heat * 2.2) + spark * (heat * heat)
     strokes.push(Stroke { from, to: figure.at, color })

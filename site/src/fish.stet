@@ -1,0 +1,101 @@
+// A pike. It prowls the deep water, rises toward the nearest beetle, and strikes. It always comes
+// from open water, so the beetle that it meets first is at a rim.
+import math
+import shading { Vec2, clamp, direction, mix, vec2 }
+import ./ripple { Ripple }
+import ./senses { Body }
+import ./shore { Shore }
+
+const rest_seconds: F32 = 20
+const stalking_distance: F32 = 17
+const lunging_distance: F32 = 7
+const bite_radius: F32 = 1.7
+const seconds_between_ripples: F32 = 0.45
+
+// `depth` is 1 at the bottom and 0 at the surface. `agility` is in radians a second.
+pub table Mode | speed: F32 | depth: F32 | agility: F32 {
+  prowling     | 7          | 0.8        | 0.45
+  stalking     | 6          | 0.2        | 0.9
+  lunging      | 55         | 0          | 4
+  diving       | 22         | 1          | 1.3
+}
+
+// `at` is the tip of its snout, and `stroke` is the angle that its tail has reached in its beat.
+pub type Fish {
+  pub readonly at: Vec2,
+  pub readonly heading: Vec2,
+  pub readonly mode: Mode = :prowling,
+  pub readonly depth: F32 = 0.8,
+  pub readonly speed: F32 = 7,
+  pub readonly turning: F32 = 0,
+  pub readonly stroke: F32 = 0,
+  in_mode: F32 = rest_seconds / 2,
+  since_ripple: F32 = 0,
+}
+
+// `victim` is none if the beetles got away.
+pub data Strike { at: Vec2, victim: Size? }
+
+pub fn Fish.new(shore: Shore) -> Fish {
+  Fish { at: shore.half_size * vec2(-0.42, 0.02), heading: direction(0.3) }
+}
+
+// A fish that's slapped at gives up its hunt.
+pub fn Fish.startle(edit self, slap: Vec2) {
+  if (slap - @at).length() < 28 and @mode != :diving { @begin(:diving) }
+}
+
+fn Fish.begin(edit self, mode: Mode) { (@mode, @in_mode) = (mode, 0) }
+
+pub fn Fish.hunt(edit self, seconds: F32, bodies: [Body]) -> Strike? {
+  @in_mode += seconds
+  prey = try @nearest(bodies)
+  offset = bodies[prey].at - @at
+  (gap, is_ahead) = (offset.length(), offset.normalize_or_zero().dot(@heading) > 0.6)
+  match @mode {
+    :prowling if @in_mode > rest_seconds and gap > stalking_distance * 0.6 => @begin(:stalking)
+    :stalking if gap < lunging_distance and is_ahead and @depth < 0.33 => @begin(:lunging)
+    :stalking if @in_mode > 20 => @begin(:diving)
+    :lunging if gap < bite_radius or @in_mode > 0.24 => {
+      @begin(:diving)
+      return Strike { at: @at, victim: if gap < bite_radius { prey } else { none } }
+    }
+    :diving if @in_mode > 1.5 => @begin(:prowling)
+    else => {}
+  }
+
+  none
+}
+
+fn Fish.nearest(self, bodies: [Body]) -> Size? {
+  var best: Size? = none, least = F32.infinity()
+  for k, body in bodies {
+    square = (body.at - @at).length_squared()
+    if square < least { (best, least) = (k, square) }
+  }
+
+  best
+}
+
+pub fn Fish.swim(edit self, seconds: F32, time: F32, shore: Shore, bodies: [Body]) {
+  var goal = shore.half_size * vec2((time * 0.11).sin(), (time * 0.17 + 1).sin()) * 0.8
+  if @mode is :stalking | :lunging and @nearest(bodies) is some(prey) { goal = bodies[prey].at }
+
+  turn = @heading.cross(goal - @at).atan2(@heading.dot(goal - @at))
+  eagerness = seconds * (if @mode == :lunging { 14 } else { 2 })
+  @turning = mix(@turning, clamp(turn * 2, -1, 1) * @mode.agility, eagerness)
+  @speed = mix(@speed, @mode.speed, eagerness)
+  @depth = mix(@depth, @mode.depth, eagerness / 2)
+  @heading = @heading.rotate(direction(@turning * seconds)).normalize_or_zero()
+  @at += @heading * (@speed * seconds)
+  @stroke = (@stroke + seconds * (1.5 + @speed * 0.35)) % math.tau
+}
+
+// Near the surface it can't help making waves, which are all the warning that the beetles get.
+pub fn Fish.stir(edit self, seconds: F32, edit ripples: List<Ripple>) {
+  @since_ripple += seconds
+  if @depth < 0.65 and @since_ripple > seconds_between_ripples {
+    @since_ripple = 0
+    ripples.push(Ripple { cause: :fin, origin: @at, power: 1 - @depth })
+  }
+}

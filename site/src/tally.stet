@@ -1,0 +1,20 @@
+// The score of the bargain: who has been fed, and who has been eaten, at the rim and in the middle.
+import ./appetite { Depth }
+
+pub type Zone = rim | middle
+
+// This splits a raft about in half.
+pub fn zone_at(depth: Depth) -> Zone {
+  if depth < 60 { :rim } else { :middle }
+}
+
+pub data Score { meals: Size = 0, taken: Size = 0 }
+
+pub data Tally { rim: Score = Score {}, middle: Score = Score {} }
+
+pub fn Tally.in_zone(self, zone: Zone) -> edit Score {
+  match zone {
+    :rim => @rim
+    :middle => @middle
+  }
+}
