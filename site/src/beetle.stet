@@ -4,6 +4,7 @@ import ./appetite { Hunger }
 import ./nerves { Nerves }
 import ./place { Place }
 import ./senses { Body, Senses }
+import ./spacing { Spacing }
 import ./steering { Mood }
 
 // `quirk` runs from 0 to 1, and keeps beetles from all wandering alike.
@@ -17,6 +18,7 @@ pub type Beetle {
   pub readonly since_meal: F32 = 99,
   spin: F32,
   scent: Vec2 = Vec2.zero(),
+  spacing: Spacing = Spacing(),
   wish: Vec2 = Vec2.zero(),
   age: F32 = 0,
 }
@@ -31,12 +33,13 @@ pub fn Beetle.think(edit self, senses: Senses, hunger: Hunger) {
   @place.reckon(senses)
   @nerves.notice(senses)
   @follow_scent(senses)
+  @spacing.listen(senses)
   if not @nerves.is_bolting() {
     @spin = clamp(@spin + steering.flow_round(senses, @place) * 0.02, -1, 1)
   }
 
   mood = Mood { hunger, fear: @nerves.fear(), spin: @spin, scent: @scent }
-  @wish = steering.wish(senses, @place, mood) - @nerves.threat * 6
+  @wish = steering.wish(senses, @place, mood) - @nerves.threat * 6 + @spacing.drift()
 }
 
 fn Beetle.follow_scent(edit self, senses: Senses) {

@@ -32,7 +32,7 @@ pub fn Nerves.notice(edit self, senses: Senses) {
     match tremor.cause {
       :splash => @startle(min(tremor.strength * 1.5, 1), tremor.toward)
       :fin => @worry(tremor.strength, tremor.toward)
-      :wake | :food => {}
+      :wake | :murmur | :food => {}
     }
   }
 

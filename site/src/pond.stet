@@ -18,6 +18,7 @@ pub const step_seconds: F32 = 1.0 / 60.0
 // Each beetle does these things once in so many steps. They take turns, which evens out the work.
 const steps_between_thoughts = 5
 const steps_between_wakes = 90
+const steps_between_murmurs = 720
 const steps_between_digesting = 80
 
 // Each beetle's share of the midges. It's a little more than a beetle burns, since some sink.
@@ -111,9 +112,9 @@ fn Pond.swim(edit self) {
   for k in 0..@beetles.size {
     @beetles[k].swim(step_seconds, @shore.push(@beetles[k].at))
     if @is_turn_of(k, steps_between_digesting) { @larder.digest(k) }
-    if @is_turn_of(k, steps_between_wakes) {
-      @ripples.push(Ripple { cause: :wake, origin: @beetles[k].at })
-    }
+    origin = @beetles[k].at
+    if @is_turn_of(k, steps_between_wakes) { @ripples.push(Ripple { cause: :wake, origin }) }
+    if @is_turn_of(k, steps_between_murmurs) { @ripples.push(Ripple { cause: :murmur, origin }) }
   }
 }
 

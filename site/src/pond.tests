@@ -126,3 +126,14 @@ test "a slap near the fish calls off its hunt, and a far one doesn't" {
   world.slap(snout + vec2(10, 0))
   expect world.fish?.mode == :diving
 }
+
+test "the rafts stay apart, and are neither all starving nor all full, some minutes on" {
+  set_time_limit(5m)
+  var world = Pond(1, 1.6)
+  run_for(edit world, 240)
+  sizes = watching.rafts(world)
+  expect sizes[0] < 200 and sizes.count(size => size >= 40) >= 4
+
+  hungers = List.filled_by(world.beetles.size, k => world.hunger(k))
+  expect hungers.count(hunger => hunger < 30) > 80 and hungers.count(hunger => hunger > 70) > 80
+}

@@ -3,9 +3,11 @@
 import shading { Vec2 }
 
 // A ripple is a ring that spreads at `speed` until it has gone `reach`. Behind its front comes a
-// train of waves, which is `train` wide.
+// train of waves, which is `train` wide. A murmur is the long, low part of a wake, which carries
+// from one raft to the next.
 pub table Cause | speed: F32 | reach: F32 | train: F32 {
   wake          | 10         | 17         | 4
+  murmur        | 16         | 50         | 3
   food          | 7          | 14         | 4
   fin           | 18         | 24         | 4
   splash        | 30         | 34         | 7

@@ -16,6 +16,7 @@ data Ring { origin: Vec2, radius: F32, train: F32, wavelength: F32, steepness: F
 // Each kind of ripple has a wavelength and a steepness.
 table look(cause: Cause) -> (F32, F32) {
   :wake   => (1.3, 0.05)
+  :murmur => (0, 0)
   :food   => (1.7, 0.5)
   :fin    => (2.6, 0.3)
   :splash => (3, 1.5)
@@ -24,7 +25,7 @@ table look(cause: Cause) -> (F32, F32) {
 fn ring(ripple: Ripple) -> Ring? {
   (wavelength, steepness) = look(ripple.cause)
   reach = if ripple.cause == :wake { visible_wake } else { ripple.cause.reach }
-  if ripple.radius >= reach { return none }
+  if ripple.radius >= reach or steepness == 0 { return none }
   Ring {
     origin: ripple.origin,
     radius: ripple.radius,
