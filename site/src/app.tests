@@ -144,3 +144,26 @@ test "a slap on open water throws up spray" {
   expect drops.size > 10
   expect drops[..10].all(drop => is_blazing(color_on(tab, world, drop.at - drop.streak / 2)))
 }
+
+test "the pike is a dark shape behind its snout" {
+  set_time_limit(3m)
+  (tab, world) = (open_pond(), twin(2))
+  pike = world.fish else panic("there's a fish")
+  back = pike.at - pike.heading * 10
+  beside = back + pike.heading.perpendicular() * 9
+  expect brightness(color_on(tab, world, back)) < brightness(color_on(tab, world, beside)) - 25
+}
+
+test "the lilies have green leaves, and flowers with golden hearts" {
+  set_time_limit(3m)
+  (tab, world) = (open_pond(), twin(2))
+  pads = world.shore.pads.filter(pad => world.shore.has(pad.at * 1.03))
+  expect pads.count(pad => pad.has_flower) >= 2 and pads.size > 15
+  for pad in pads {
+    color = color_on(tab, world, pad.at + shading.vec2(0.1, -0.1) * pad.radius)
+    if pad.has_flower { expect is_golden(color) }
+  }
+
+  leaves = pads.filter(pad => not pad.has_flower)[..10].map(pad => color_on(tab, world, pad.at))
+  expect leaves.count(color => color.g > color.b + 15 and color.g > color.r) >= 8
+}

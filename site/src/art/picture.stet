@@ -8,6 +8,8 @@ import ./bed
 import ./beetles { Figure }
 import ./crumbs
 import ./glow
+import ./lilies
+import ./pike { Pike }
 import ./scene { Scene }
 import ./spray
 import ./trails { Trails }
@@ -24,10 +26,11 @@ pub fn draw(canvas: HTMLCanvasElement, pond: Pond, camera: Camera2d, edit trails
   }
 
   figures = beetles.figures(pond)
+  pads = gpu.Buffer.of(pond.shore.pads)
   swimmers = gpu.Buffer.of(figures)
   streaks = trails.draw(edit frame, scene, figures)
   surface = waves.draw(edit frame, scene, pond.ripples, swimmers)
-  depths = draw_depths(edit frame, scene, swimmers)
+  depths = draw_depths(edit frame, scene, pond, swimmers)
   whole = frame.render_to_texture(frame.width, frame.height, transparent, (edit pass) => {
     pass.camera = camera
     pass.fill(
@@ -46,6 +49,15 @@ pub fn draw(canvas: HTMLCanvasElement, pond: Pond, camera: Camera2d, edit trails
       (pixel, beetle) => beetle.color_at(pixel, scene),
     )
     pass.draw_quads(
+      pads,
+      :premultiplied,
+      pad => lilies.quad(pad),
+      (pixel, pad) => {
+        at = pixel.position_2d()
+        lilies.color_at(pad, at, surface.sample(scene.uv_of(at)).rg(), scene)
+      },
+    )
+    pass.draw_quads(
       gpu.Buffer.of(spray.drops(pond.ripples)),
       :add,
       drop => drop.quad(),
@@ -57,7 +69,12 @@ pub fn draw(canvas: HTMLCanvasElement, pond: Pond, camera: Camera2d, edit trails
 }
 
 // What's under the water is drawn at half size, which is quicker, and blurs it as the water would.
-fn draw_depths(edit frame: Frame, scene: Scene, swimmers: gpu.Buffer<Figure>) -> Texture {
+fn draw_depths(
+  edit frame: Frame,
+  scene: Scene,
+  pond: Pond,
+  swimmers: gpu.Buffer<Figure>,
+) -> Texture {
   frame.render_to_texture(
     frame.width.ceil_div(2),
     frame.height.ceil_div(2),
@@ -71,6 +88,20 @@ fn draw_depths(edit frame: Frame, scene: Scene, swimmers: gpu.Buffer<Figure>) ->
         beetle => bed.shadow_quad(beetle, scene),
         (pixel, _) => bed.shadow_tint(pixel.uv).opaque(),
       )
+      pass.draw_quads(
+        gpu.Buffer.of(pond.shore.pads),
+        :multiply,
+        pad => lilies.shadow_quad(pad, scene),
+        (pixel, _) => lilies.shadow_tint(pixel.uv).opaque(),
+      )
+      if pond.fish is some(fish) {
+        pass.draw_quads(
+          gpu.Buffer.of([Pike.of(fish)]),
+          :alpha,
+          hunter => hunter.quad(),
+          (pixel, hunter) => hunter.color_at(pixel.position_2d(), scene),
+        )
+      }
     },
   )
 }

@@ -12,6 +12,9 @@ pub data Scene {
   sky: Rgb = rgb(0.2, 0.35, 0.45),
 }
 
+// Where a place on the pond is in the picture, from (0, 0) to (1, 1).
+pub fn Scene.uv_of(self, at: Vec2) -> Vec2 { (at - @camera.top_left) / @camera.size }
+
 // How much of a pixel a shape covers, given how far outside the shape the pixel's center is.
 pub fn Scene.coverage(self, outside: F32) -> F32 { saturate(0.5 - outside / @pixel) }
 
