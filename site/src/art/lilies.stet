@@ -55,13 +55,13 @@ fn leaf_color(pad: Pad, local: Vec2, angle: F32, outside: F32) -> Rgb {
   )
 }
 
-// Three rings of pointed petals, each over the last, and then the stamens.
+// Three rings of pointed petals, each over the last, and then the stamens. They close at night.
 fn add_flower(under: Rgba, local: Vec2, pad: Pad, scene: Scene) -> Rgba {
   (distance, angle) = (local.length(), local.y.atan2(local.x))
   light = scene.sunlight * 0.5 + scene.sky * 0.8 + 0.06
   var color = under
   for ring in 0..3 {
-    size = 0.82 - F32(ring) * 0.19
+    size = (0.82 - F32(ring) * 0.19) * (1 - scene.night * 0.45)
     off_center = abs(fract(angle / tau * F32(11 - ring * 2) + F32(ring) * 0.4 + pad.luck) - 0.5) * 2
     outside = distance - size * (1 - off_center * 0.25 - off_center * off_center * 0.2)
     petal =
@@ -70,6 +70,7 @@ fn add_flower(under: Rgba, local: Vec2, pad: Pad, scene: Scene) -> Rgba {
     color = shaded.mix((petal * light).opaque(), scene.coverage(outside * pad.radius))
   }
 
-  heart = scene.coverage((distance - 0.15 - sin(angle * 17) * 0.02) * pad.radius)
+  heart =
+    scene.coverage((distance - 0.15 + scene.night * 0.2 - sin(angle * 17) * 0.02) * pad.radius)
   color.mix((stamens * light * (0.55 + distance * 3)).opaque(), heart)
 }

@@ -18,12 +18,7 @@ import ./waves
 
 pub fn draw(canvas: HTMLCanvasElement, pond: Pond, camera: Camera2d, edit trails: Trails) {
   var frame = Frame.new(canvas)
-  scene = Scene {
-    camera,
-    pond_half_size: pond.shore.half_size,
-    pixel: camera.size.y / F32(frame.height),
-    time: pond.seconds(),
-  }
+  scene = Scene(pond, camera, frame.height)
 
   figures = beetles.figures(pond)
   pads = gpu.Buffer.of(pond.shore.pads)

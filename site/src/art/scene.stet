@@ -1,5 +1,7 @@
 // What every shader needs to know about the moment that it's drawing.
-import shading { Camera2d, Rgb, Vec2, Vec3, noise, rgb, saturate, smoothstep, vec2, vec3 }
+import shading { Camera2d, Rgb, Vec2, Vec3, noise, saturate, smoothstep, vec2, vec3 }
+import ../pond { Pond }
+import ./daylight { Daylight }
 
 // `pixel` is the width of one pixel on the pond. `sun` points from the water toward the light.
 pub data Scene {
@@ -7,9 +9,25 @@ pub data Scene {
   pond_half_size: Vec2,
   pixel: F32,
   time: F32,
-  sun: Vec3 = vec3(0.5, -0.5, 0.707),
-  sunlight: Rgb = rgb(1.3, 1.1, 0.8),
-  sky: Rgb = rgb(0.2, 0.35, 0.45),
+  sun: Vec3,
+  sunlight: Rgb,
+  sky: Rgb,
+  night: F32,
+}
+
+// `rows` is the picture's height in pixels.
+pub fn Scene.new(pond: Pond, camera: Camera2d, rows: Size) -> Scene {
+  light = Daylight.at(pond.seconds())
+  Scene {
+    camera,
+    pond_half_size: pond.shore.half_size,
+    pixel: camera.size.y / F32(rows),
+    time: pond.seconds(),
+    sun: light.toward,
+    sunlight: light.direct,
+    sky: light.sky,
+    night: light.night,
+  }
 }
 
 // Where a place on the pond is in the picture, from (0, 0) to (1, 1).

@@ -1,6 +1,6 @@
 // The surface, which bends the view of the bottom and mirrors the sky.
 import graphics { Fragment, Texture }
-import shading { Rgb, Vec2, Vec3, noise, saturate, smoothstep, vec2 }
+import shading { Rgb, Vec2, Vec3, direction, noise, rgb, saturate, smoothstep, vec2 }
 import ./scene { Scene }
 
 pub fn color_at(pixel: Fragment, scene: Scene, depths: Texture, waves: Texture) -> Rgb {
@@ -16,7 +16,7 @@ pub fn color_at(pixel: Fragment, scene: Scene, depths: Texture, waves: Texture) 
   tilt = saturate(-slope.dot(scene.sun.xy()))
   below
     + reflection(at + slope * 26, scene)
-    + (scene.sky + scene.sunlight * 0.25) * (tilt * 0.3 + slope.length_squared() * 0.2)
+    + (scene.sky + scene.sunlight * (0.25 + scene.night * 0.8)) * (tilt * 0.3 + slope.length_squared() * 0.2)
     + scene.glint_on(normal, 260) * (0.2 + scene.sunshine(at) * 0.7)
 }
 
@@ -30,5 +30,17 @@ fn reflection(at: Vec2, scene: Scene) -> Rgb {
   blown = at * 0.016 + vec2(0.012, 0.004) * scene.time
   cloud =
     smoothstep(0.45, 0.9, noise(blown) * 0.6 + noise(blown * 2.7) * 0.28 + noise(blown * 7) * 0.12)
-  scene.sky * 0.012 + (scene.sky + scene.sunlight * 0.06) * (cloud * 0.07)
+  scene.sky * 0.012
+    + (scene.sky + scene.sunlight * 0.12) * (cloud * 0.07)
+    + night_sky(at, scene) * (scene.night.powi(3) * (1 - cloud * 0.7))
+}
+
+// The moon and the stars, which shiver as each ripple crosses them.
+fn night_sky(at: Vec2, scene: Scene) -> Rgb {
+  from_moon = at - scene.sun.xy() * scene.pond_half_size * 0.75
+  distance = from_moon.length()
+  moon = smoothstep(6.3, 5.7, distance) * (1.05 - noise(from_moon * 0.3 + 5) * 0.4 - noise(from_moon * 0.9) * 0.2)
+  halo = 0.07 / (1 + distance * distance * 0.006)
+  stars = smoothstep(0.9, 1, noise(at.rotate(direction(0.6)) * 0.9) * noise(at * 0.83 + 50) * 1.1)
+  rgb(1, 0.97, 0.85) * (moon + stars * 0.35) + rgb(0.25, 0.55, 1.1) * halo
 }
