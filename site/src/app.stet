@@ -3,6 +3,7 @@ import browser
 import gpu
 import graphics
 import ./controls
+import ./toolbar { Toolbar }
 import ./world { World }
 
 const seed = 1
@@ -42,20 +43,28 @@ task play {
 
     world.resize(fit(canvas))
     for request in controls.take_requests() { world.obey(request) }
-    world.advance(seconds)
-    world.draw(canvas)
+    world.advance(seconds, controls.pace())
+    world.draw(canvas, controls.shows_hunger)
   }
 }
 
 view Page() {
-  <main>
+  <main class="dark" on.keydown={toolbar.press_key(event)}>
     <canvas
       role="img"
       aria-label="Rafts of whirligig beetles, swirling on a pond"
       on.mount={@screen = element}
       on.pointerdown={controls.press(event)}
+      on.pointermove={controls.move(event)}
+      on.pointerup={controls.lift(event)}
+      on.pointercancel={controls.cancel(event)}
+      on.wheel={controls.wheel(event)}
       on.contextmenu={event.prevent_default()}
     ></canvas>
-    if @has_gpu == false { <p>"This page needs WebGPU."</p> }
+    if @has_gpu == false {
+      <p class="notice">"This page needs WebGPU."</p>
+    } else {
+      <Toolbar/>
+    }
   </main>
 }

@@ -1,5 +1,5 @@
 import shading { Vec2 }
-import test_tabs { BrowserTab, TestColor, css, open_blank_tab, open_tab, wait }
+import test_tabs { BrowserTab, TestColor, becomes_true, css, open_blank_tab, open_tab, wait }
 import ./art/spray
 import ./pond { Pond }
 
@@ -111,7 +111,7 @@ fn is_golden(color: TestColor) -> Bool { color.r > 150 and color.r > color.b }
 
 fn is_blazing(color: TestColor) -> Bool { brightness(color) > 480 }
 
-test "slapped beetles leave sparks where they have just been" {
+test "after a right click, the beetles leave sparks where they have just been" {
   set_time_limit(3m)
   tab = open_pond()
   var world = twin(2)
@@ -133,9 +133,8 @@ test "a slap on open water throws up spray" {
   set_time_limit(3m)
   tab = open_pond()
   var world = twin(2)
-  (x, y) = on_screen(world, open_water)
-  tab.point_at(css("canvas"), x, y)
-  tab.right_click(css("canvas"))
+  tab.click("Slap")
+  tap_at(tab, world, open_water)
   world.slap(open_water)
 
   wait(300ms)
@@ -166,4 +165,71 @@ test "the lilies have green leaves, and flowers with golden hearts" {
 
   leaves = pads.filter(pad => not pad.has_flower)[..10].map(pad => color_on(tab, world, pad.at))
   expect leaves.count(color => color.g > color.b + 15 and color.g > color.r) >= 8
+}
+
+test "with the colors off, no beetle shows its hunger" {
+  set_time_limit(3m)
+  tab = open_pond()
+  tab.click("Color by hunger")
+  wait(100ms)
+  colors = beetle_colors(tab, twin(3), 85, 100)
+  expect colors.size == 20 and colors.count(is_ember) == 0
+}
+
+test "pausing holds the beetles still, and fast forward runs three times as fast" {
+  set_time_limit(3m)
+  tab = open_pond()
+  tab.set_gpu_drawing(false)
+  tab.click("Pause")
+  wait(1s)
+  tab.set_gpu_drawing(true)
+  wait(100ms)
+  expect beetle_colors(tab, twin(2), 85, 100).count(is_ember) >= 18
+
+  // A frame never takes more than six steps, so fast forward needs more frames.
+  tab.set_gpu_drawing(false)
+  tab.set_frame_rate(30)
+  wait(100ms)
+  tab.press("f")
+  tab.press("p")
+  wait(300ms)
+  tab.press("p")
+  tab.set_gpu_drawing(true)
+  wait(40ms)
+  expect beetle_colors(tab, twin(11), 85, 100).count(is_ember) >= 18
+}
+
+test "zooming in spreads the beetles out from the middle of the window" {
+  set_time_limit(3m)
+  (tab, world) = (open_pond(), twin(2))
+  tab.click("Pause")
+  tab.press("i")
+  tab.press("i")
+  wait(100ms)
+  starving = List.filled_by(130, k => k).filter(k => world.hunger(k) >= 85)
+  expect starving.size > 5
+  expect starving.all(k => is_ember(color_on(tab, world, world.beetles[k].at * 2.25)))
+}
+
+test "the pond carries on from where it was when the GPU comes back" {
+  set_time_limit(3m)
+  tab = open_pond()
+  tab.click("Pause")
+  tab.set_gpu_drawing(false)
+  tab.lose_gpu(missing_for: 3s)
+  expect becomes_true(3s, () => tab.is_visible("This page needs WebGPU."))
+  expect becomes_true(5s, () => tab.is_visible("Pause"))
+  tab.set_gpu_drawing(true)
+  wait(200ms)
+  expect beetle_colors(tab, twin(2), 85, 100).count(is_ember) >= 18
+}
+
+test "the help opens by its key, and closes again" {
+  set_time_limit(3m)
+  tab = open_pond()
+  tab.set_gpu_drawing(false)
+  tab.press("?")
+  expect tab.has_text(css("dialog"), "a full one slips back in")
+  tab.click("Back to the pond")
+  expect tab.count(css("dialog")) == 0
 }

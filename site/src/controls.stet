@@ -1,16 +1,88 @@
-// What the viewer has asked for. Handlers leave requests here, and the next frame takes them.
+// What the viewer has chosen and asked for. Handlers leave requests here for the next frame to
+// take.
 import shading { Vec2, vec2 }
+import extra/gestures { Motion }
 import ./world { Request }
 
+pub table Tool | label: Str | hint: Str {
+  crumbs       | "Crumbs"   | "Tap the water to drop crumbs, or drag to sprinkle them."
+  slap         | "Slap"     | "Tap to slap the water, or drag to stir it."
+}
+
+// A drag acts again each time that it has gone this many pixels.
+const drag_spacing = 26.0
+const fast_pace: F32 = 3
+
+pub var tool = Tool.crumbs
+pub var shows_hunger = true
+pub var is_paused = false
+pub var is_fast = false
+
 var requests: List<Request> = []
+var pointers = gestures.Pointers.new()
+var dragged = 0.0
+
+// How many of the pond's seconds pass in one of ours.
+pub fn pace() -> F32 {
+  if @is_paused { 0 } else if @is_fast { fast_pace } else { 1 }
+}
 
 pub fn take_requests() -> List<Request> { replace(edit @requests, []) }
 
-// The pointer's place, from (0, 0) at the top left of the window to (1, 1).
-fn spot(event: PointerEvent) -> Vec2 {
-  vec2(F32(event.x / max(event.width, 1.0)), F32(event.y / max(event.height, 1.0)))
-}
+pub fn choose(chosen: Tool) { @tool = chosen }
+pub fn toggle_hunger() { @shows_hunger = not @shows_hunger }
+pub fn toggle_pause() { @is_paused = not @is_paused }
+pub fn toggle_fast() { @is_fast = not @is_fast }
+
+// ## The pointer
 
 pub fn press(event: PointerEvent) {
-  @requests.push(if event.button == 2 { :slap(spot(event)) } else { :feed(spot(event)) })
+  if event.button == 2 { return touch_water(:slap(spot(event.x, event.y, event))) }
+  @pointers.press(event)
+}
+
+pub fn move(event: PointerEvent) {
+  motion = @pointers.move(event) else return
+  if motion.pointer_count > 1 { return look(motion, event) }
+
+  @dragged += motion.dx.hypot(motion.dy)
+  if @dragged < drag_spacing { return }
+  @dragged = 0.0
+  at = spot(event.x, event.y, event)
+  touch_water(if @tool == :crumbs { :sprinkle(at) } else { :stir(at) })
+}
+
+pub fn lift(event: PointerEvent) {
+  if @pointers.lift(event) { use_tool(spot(event.x, event.y, event)) }
+}
+
+pub fn cancel(event: PointerEvent) { @pointers.cancel(event) }
+
+pub fn wheel(event: PointerEvent) {
+  event.prevent_default()
+  look(gestures.wheel(event, always_zooms: true), event)
+}
+
+pub fn use_tool(at: Vec2) {
+  match @tool {
+    :crumbs => touch_water(:feed(at))
+    :slap => touch_water(:slap(at))
+  }
+}
+
+pub fn zoom(scale: F32) { @requests.push(:look(vec2(0.5, 0.5), vec2(0.5, 0.5), scale)) }
+
+// Nothing would come of touching a paused pond, so that starts it again.
+fn touch_water(request: Request) {
+  @is_paused = false
+  @requests.push(request)
+}
+
+fn look(motion: Motion, event: PointerEvent) {
+  from = spot(motion.x - motion.dx, motion.y - motion.dy, event)
+  @requests.push(:look(from, spot(motion.x, motion.y, event), F32(motion.scale)))
+}
+
+fn spot(x: F64, y: F64, event: PointerEvent) -> Vec2 {
+  vec2(F32(x / max(event.width, 1.0)), F32(y / max(event.height, 1.0)))
 }

@@ -10,6 +10,7 @@ import ./scene { Scene, distance_to_line }
 const full_color = srgb(0x22c8f0)
 const peckish_color = srgb(0xf0e6a0)
 const starving_color = srgb(0xff4a1a)
+const natural_color = srgb(0x55636e)
 const chitin = srgb(0x0c1014)
 
 pub data Figure { at: Vec2, heading: Vec2, speed: F32, size: F32, color: Rgb, phase: F32 }
@@ -22,15 +23,16 @@ pub fn hunger_color(hunger: Hunger) -> Rgb {
 }
 
 // A beetle flashes as it swallows a crumb.
-pub fn figures(pond: Pond) -> List<Figure> {
+pub fn figures(pond: Pond, shows_hunger: Bool) -> List<Figure> {
   List.filled_by(pond.beetles.size, k => {
     beetle = pond.beetles[k]
+    shell = if shows_hunger { hunger_color(pond.hunger(k)) } else { natural_color }
     Figure {
       at: beetle.at,
       heading: beetle.heading,
       speed: beetle.speed,
       size: 0.9 + beetle.quirk * 0.22,
-      color: hunger_color(pond.hunger(k)) + white * (exp(beetle.since_meal * -3) * 2.5),
+      color: shell + white * (exp(beetle.since_meal * -3) * 2.5),
       phase: beetle.quirk * 90,
     }
   })

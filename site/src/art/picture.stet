@@ -16,11 +16,17 @@ import ./trails { Trails }
 import ./water
 import ./waves
 
-pub fn draw(canvas: HTMLCanvasElement, pond: Pond, camera: Camera2d, edit trails: Trails) {
+pub fn draw(
+  canvas: HTMLCanvasElement,
+  pond: Pond,
+  camera: Camera2d,
+  shows_hunger: Bool,
+  edit trails: Trails,
+) {
   var frame = Frame.new(canvas)
   scene = Scene(pond, camera, frame.height)
 
-  figures = beetles.figures(pond)
+  figures = beetles.figures(pond, shows_hunger)
   pads = gpu.Buffer.of(pond.shore.pads)
   swimmers = gpu.Buffer.of(figures)
   streaks = trails.draw(edit frame, scene, figures)

@@ -16,7 +16,9 @@ pub fn color_at(pixel: Fragment, scene: Scene, depths: Texture, waves: Texture) 
   tilt = saturate(-slope.dot(scene.sun.xy()))
   below
     + reflection(at + slope * 26, scene)
-    + (scene.sky + scene.sunlight * (0.25 + scene.night * 0.8)) * (tilt * 0.3 + slope.length_squared() * 0.2)
+    + (scene.sky + scene.sunlight * (0.25 + scene.night * 0.8)) * (
+      tilt * 0.3 + slope.length_squared() * 0.2
+    )
     + scene.glint_on(normal, 260) * (0.2 + scene.sunshine(at) * 0.7)
 }
 
@@ -39,7 +41,8 @@ fn reflection(at: Vec2, scene: Scene) -> Rgb {
 fn night_sky(at: Vec2, scene: Scene) -> Rgb {
   from_moon = at - scene.sun.xy() * scene.pond_half_size * 0.75
   distance = from_moon.length()
-  moon = smoothstep(6.3, 5.7, distance) * (1.05 - noise(from_moon * 0.3 + 5) * 0.4 - noise(from_moon * 0.9) * 0.2)
+  moon = smoothstep(6.3, 5.7, distance)
+    * (1.05 - noise(from_moon * 0.3 + 5) * 0.4 - noise(from_moon * 0.9) * 0.2)
   halo = 0.07 / (1 + distance * distance * 0.006)
   stars = smoothstep(0.9, 1, noise(at.rotate(direction(0.6)) * 0.9) * noise(at * 0.83 + 50) * 1.1)
   rgb(1, 0.97, 0.85) * (moon + stars * 0.35) + rgb(0.25, 0.55, 1.1) * halo

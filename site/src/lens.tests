@@ -1,0 +1,24 @@
+fn is_near(a: Vec2, b: Vec2) -> Bool { (a - b).length() < 0.001 }
+
+test "at first the whole pond shows, whatever the window's shape" {
+  expect Lens(vec2(80, 50), 1.6).camera().size == vec2(160, 100)
+  expect Lens(vec2(80, 50), 4).camera().size == vec2(400, 100)
+  expect Lens(vec2(80, 50), 0.5).camera().size == vec2(160, 320)
+}
+
+test "zooming keeps the place under the pointer" {
+  var lens = Lens(vec2(80, 50), 1.6)
+  lens.drag(vec2(0.75, 0.25), vec2(0.75, 0.25), 4)
+  expect is_near(lens.place_of(vec2(0.75, 0.25)), vec2(40, -25))
+  expect is_near(lens.camera().size, vec2(40, 25))
+}
+
+test "no dragging or zooming shows anything beyond the pond" (moves: List<(i8, i8, u8)>) {
+  var lens = Lens(vec2(80, 50), 1.6)
+  for (x, y, scale) in moves {
+    lens.drag(vec2(0.5, 0.5), vec2(F32(x), F32(y)) / 50, F32(scale) / 50)
+    for corner in [lens.place_of(vec2(0, 0)), lens.place_of(vec2(1, 1))] {
+      expect corner.x.abs() < 80.001 and corner.y.abs() < 50.001
+    }
+  }
+}

@@ -1,0 +1,110 @@
+// The buttons along the bottom, and the keys that do the same.
+import icons { Icon }
+import shading { vec2 }
+import widgets/dialog
+import widgets/shortcuts { Command }
+import widgets/tooltips
+import ./controls { Tool }
+
+type Action = choose(Tool) | use_tool | hunger | pause | fast | zoom_in | zoom_out | help
+
+const commands: List<Command<Action>> = [
+  Command { id: :choose(:crumbs), label: "Crumbs", keys: "1" },
+  Command { id: :choose(:slap), label: "Slap", keys: "2" },
+  Command { id: :use_tool, label: "Use the tool in the middle of the picture", keys: "x" },
+  Command { id: :hunger, label: "Color by hunger", keys: "h" },
+  Command { id: :pause, label: "Pause", keys: "p" },
+  Command { id: :fast, label: "Fast forward", keys: "f" },
+  Command { id: :zoom_in, label: "Zoom in", keys: "i" },
+  Command { id: :zoom_out, label: "Zoom out", keys: "o" },
+  Command { id: :help, label: "About this pond", keys: "?" },
+]
+
+var listener = shortcuts.Listener()
+var shows_help = false
+
+pub fn press_key(event: KeyEvent) {
+  match @listener.press(event, commands) else return {
+    :choose(tool) => controls.choose(tool)
+    :use_tool => controls.use_tool(vec2(0.5, 0.5))
+    :hunger => controls.toggle_hunger()
+    :pause => controls.toggle_pause()
+    :fast => controls.toggle_fast()
+    :zoom_in => controls.zoom(1.5)
+    :zoom_out => controls.zoom(1 / 1.5)
+    :help => @shows_help = true
+  }
+}
+
+pub view Toolbar() {
+  <footer>
+    <p class="hint">{controls.tool.hint}</p>
+    <div class="panel toolbar">
+      <div class="segmented" role="group" aria-label="Tool">
+        <ToolButton tool={:crumbs}><Icon name={icons.cookie}/></ToolButton>
+        <ToolButton tool={:slap}><Icon name={icons.hand}/></ToolButton>
+      </div>
+      <Switch
+        label="Color by hunger"
+        is_on={controls.shows_hunger}
+        on.flip={controls.toggle_hunger()}
+      >
+        <Icon name={icons.palette}/>
+      </Switch>
+      <Switch label="Pause" is_on={controls.is_paused} on.flip={controls.toggle_pause()}>
+        <Icon name={icons.pause}/>
+      </Switch>
+      <Switch label="Fast forward" is_on={controls.is_fast} on.flip={controls.toggle_fast()}>
+        <Icon name={icons.fast_forward}/>
+      </Switch>
+      <button
+        class="ghost icon"
+        aria-label="About this pond"
+        data-tip="About this pond"
+        on.click={@shows_help = true}
+      >
+        <Icon name={icons.info}/>
+      </button>
+    </div>
+  </footer>
+  <tooltips.Tooltips/>
+  if @shows_help { <Help/> }
+}
+
+view ToolButton(tool: Tool, children: view()) {
+  <button aria-pressed={controls.tool == tool} on.click={controls.choose(tool)}>
+    children()
+    <span>{tool.label}</span>
+  </button>
+}
+
+view Switch(label: Str, is_on: Bool, on.flip, children: view()) {
+  <button
+    class="ghost icon"
+    aria-label={label}
+    data-tip={label}
+    aria-pressed={is_on}
+    on.click={on.flip()}
+  >
+    children()
+  </button>
+}
+
+view Help() {
+  <dialog.Dialog aria-label="About this pond" on.close={@shows_help = false}>
+    <h2>"About this pond"</h2>
+    <p>
+      "Food drifts in at the edge of a raft, and that's where the pike strikes too. So a hungry "
+      "whirligig works its way outward, and a full one slips back in."
+    </p>
+    <p>
+      "None of them can see the raft. Each guesses its place from the bodies beside it and the "
+      "ripples under it, which also tell it of food and danger."
+    </p>
+    <p>"Scroll or pinch to zoom. A right click always slaps, and a slap can drive off the pike."</p>
+    <shortcuts.Sheet commands={commands}/>
+    <footer>
+      <button class="primary" on.click={@shows_help = false}>"Back to the pond"</button>
+    </footer>
+  </dialog.Dialog>
+}
