@@ -40,3 +40,22 @@ main > footer {
   .toolbar { gap: 0; }
   .toolbar .segmented svg { display: none; }
 }
+
+.heading { position: fixed; inset: 0.75rem auto auto 0.75rem; width: 15rem; padding: 0.7rem 0.9rem; font-size: 0.8rem; pointer-events: none; }
+.heading h1 { margin: 0; font-size: 1.35rem; font-weight: 500; }
+.heading p { margin: 0.1rem 0 0; }
+.heading .key { display: flex; gap: 0.5rem; align-items: center; margin-top: 0.5rem; }
+.heading dl { display: grid; grid-template-columns: 1fr 1fr; margin: 0.5rem 0 0; }
+.heading dt { color: var(--foreground); font-weight: 600; }
+.heading dd { margin: 0; color: var(--muted-foreground); font-variant-numeric: tabular-nums; }
+
+/* These are the colors of art/beetles.stet, at the hungers where it reaches them. */
+.ramp { flex: 1; height: 0.4rem; border-radius: 1rem; background: linear-gradient(90deg, #22c8f0 15%, #f0e6a0 52%, #ff4a1a 85%); }
+
+/* A small window needs the room for the pond, so it keeps just the title and the key. */
+@media (max-width: 700px), (max-height: 560px) {
+  .heading { width: 12rem; padding: 0.4rem 0.7rem; }
+  .heading h1 { font-size: 1.1rem; }
+  .heading .key { margin-top: 0.1rem; }
+  .heading .tagline, .heading dl { display: none; }
+}

@@ -2,14 +2,18 @@
 import browser
 import gpu
 import graphics
+import ./census { ZoneCensus }
 import ./controls
+import ./heading { Heading }
 import ./toolbar { Toolbar }
 import ./world { World }
 
 const seed = 1
+const milliseconds_between_counts = 400.0
 
 var screen: HTMLCanvasElement? = none
 var has_gpu: Bool? = none
+var zones: List<ZoneCensus> = []
 
 // A browser may take its GPU away, as after a long sleep, and then have none for a while.
 task find_gpu {
@@ -34,7 +38,7 @@ fn fit(canvas: HTMLCanvasElement) -> F32 {
 task play {
   run while @screen is some(canvas)
 
-  var last_frame = await Window.next_frame()
+  var last_frame = await Window.next_frame(), next_count = last_frame
   var world = World(seed, fit(canvas))
   loop {
     now = await Window.next_frame()
@@ -45,6 +49,12 @@ task play {
     for request in controls.take_requests() { world.obey(request) }
     world.advance(seconds, controls.pace())
     world.draw(canvas, controls.shows_hunger)
+
+    // Figures that changed on every frame couldn't be read.
+    if now >= next_count {
+      next_count = now + milliseconds_between_counts
+      @zones = census.take_census(world.pond)
+    }
   }
 }
 
@@ -64,6 +74,7 @@ view Page() {
     if @has_gpu == false {
       <p class="notice">"This page needs WebGPU."</p>
     } else {
+      <Heading zones={@zones} shows_hunger={controls.shows_hunger}/>
       <Toolbar/>
     }
   </main>

@@ -233,3 +233,25 @@ test "the help opens by its key, and closes again" {
   tab.click("Back to the pond")
   expect tab.count(css("dialog")) == 0
 }
+
+test "the heading tells how the rim and the middle are faring" {
+  set_time_limit(3m)
+  tab = open_pond()
+  tab.set_gpu_drawing(false)
+  tab.resize(960, 600)
+  wait(15s)
+  tab.click("Pause")
+  wait(1s)
+
+  [rim, middle] = census.take_census(twin(152))[..] else panic("there are two zones")
+  expect rim.score.meals > 10
+  expect tab.texts(css("dt")) == ["At the rim", "In the middle"]
+  expect tab.texts(css("dd")) == [
+    "{rim.hunger else 0}% hungry",
+    "{rim.score.meals} meals",
+    "{rim.score.taken} taken",
+    "{middle.hunger else 0}% hungry",
+    "0 meals",
+    "0 taken",
+  ]
+}

@@ -5,7 +5,7 @@ pub type Zone = rim | middle
 
 // This splits a raft about in half.
 pub fn zone_at(depth: Depth) -> Zone {
-  if depth < 60 { :rim } else { :middle }
+  if depth < 55 { :rim } else { :middle }
 }
 
 pub data Score { meals: Size = 0, taken: Size = 0 }

@@ -1,0 +1,30 @@
+// The panel with the title, the key to the colors, and how the rim and the middle are faring.
+import ./census { ZoneCensus }
+import ./tally { Zone }
+
+table title(zone: Zone) -> Str {
+  :rim    => "At the rim"
+  :middle => "In the middle"
+}
+
+pub view Heading(zones: [ZoneCensus], shows_hunger: Bool) {
+  <header class="panel heading">
+    <h1>"The Hungry Edge"</h1>
+    <p class="muted tagline">"The food is at the rim. So is the pike."</p>
+    if shows_hunger {
+      <p class="key"><span>"Full"</span><span class="ramp"></span><span>"Starving"</span></p>
+    }
+    <dl>
+      for zone in zones {
+        <div>
+          <dt>{title(zone.zone)}</dt>
+          <dd>
+            if zone.hunger is some(hunger) { "{hunger}% hungry" } else { "Nobody" }
+          </dd>
+          <dd>{zone.score.meals.with_noun("meal", "meals")}</dd>
+          <dd>"{zone.score.taken} taken"</dd>
+        </div>
+      }
+    </dl>
+  </header>
+}
