@@ -59,3 +59,19 @@ main > footer {
   .heading .key { margin-top: 0.1rem; }
   .heading .tagline, .heading dl { display: none; }
 }
+
+.beetle { position: fixed; inset: 0.75rem 0.75rem auto auto; width: 16.5rem; padding: 0.5rem 0.9rem 0.7rem; font-size: 0.8rem; }
+.beetle header { display: flex; align-items: center; justify-content: space-between; }
+.beetle h2 { margin: 0; font-family: var(--font-heading); font-size: 1.1rem; font-weight: 500; }
+.beetle p { margin: 0; }
+.beetle .doing { color: var(--primary-text); font-weight: 600; }
+.beetle > svg { display: block; width: 100%; margin-top: 0.4rem; }
+.beetle rect { fill: rgb(255 255 255 / 0.05); }
+.beetle text { fill: var(--muted-foreground); font-size: 9px; }
+.beetle polyline { fill: none; stroke: #f0e6a0; stroke-linejoin: round; stroke-opacity: 0.7; }
+.beetle > svg circle { fill: white; }
+
+@media (max-width: 700px), (max-height: 560px) {
+  .beetle { width: 12.5rem; }
+  main:has(.beetle) .heading { display: none; }
+}

@@ -2,8 +2,10 @@
 import browser
 import gpu
 import graphics
+import ./card { Card }
 import ./census { ZoneCensus }
 import ./controls
+import ./diary { Diary }
 import ./heading { Heading }
 import ./toolbar { Toolbar }
 import ./world { World }
@@ -14,6 +16,7 @@ const milliseconds_between_counts = 400.0
 var screen: HTMLCanvasElement? = none
 var has_gpu: Bool? = none
 var zones: List<ZoneCensus> = []
+var story: Diary? = none
 
 // A browser may take its GPU away, as after a long sleep, and then have none for a while.
 task find_gpu {
@@ -54,6 +57,7 @@ task play {
     if now >= next_count {
       next_count = now + milliseconds_between_counts
       @zones = census.take_census(world.pond)
+      @story = world.diary
     }
   }
 }
@@ -75,6 +79,7 @@ view Page() {
       <p class="notice">"This page needs WebGPU."</p>
     } else {
       <Heading zones={@zones} shows_hunger={controls.shows_hunger}/>
+      if @story is some(story) { <Card diary={story} on.close={controls.let_go()}/> }
       <Toolbar/>
     }
   </main>

@@ -2,6 +2,7 @@ import shading { Vec2 }
 import test_tabs { BrowserTab, TestColor, becomes_true, css, open_blank_tab, open_tab, wait }
 import ./art/spray
 import ./pond { Pond }
+import ./senses
 
 with test_tabs
 
@@ -254,4 +255,32 @@ test "the heading tells how the rim and the middle are faring" {
     "0 meals",
     "0 taken",
   ]
+}
+
+test "following a beetle tells its story, and brings it to the middle with a ring round it" {
+  set_time_limit(3m)
+  (tab, world) = (open_pond(), twin(2))
+  tab.set_gpu_drawing(false)
+  tab.click("Pause")
+  tab.click("Follow")
+  tap_at(tab, world, world.beetles[100].at)
+  wait(5s)
+  expect tab.texts(css("aside h2")) == ["Beetle 101"]
+  depth = world.beetles[100].place.depth()
+  expect tab.is_visible("{world.hunger(100)}% hungry, feels {depth}% of the way in")
+
+  tab.set_gpu_drawing(true)
+  wait(100ms)
+  for k in 0..8 {
+    on_ring = shading.direction(F32(k)) * (senses.sight * 2.8)
+    expect brightness(color_on(tab, world, on_ring)) > 400
+  }
+
+  tab.set_gpu_drawing(false)
+  tab.click("Stop following")
+  wait(5s)
+  expect tab.count(css("aside")) == 0
+  tab.set_gpu_drawing(true)
+  wait(100ms)
+  expect beetle_colors(tab, world, 85, 100).count(is_ember) >= 18
 }

@@ -7,6 +7,7 @@ import ./world { Request }
 pub table Tool | label: Str | hint: Str {
   crumbs       | "Crumbs"   | "Tap the water to drop crumbs, or drag to sprinkle them."
   slap         | "Slap"     | "Tap to slap the water, or drag to stir it."
+  follow       | "Follow"   | "Tap a beetle to follow it. Scroll or pinch to zoom, and drag to look around."
 }
 
 // A drag acts again each time that it has gone this many pixels.
@@ -43,7 +44,7 @@ pub fn press(event: PointerEvent) {
 
 pub fn move(event: PointerEvent) {
   motion = @pointers.move(event) else return
-  if motion.pointer_count > 1 { return look(motion, event) }
+  if motion.pointer_count > 1 or @tool == :follow { return look(motion, event) }
 
   @dragged += motion.dx.hypot(motion.dy)
   if @dragged < drag_spacing { return }
@@ -67,8 +68,11 @@ pub fn use_tool(at: Vec2) {
   match @tool {
     :crumbs => touch_water(:feed(at))
     :slap => touch_water(:slap(at))
+    :follow => @requests.push(:follow(at))
   }
 }
+
+pub fn let_go() { @requests.push(:let_go) }
 
 pub fn zoom(scale: F32) { @requests.push(:look(vec2(0.5, 0.5), vec2(0.5, 0.5), scale)) }
 

@@ -3,6 +3,7 @@
 import math
 import shading { Vec2, clamp, direction, mix, vec2 }
 import ./ripple { Ripple }
+import ./search
 import ./senses { Body }
 import ./shore { Shore }
 
@@ -49,7 +50,7 @@ fn Fish.begin(edit self, mode: Mode) { (@mode, @in_mode) = (mode, 0) }
 
 pub fn Fish.hunt(edit self, seconds: F32, bodies: [Body]) -> Strike? {
   @in_mode += seconds
-  prey = try @nearest(bodies)
+  prey = try search.nearest(@at, bodies)
   offset = bodies[prey].at - @at
   (gap, is_ahead) = (offset.length(), offset.normalize_or_zero().dot(@heading) > 0.6)
   match @mode {
@@ -67,19 +68,11 @@ pub fn Fish.hunt(edit self, seconds: F32, bodies: [Body]) -> Strike? {
   none
 }
 
-fn Fish.nearest(self, bodies: [Body]) -> Size? {
-  var best: Size? = none, least = F32.infinity()
-  for k, body in bodies {
-    square = (body.at - @at).length_squared()
-    if square < least { (best, least) = (k, square) }
-  }
-
-  best
-}
-
 pub fn Fish.swim(edit self, seconds: F32, time: F32, shore: Shore, bodies: [Body]) {
   var goal = shore.half_size * vec2((time * 0.11).sin(), (time * 0.17 + 1).sin()) * 0.8
-  if @mode is :stalking | :lunging and @nearest(bodies) is some(prey) { goal = bodies[prey].at }
+  if @mode is :stalking | :lunging and search.nearest(@at, bodies) is some(prey) {
+    goal = bodies[prey].at
+  }
 
   turn = @heading.cross(goal - @at).atan2(@heading.dot(goal - @at))
   eagerness = seconds * (if @mode == :lunging { 14 } else { 2 })

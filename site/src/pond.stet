@@ -36,7 +36,8 @@ const homes: List<Vec2> = [
   vec2(-0.52, -0.48),
 ]
 
-// A beetle has the same number in `beetles` as in the larder.
+// A beetle has the same number in `beetles` as in the larder. `just_taken` is the one, if any, that
+// the fish took in the last step.
 pub type Pond {
   pub readonly shore: Shore,
   pub readonly beetles: List<Beetle>,
@@ -45,6 +46,7 @@ pub type Pond {
   pub readonly tally: Tally = Tally {},
   pub readonly crumbs: List<Crumb> = [],
   pub readonly ripples: List<Ripple> = [],
+  pub readonly just_taken: Size? = none,
   pub readonly steps: Size = 0,
   rng: Rng,
 }
@@ -77,6 +79,8 @@ pub fn Pond.new(
   }
 }
 
+pub fn Pond.bodies(self) -> List<Body> { @beetles.map(beetle => beetle.body()) }
+
 pub fn Pond.hunger(self, beetle: Size) -> Hunger { appetite.hunger_of(@larder.reserves[beetle]) }
 
 pub fn Pond.zone(self, beetle: Size) -> Zone { tally.zone_at(@beetles[beetle].place.depth()) }
@@ -87,8 +91,9 @@ pub fn Pond.reshape(edit self, aspect: F32) { @shore = Shore(aspect) }
 
 pub fn Pond.step(edit self) {
   @steps += 1
+  @just_taken = none
   ripple.spread(edit @ripples, step_seconds)
-  bodies = @beetles.map(beetle => beetle.body())
+  bodies = @bodies()
   @think(bodies)
   @drop_midges(bodies)
   @feed(bodies)
@@ -142,6 +147,7 @@ fn Pond.move_fish(edit self, bodies: [Body]) {
 fn Pond.lose(edit self, victim: Size) {
   @tally.in_zone(@zone(victim)).taken += 1
   @larder.forfeit(victim)
+  @just_taken = victim
   outward = @random_direction()
   bank = outward / outward.max_abs_component() * @shore.half_size * 0.99
   @beetles[victim] = Beetle(bank, outward * -1, 1, F32(@rng.float()))

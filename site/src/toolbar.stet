@@ -6,11 +6,13 @@ import widgets/shortcuts { Command }
 import widgets/tooltips
 import ./controls { Tool }
 
-type Action = choose(Tool) | use_tool | hunger | pause | fast | zoom_in | zoom_out | help
+type Action = choose(Tool) | use_tool | let_go | hunger | pause | fast | zoom_in | zoom_out | help
 
 const commands: List<Command<Action>> = [
   Command { id: :choose(:crumbs), label: "Crumbs", keys: "1" },
   Command { id: :choose(:slap), label: "Slap", keys: "2" },
+  Command { id: :choose(:follow), label: "Follow", keys: "3" },
+  Command { id: :let_go, label: "Stop following, and show the whole pond", keys: "0" },
   Command { id: :use_tool, label: "Use the tool in the middle of the picture", keys: "x" },
   Command { id: :hunger, label: "Color by hunger", keys: "h" },
   Command { id: :pause, label: "Pause", keys: "p" },
@@ -27,6 +29,7 @@ pub fn press_key(event: KeyEvent) {
   match @listener.press(event, commands) else return {
     :choose(tool) => controls.choose(tool)
     :use_tool => controls.use_tool(vec2(0.5, 0.5))
+    :let_go => controls.let_go()
     :hunger => controls.toggle_hunger()
     :pause => controls.toggle_pause()
     :fast => controls.toggle_fast()
@@ -43,6 +46,7 @@ pub view Toolbar() {
       <div class="segmented" role="group" aria-label="Tool">
         <ToolButton tool={:crumbs}><Icon name={icons.cookie}/></ToolButton>
         <ToolButton tool={:slap}><Icon name={icons.hand}/></ToolButton>
+        <ToolButton tool={:follow}><Icon name={icons.locate_fixed}/></ToolButton>
       </div>
       <Switch
         label="Color by hunger"

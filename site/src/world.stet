@@ -3,8 +3,10 @@ import browser
 import shading { Vec2 }
 import ./art/picture
 import ./art/trails { Trails }
+import ./diary { Diary }
 import ./lens { Lens }
 import ./pond { Pond, step_seconds }
+import ./search
 
 // A Vec2 here is a spot in the window, from (0, 0) to (1, 1). `sprinkle` and `stir` are the gentler
 // forms of `feed` and `slap`, for a drag.
@@ -14,11 +16,18 @@ pub type Request =
   | slap(Vec2)
   | stir(Vec2)
   | look(from: Vec2, to: Vec2, scale: F32)
+  | follow(Vec2)
+  | let_go
 
-// `unspent` is time that has passed, but isn't yet enough for a step.
+const following_zoom: F32 = 2.8
+
+// `wanted_zoom` is what the lens is gliding to, and is none while the viewer steers it. `unspent`
+// is time that has passed, but isn't yet enough for a step.
 pub type World {
   pub readonly pond: Pond,
+  pub readonly diary: Diary? = none,
   lens: Lens,
+  wanted_zoom: F32? = none,
   aspect: F32,
   trails: Trails = Trails(),
   unspent: F32 = step_seconds / 4,
@@ -43,8 +52,32 @@ pub fn World.obey(edit self, request: Request) {
     :sprinkle(spot) => @pond.drop_bread(@lens.place_of(spot), 1)
     :slap(spot) => @pond.slap(@lens.place_of(spot))
     :stir(spot) => @pond.slap(@lens.place_of(spot), power: 0.35)
-    :look(from, to, scale) => @lens.drag(from, to, scale)
+    :look(from, to, scale) => @look(from, to, scale)
+    :follow(spot) => @follow(@lens.place_of(spot))
+    :let_go => (@diary, @wanted_zoom) = (none, 1)
   }
+}
+
+fn World.look(edit self, from: Vec2, to: Vec2, scale: F32) {
+  @lens.drag(from, to, scale)
+  @wanted_zoom = if @followed() is none { none } else { @lens.zoom }
+}
+
+fn World.follow(edit self, at: Vec2) {
+  @diary = Diary(@pond, search.nearest(at, @pond.bodies()) else return)
+  @wanted_zoom = max(@lens.zoom, following_zoom)
+}
+
+// The beetle that's being followed, for as long as it lives.
+fn World.followed(self) -> Size? {
+  story = try @diary
+  if story.doing == :taken { none } else { story.beetle }
+}
+
+fn World.move_lens(edit self, seconds: F32) {
+  zoom = @wanted_zoom else return
+  if @diary is none { @lens.glide(Vec2.zero(), zoom, seconds) }
+  if @followed() is some(beetle) { @lens.glide(@pond.beetles[beetle].at, zoom, seconds) }
 }
 
 // Steps are all the same length. After a long gap, or on a slow machine, time is let slip.
@@ -52,10 +85,14 @@ pub fn World.advance(edit self, seconds: F32, pace: F32) {
   @unspent += min(seconds * pace, 0.1)
   while @unspent >= step_seconds {
     @pond.step()
+    if edit @diary is some(story) { story.observe(@pond) }
     @unspent -= step_seconds
   }
+
+  @move_lens(min(seconds, 0.1))
 }
 
 pub fn World.draw(edit self, canvas: HTMLCanvasElement, shows_hunger: Bool) {
-  picture.draw(canvas, @pond, @lens.camera(), shows_hunger, edit @trails)
+  shot = picture.Shot { camera: @lens.camera(), shows_hunger, followed: @followed() }
+  picture.draw(canvas, @pond, shot, edit @trails)
 }

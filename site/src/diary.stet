@@ -1,0 +1,62 @@
+// The story of the one beetle that the viewer is following.
+import ./appetite { Depth, Hunger }
+import ./pond { Pond, steps_a_second }
+
+// With an entry each second, this is room for about two trips to the rim and back.
+const most_entries = 240
+
+pub table Doing | label: Str {
+  bolting       | "Bolting"
+  eating        | "Swallowing a meal"
+  lost          | "Looking for a raft"
+  going_in      | "Slipping inward"
+  going_out     | "Working outward"
+  at_rim        | "Waiting for food at the rim"
+  inside        | "Circling among the others"
+  taken         | "Taken by the pike"
+}
+
+// `depth` is the beetle's own estimate.
+pub data Entry { hunger: Hunger, depth: Depth }
+
+pub type Diary {
+  pub readonly beetle: Size,
+  pub readonly entries: List<Entry>,
+  pub readonly now: Entry,
+  pub readonly doing: Doing,
+}
+
+pub fn Diary.new(pond: Pond, beetle: Size) -> Diary {
+  now = entry_for(pond, beetle)
+  Diary { beetle, entries: [now], now, doing: doing_of(pond, beetle) }
+}
+
+// Call this after each of the pond's steps. The diary ends if its beetle is taken, since the same
+// number then belongs to a newcomer.
+pub fn Diary.observe(edit self, pond: Pond) {
+  if pond.just_taken == @beetle { @doing = :taken }
+  if @doing == :taken { return }
+
+  (@now, @doing) = (entry_for(pond, @beetle), doing_of(pond, @beetle))
+  if pond.steps % steps_a_second != 0 { return }
+
+  // The estimate jitters from second to second, so each entry leans on the last.
+  last = @entries.last() else @now
+  @entries.push(Entry { ..@now, depth: (last.depth * 3 + @now.depth) / 4 })
+  if @entries.size > most_entries { _ = @entries.remove(0) }
+}
+
+fn entry_for(pond: Pond, beetle: Size) -> Entry {
+  Entry { hunger: pond.hunger(beetle), depth: pond.beetles[beetle].place.depth() }
+}
+
+fn doing_of(pond: Pond, number: Size) -> Doing {
+  beetle = pond.beetles[number]
+  urge = appetite.inward_urge(pond.hunger(number), beetle.nerves.fear(), beetle.place.depth())
+  if beetle.nerves.is_bolting() { return :bolting }
+  if beetle.since_meal < 2 { return :eating }
+  if beetle.place.loneliness() > 0.9 { return :lost }
+  if urge > 20 { return :going_in }
+  if urge < -20 { return :going_out }
+  if pond.zone(number) == :rim and pond.hunger(number) > 55 { :at_rim } else { :inside }
+}
