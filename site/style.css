@@ -8,7 +8,7 @@ canvas { position: fixed; inset: 0; width: 100%; height: 100%; touch-action: non
 .panel {
   border: 1px solid rgb(255 255 255 / 0.1);
   border-radius: 14px;
-  background: rgb(5 18 22 / 0.72);
+  background: rgb(5 18 22 / 0.82);
   backdrop-filter: blur(10px);
 }
 
