@@ -46,10 +46,11 @@ task play {
   loop {
     now = await Window.next_frame()
     seconds = F32(now - replace(edit last_frame, now)) / 1000
+    requests = controls.take_requests()
     if @has_gpu != true { continue }
 
     world.resize(fit(canvas))
-    for request in controls.take_requests() { world.obey(request) }
+    for request in requests { world.obey(request) }
     world.advance(seconds, controls.pace())
     world.draw(canvas, controls.shows_hunger)
 

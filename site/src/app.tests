@@ -284,3 +284,56 @@ test "following a beetle tells its story, and brings it to the middle with a rin
   wait(100ms)
   expect beetle_colors(tab, world, 85, 100).count(is_ember) >= 18
 }
+
+test "a drag sprinkles crumbs along its way, and midges fall by themselves" {
+  set_time_limit(3m)
+  tab = open_pond()
+  tab.set_gpu_drawing(false)
+  var world = twin(2)
+  tab.point_at(css("canvas"), 240.0, 40.0)
+  tab.pointer_down()
+  for x in [280.0, 320.0, 360.0] {
+    tab.point_at(css("canvas"), x, 40.0)
+    world.drop_bread(shading.vec2(F32(x) / 320 - 1, -0.8) * world.shore.half_size, 1)
+  }
+
+  tab.pointer_up()
+  wait(1900ms)
+  tab.set_gpu_drawing(true)
+  wait(100ms)
+  for _ in 0..120 { world.step() }
+
+  bread = world.crumbs.filter(crumb => crumb.kind == :bread)
+  expect bread.count(crumb => is_golden(color_on(tab, world, crumb.at))) == 3
+  midges = world.crumbs.filter(crumb => crumb.kind == :midge)
+  expect midges.size >= 3 and midges.all(midge => color_on(tab, world, midge.at).g > 130)
+}
+
+test "a pinch zooms about the fingers, and the wheel zooms back out" {
+  set_time_limit(3m)
+  (tab, world) = (open_pond(), twin(2))
+  tab.click("Pause")
+  tab.finger_down(css("canvas"), 320.0, 200.0, finger: 1)
+  tab.finger_down(css("canvas"), 380.0, 200.0, finger: 2)
+  tab.finger_move(css("canvas"), 440.0, 200.0, finger: 2)
+  tab.finger_up(finger: 2)
+  tab.finger_up(finger: 1)
+  wait(100ms)
+  starving = List.filled_by(130, k => k).filter(k => world.hunger(k) >= 85)
+  expect starving.all(k => is_ember(color_on(tab, world, world.beetles[k].at * 2)))
+
+  // However far the wheel turns, one event zooms out by only about a quarter.
+  for _ in 0..3 { tab.scroll_by(css("canvas"), 0.0, 2000.0) }
+  wait(100ms)
+  expect beetle_colors(tab, world, 85, 100).count(is_ember) >= 18
+}
+
+test "the toolbar fits a small phone" {
+  set_time_limit(3m)
+  tab = open_pond()
+  tab.set_gpu_drawing(false)
+  tab.resize(340, 640)
+  wait(200ms)
+  box = tab.bounding_box(css(".toolbar"))
+  expect box.x >= 0.0 and box.x + box.width <= 340.0
+}

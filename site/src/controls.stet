@@ -23,6 +23,9 @@ var requests: List<Request> = []
 var pointers = gestures.Pointers.new()
 var dragged = 0.0
 
+// This stays true until every finger is up, so that the last one to leave drops no crumbs.
+var is_pinching = false
+
 // How many of the pond's seconds pass in one of ours.
 pub fn pace() -> F32 {
   if @is_paused { 0 } else if @is_fast { fast_pace } else { 1 }
@@ -40,11 +43,12 @@ pub fn toggle_fast() { @is_fast = not @is_fast }
 pub fn press(event: PointerEvent) {
   if event.button == 2 { return touch_water(:slap(spot(event.x, event.y, event))) }
   @pointers.press(event)
+  @is_pinching = @pointers.count() > 1
 }
 
 pub fn move(event: PointerEvent) {
   motion = @pointers.move(event) else return
-  if motion.pointer_count > 1 or @tool == :follow { return look(motion, event) }
+  if @is_pinching or @tool == :follow { return look(motion, event) }
 
   @dragged += motion.dx.hypot(motion.dy)
   if @dragged < drag_spacing { return }

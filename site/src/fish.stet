@@ -8,7 +8,7 @@ import ./senses { Body }
 import ./shore { Shore }
 
 const rest_seconds: F32 = 20
-const stalking_distance: F32 = 17
+const stalking_distance: F32 = 10
 const lunging_distance: F32 = 7
 const bite_radius: F32 = 1.7
 const seconds_between_ripples: F32 = 0.45
@@ -54,7 +54,7 @@ pub fn Fish.hunt(edit self, seconds: F32, bodies: [Body]) -> Strike? {
   offset = bodies[prey].at - @at
   (gap, is_ahead) = (offset.length(), offset.normalize_or_zero().dot(@heading) > 0.6)
   match @mode {
-    :prowling if @in_mode > rest_seconds and gap > stalking_distance * 0.6 => @begin(:stalking)
+    :prowling if @in_mode > rest_seconds and gap > stalking_distance => @begin(:stalking)
     :stalking if gap < lunging_distance and is_ahead and @depth < 0.33 => @begin(:lunging)
     :stalking if @in_mode > 20 => @begin(:diving)
     :lunging if gap < bite_radius or @in_mode > 0.24 => {

@@ -50,6 +50,7 @@ pub type Pond {
   pub readonly steps: Size = 0,
   rng: Rng,
 }
+  claim @beetles.size == @larder.reserves.size
 
 pub fn Pond.new(
   seed: Int,

@@ -137,3 +137,11 @@ test "the rafts stay apart, and are neither all starving nor all full, some minu
   hungers = List.filled_by(world.beetles.size, k => world.hunger(k))
   expect hungers.count(hunger => hunger < 30) > 80 and hungers.count(hunger => hunger > 70) > 80
 }
+
+test "when the window changes shape, the beetles swim back into it" {
+  var world = Pond(1, 2.4, rafts: [30, 30, 30])
+  world.reshape(0.45)
+  expect world.beetles.any(beetle => not world.shore.has(beetle.at))
+  run_for(edit world, 10)
+  expect world.beetles.all(beetle => world.shore.has(beetle.at))
+}

@@ -73,8 +73,10 @@ fn Figure.paint(self, local: Vec2, dome: Vec2, scene: Scene) -> Rgb {
   head = scene.coverage(0.74 + local.y * local.y * 0.4 - local.x)
   eyes = scene.coverage((vec2(local.x, abs(local.y)) - vec2(0.85, 0.16)).length() - 0.05)
   sheen = saturate(1.15 - dome.length_squared() * (0.6 + closeness * 0.5))
-  chitin.mix(@color * (1.4 - closeness * 0.4), sheen * (1 - saturate(detail) * closeness) * (1 - head * 0.95))
-    + scene.sky * (eyes * closeness)
+  chitin.mix(
+    @color * (1.4 - closeness * 0.4),
+    sheen * (1 - saturate(detail) * closeness) * (1 - head * 0.95),
+  ) + scene.sky * (eyes * closeness)
 }
 
 // The long front legs reach forward to feel the water, and the short paddles beat behind.
