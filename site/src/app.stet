@@ -10,7 +10,7 @@ import ./heading { Heading }
 import ./toolbar { Toolbar }
 import ./world { World }
 
-const seed = 1
+pub const seed = 1
 const milliseconds_between_counts = 400.0
 
 var screen: HTMLCanvasElement? = none

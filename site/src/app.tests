@@ -1,56 +1,13 @@
-import shading { Vec2 }
-import test_tabs { BrowserTab, TestColor, becomes_true, css, open_blank_tab, open_tab, wait }
+import shading
+import test_tabs { becomes_true, css, open_tab, wait }
 import ./art/spray
-import ./pond { Pond }
 import ./senses
+import ./viewing {
+  beetle_colors, brightness, color_on, colors_along, contrast, is_blazing, is_ember, is_golden,
+  is_ice, on_screen, open_pond, open_water, tap_at, twin,
+}
 
 with test_tabs
-
-const width = 640
-const height = 400
-
-// The page's GPU is drawn in software, so it's given few frames, and draws only those we look at.
-fn open_pond() -> BrowserTab {
-  tab = open_blank_tab()
-  tab.add_gpu()
-  tab.resize(width, height)
-  tab.set_frame_rate(10)
-  tab.visit("/")
-  wait(200ms)
-  tab
-}
-
-// The same pond as the page's, after so many frames. It tells a test where to look.
-fn twin(frames: Int) -> Pond {
-  var world = Pond(seed, F32(width) / F32(height))
-  for _ in 0..frames * 6 { world.step() }
-  world
-}
-
-fn on_screen(world: Pond, at: Vec2) -> (F64, F64) {
-  share = (at / world.shore.half_size + 1) / 2
-  (F64(share.x) * F64(width), F64(share.y) * F64(height))
-}
-
-fn color_on(tab: BrowserTab, world: Pond, at: Vec2) -> TestColor {
-  (x, y) = on_screen(world, at)
-  tab.color_at(css("canvas"), x, y)
-}
-
-// The colors at the first twenty beetles whose hunger is in this range.
-fn beetle_colors(tab: BrowserTab, world: Pond, least: Int, most: Int) -> List<TestColor> {
-  var colors = List<TestColor>()
-  for k, beetle in world.beetles {
-    if least <= world.hunger(k) <= most and colors.size < 20 {
-      colors.push(color_on(tab, world, beetle.at))
-    }
-  }
-
-  colors
-}
-
-fn is_ember(color: TestColor) -> Bool { color.r > 150 and color.r > color.b + 40 }
-fn is_ice(color: TestColor) -> Bool { color.b > 150 and color.b > color.r + 30 }
 
 test "each beetle is drawn where it is, in the color of its hunger" {
   set_time_limit(3m)
@@ -63,19 +20,6 @@ test "a browser with no GPU is told so" {
   expect open_tab("/").is_visible("This page needs WebGPU.")
 }
 
-fn brightness(color: TestColor) -> Int { color.r + color.g + color.b }
-
-// The colors at every other pixel along a row, starting from this place.
-fn colors_along(tab: BrowserTab, world: Pond, from: Vec2, count: Size) -> List<TestColor> {
-  (x, y) = on_screen(world, from)
-  List.filled_by(count, k => tab.color_at(css("canvas"), x + F64(k) * 2.0, y))
-}
-
-fn contrast(colors: [TestColor]) -> Int {
-  levels = colors.map(brightness)
-  (levels.max() else 0) - (levels.min() else 0)
-}
-
 test "the deep water is a smooth blue-green, and pebbles show in the shallows" {
   set_time_limit(3m)
   (tab, world) = (open_pond(), twin(2))
@@ -84,15 +28,6 @@ test "the deep water is a smooth blue-green, and pebbles show in the shallows" {
   expect contrast(deep) < 30
   expect contrast(colors_along(tab, world, shading.vec2(76, -55), 25)) > 50
 }
-
-fn tap_at(tab: BrowserTab, world: Pond, at: Vec2) {
-  (x, y) = on_screen(world, at)
-  tab.point_at(css("canvas"), x, y)
-  tab.pointer_down()
-  tab.pointer_up()
-}
-
-const open_water = shading.vec2(0, -36)
 
 test "a tap drops bread there, which makes ripples" {
   set_time_limit(3m)
@@ -107,10 +42,6 @@ test "a tap drops bread there, which makes ripples" {
   expect bread.count(crumb => is_golden(color_on(tab, world, crumb.at))) == 8
   expect contrast(colors_along(tab, world, open_water + shading.vec2(-4, -4.5), 15)) > 40
 }
-
-fn is_golden(color: TestColor) -> Bool { color.r > 150 and color.r > color.b }
-
-fn is_blazing(color: TestColor) -> Bool { brightness(color) > 480 }
 
 test "after a right click, the beetles leave sparks where they have just been" {
   set_time_limit(3m)

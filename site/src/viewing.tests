@@ -1,0 +1,77 @@
+// Helpers that open the page with a GPU, and look at its picture.
+import shading { Vec2 }
+import test_tabs { BrowserTab, TestColor, css, open_blank_tab, wait }
+import ./app { seed }
+import ./pond { Pond }
+
+const width = 640
+const height = 400
+
+// The page's GPU is drawn in software, so it's given few frames, and draws only those we look at.
+pub fn open_pond() -> BrowserTab {
+  tab = open_blank_tab()
+  tab.add_gpu()
+  tab.resize(width, height)
+  tab.set_frame_rate(10)
+  tab.visit("/")
+  wait(200ms)
+  tab
+}
+
+// The same pond as the page's, after so many frames. It tells a test where to look.
+pub fn twin(frames: Int) -> Pond {
+  var world = Pond(seed, F32(width) / F32(height))
+  for _ in 0..frames * 6 { world.step() }
+  world
+}
+
+pub fn on_screen(world: Pond, at: Vec2) -> (F64, F64) {
+  share = (at / world.shore.half_size + 1) / 2
+  (F64(share.x) * F64(width), F64(share.y) * F64(height))
+}
+
+pub fn color_on(tab: BrowserTab, world: Pond, at: Vec2) -> TestColor {
+  (x, y) = on_screen(world, at)
+  tab.color_at(css("canvas"), x, y)
+}
+
+// The colors at the first twenty beetles whose hunger is in this range.
+pub fn beetle_colors(tab: BrowserTab, world: Pond, least: Int, most: Int) -> List<TestColor> {
+  var colors = List<TestColor>()
+  for k, beetle in world.beetles {
+    if least <= world.hunger(k) <= most and colors.size < 20 {
+      colors.push(color_on(tab, world, beetle.at))
+    }
+  }
+
+  colors
+}
+
+pub fn is_ember(color: TestColor) -> Bool { color.r > 150 and color.r > color.b + 40 }
+pub fn is_ice(color: TestColor) -> Bool { color.b > 150 and color.b > color.r + 30 }
+
+pub fn brightness(color: TestColor) -> Int { color.r + color.g + color.b }
+
+// The colors at every other pixel along a row, starting from this place.
+pub fn colors_along(tab: BrowserTab, world: Pond, from: Vec2, count: Size) -> List<TestColor> {
+  (x, y) = on_screen(world, from)
+  List.filled_by(count, k => tab.color_at(css("canvas"), x + F64(k) * 2.0, y))
+}
+
+pub fn contrast(colors: [TestColor]) -> Int {
+  levels = colors.map(brightness)
+  (levels.max() else 0) - (levels.min() else 0)
+}
+
+pub fn tap_at(tab: BrowserTab, world: Pond, at: Vec2) {
+  (x, y) = on_screen(world, at)
+  tab.point_at(css("canvas"), x, y)
+  tab.pointer_down()
+  tab.pointer_up()
+}
+
+pub const open_water = shading.vec2(0, -36)
+
+pub fn is_golden(color: TestColor) -> Bool { color.r > 150 and color.r > color.b }
+
+pub fn is_blazing(color: TestColor) -> Bool { brightness(color) > 480 }
