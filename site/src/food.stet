@@ -1,7 +1,7 @@
 // The crumbs that float on the pond. This says where they are, and the larder says what they're
 // worth.
 import shading { Vec2, direction, noise, vec2 }
-import ./larder { CrumbId, Larder, Value }
+import ./larder { CrumbId, Larder }
 import ./ripple { Ripple }
 import ./senses { Body }
 

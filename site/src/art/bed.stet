@@ -1,7 +1,6 @@
 // The bottom of the pond: silt and weed in the deep middle, and pebbles in the shallows.
 import shading {
   Quad, Rgb, Vec2, Vec3, abs, direction, floor, fract, gray, noise, rgb, smoothstep, sqrt, vec2,
-  white,
 }
 import ./beetles { Figure }
 import ./scene { Scene }

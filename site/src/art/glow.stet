@@ -1,6 +1,6 @@
 // The last pass, which lets bright things glow and fits the light to the screen.
 import graphics { Frame, Texture }
-import shading { Rgb, Vec2, black, direction, exp, fract, smoothstep, sqrt, transparent, vec2 }
+import shading { Rgb, Vec2, black, direction, exp, transparent, vec2 }
 
 const samples = 20
 

@@ -1,9 +1,9 @@
 // The shape of the surface. Every ripple and every swimmer adds its waves to one texture, which
 // holds the slope in red and green, and the height of the crests in blue.
 import gpu
-import graphics { Fragment, Frame, Texture }
+import graphics { Frame, Texture }
 import math { tau }
-import shading { Quad, Rgba, Vec2, cos, exp, rgba, sin, smoothstep, transparent }
+import shading { Quad, Rgba, Vec2, cos, rgba, sin, smoothstep, transparent }
 import ../ripple { Cause, Ripple }
 import ./beetles { Figure }
 import ./scene { Scene }
