@@ -1,5 +1,6 @@
 import shading
 import test_tabs { becomes_true, css, open_tab, wait }
+import ./art/daylight { Daylight }
 import ./art/spray
 import ./senses
 import ./viewing {
@@ -200,6 +201,10 @@ test "following a beetle tells its story, and brings it to the middle with a rin
   depth = world.beetles[100].place.depth()
   expect tab.is_visible("{world.hunger(100)}% hungry, feels {depth}% of the way in")
 
+  // The chart's dot is further right nearer the rim, and higher when hungrier.
+  expect tab.attribute(css("aside circle"), "cx") == "{10 + (100 - depth) * 18 / 10}"
+  expect tab.attribute(css("aside circle"), "cy") == "{110 - world.hunger(100)}"
+
   tab.set_gpu_drawing(true)
   wait(100ms)
   for k in 0..8 {
@@ -267,4 +272,21 @@ test "the toolbar fits a small phone" {
   wait(200ms)
   box = tab.bounding_box(css(".toolbar"))
   expect box.x >= 0.0 and box.x + box.width <= 340.0
+}
+
+test "at night the water is dark blue, and the moon shows in it" {
+  set_time_limit(10m)
+  tab = open_pond()
+  tab.set_gpu_drawing(false)
+  tab.resize(160, 100)
+  wait(150s)
+  tab.resize(640, 400)
+  tab.set_gpu_drawing(true)
+  wait(100ms)
+
+  world = twin(0)
+  moon = Daylight.at(150.3).toward.xy() * world.shore.half_size * 0.75
+  expect colors_along(tab, world, moon - shading.vec2(3, 0), 10).count(is_blazing) >= 5
+  water = colors_along(tab, world, shading.vec2(30, -52), 10)
+  expect water.count(color => color.b > color.g + 10 and brightness(color) < 130) >= 8
 }
