@@ -4,8 +4,8 @@ import ./art/daylight { Daylight }
 import ./art/spray
 import ./senses
 import ./viewing {
-  beetle_colors, brightness, color_on, colors_along, contrast, is_blazing, is_ember, is_golden,
-  is_ice, on_screen, open_pond, open_water, tap_at, twin,
+  beetle_colors, brightness, changes, color_on, colors_along, contrast, is_blazing, is_ember,
+  is_golden, is_ice, levels_round, on_screen, open_pond, open_water, tap_at, twin,
 }
 
 with test_tabs
@@ -34,14 +34,18 @@ test "a tap drops bread there, which makes ripples" {
   set_time_limit(3m)
   tab = open_pond()
   var world = twin(2)
+  still = levels_round(tab, world, open_water, 7.6)
   tap_at(tab, world, open_water)
-  wait(600ms)
+  tab.set_gpu_drawing(false)
+  wait(1100ms)
+  tab.set_gpu_drawing(true)
+  wait(100ms)
   world.drop_bread(open_water, 8)
-  for _ in 0..36 { world.step() }
+  for _ in 0..72 { world.step() }
 
   bread = world.crumbs.filter(crumb => crumb.kind == :bread)
   expect bread.count(crumb => is_golden(color_on(tab, world, crumb.at))) == 8
-  expect contrast(colors_along(tab, world, open_water + shading.vec2(-4, -4.5), 15)) > 40
+  expect changes(still, levels_round(tab, world, open_water, 7.6)) >= 6
 }
 
 test "after a right click, the beetles leave sparks where they have just been" {
@@ -62,10 +66,11 @@ test "after a right click, the beetles leave sparks where they have just been" {
   expect passed[..30].count(at => brightness(color_on(tab, world, at)) > 400) >= 27
 }
 
-test "a slap on open water throws up spray" {
+test "a slap on open water throws up spray, and sends out a ring" {
   set_time_limit(3m)
   tab = open_pond()
   var world = twin(2)
+  still = levels_round(tab, world, open_water, 7.5)
   tab.click("Slap")
   tap_at(tab, world, open_water)
   world.slap(open_water)
@@ -75,6 +80,7 @@ test "a slap on open water throws up spray" {
   drops = spray.drops(world.ripples).filter(drop => drop.brightness == 1 and drop.radius > 0.4)
   expect drops.size > 10
   expect drops[..10].all(drop => is_blazing(color_on(tab, world, drop.at - drop.streak / 2)))
+  expect changes(still, levels_round(tab, world, open_water, 7.5)) >= 9
 }
 
 test "the pike is a dark shape behind its snout" {
@@ -289,4 +295,21 @@ test "at night the water is dark blue, and the moon shows in it" {
   expect colors_along(tab, world, moon - shading.vec2(3, 0), 10).count(is_blazing) >= 5
   water = colors_along(tab, world, shading.vec2(30, -52), 10)
   expect water.count(color => color.b > color.g + 10 and brightness(color) < 130) >= 8
+}
+
+test "a drag with the slap tool stirs up the beetles that it passes" {
+  set_time_limit(3m)
+  (tab, world) = (open_pond(), twin(2))
+  tab.set_gpu_drawing(false)
+  tab.click("Follow")
+  tap_at(tab, world, world.beetles[0].at)
+  wait(3s)
+  expect not tab.is_visible("Bolting")
+
+  tab.click("Slap")
+  tab.point_at(css("canvas"), 280.0, 200.0)
+  tab.pointer_down()
+  tab.point_at(css("canvas"), 320.0, 200.0)
+  tab.pointer_up()
+  expect becomes_true(1s, () => tab.is_visible("Bolting"))
 }

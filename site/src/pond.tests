@@ -145,3 +145,11 @@ test "when the window changes shape, the beetles swim back into it" {
   run_for(edit world, 10)
   expect world.beetles.all(beetle => world.shore.has(beetle.at))
 }
+
+test "a newcomer starts at the bank, with none of the food of the beetle that was taken" {
+  var world = Pond(1, 1.6, rafts: [80])
+  reserve = world.larder.reserves[7]
+  world.lose(7)
+  expect world.hunger(7) == 100 and world.larder.lost == reserve > 0
+  expect not world.shore.has(world.beetles[7].at * 1.02)
+}

@@ -75,3 +75,15 @@ pub const open_water = shading.vec2(0, -36)
 pub fn is_golden(color: TestColor) -> Bool { color.r > 150 and color.r > color.b }
 
 pub fn is_blazing(color: TestColor) -> Bool { brightness(color) > 480 }
+
+// The brightness at twelve places round a circle.
+pub fn levels_round(tab: BrowserTab, world: Pond, center: Vec2, radius: F32) -> List<Int> {
+  List.filled_by(12, k => {
+    brightness(color_on(tab, world, center + shading.direction(F32(k) * 0.5236) * radius))
+  })
+}
+
+// How many of the levels have clearly changed.
+pub fn changes(before: [Int], after: [Int]) -> Int {
+  List.filled_by(before.size, k => (after[k] - before[k]).abs()).count(change => change > 20)
+}
