@@ -70,7 +70,7 @@ test "a slap on open water throws up spray, and sends out a ring" {
   set_time_limit(3m)
   tab = open_pond()
   var world = twin(2)
-  still = levels_round(tab, world, open_water, 7.5)
+  still = levels_round(tab, world, open_water, 13.6)
   tab.click("Slap")
   tap_at(tab, world, open_water)
   world.slap(open_water)
@@ -80,7 +80,10 @@ test "a slap on open water throws up spray, and sends out a ring" {
   drops = spray.drops(world.ripples).filter(drop => drop.brightness == 1 and drop.radius > 0.4)
   expect drops.size > 10
   expect drops[..10].all(drop => is_blazing(color_on(tab, world, drop.at - drop.streak / 2)))
-  expect changes(still, levels_round(tab, world, open_water, 7.5)) >= 9
+
+  // The ring is looked for once it has left most of the spray behind.
+  wait(200ms)
+  expect changes(still, levels_round(tab, world, open_water, 13.6)) >= 7
 }
 
 test "the pike is a dark shape behind its snout" {

@@ -33,7 +33,7 @@ fn reflection(at: Vec2, scene: Scene) -> Rgb {
   cloud =
     smoothstep(0.45, 0.9, noise(blown) * 0.6 + noise(blown * 2.7) * 0.28 + noise(blown * 7) * 0.12)
   scene.sky * 0.012
-    + (scene.sky + scene.sunlight * 0.12) * (cloud * 0.07)
+    + (scene.sky + scene.sunlight * 0.03) * (cloud * 0.075)
     + night_sky(at, scene) * (scene.night.powi(3) * (1 - cloud * 0.7))
 }
 
