@@ -186,15 +186,15 @@ test "the heading tells how the rim and the middle are faring" {
   wait(1s)
 
   [rim, middle] = census.take_census(twin(152))[..] else panic("there are two zones")
-  expect rim.score.meals > 10
+  expect rim.score.meals > 10 and middle.score.meals < 5
   expect tab.texts(css("dt")) == ["At the rim", "In the middle"]
   expect tab.texts(css("dd")) == [
     "{rim.hunger else 0}% hungry",
     "{rim.score.meals} meals",
     "{rim.score.taken} taken",
     "{middle.hunger else 0}% hungry",
-    "0 meals",
-    "0 taken",
+    middle.score.meals.with_noun("meal", "meals"),
+    "{middle.score.taken} taken",
   ]
 }
 

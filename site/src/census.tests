@@ -1,12 +1,37 @@
-import ./watching { run_for }
+import ./watching { lone_rafts, run_all_for }
 
 test "the rim is hungrier than the middle, and gets the meals" {
-  var world = Pond(1, 1.6, rafts: [80], has_fish: false)
-  run_for(edit world, 30)
+  set_time_limit(2m)
+  var worlds = lone_rafts(8), lead = 0, rim_meals = 0, middle_meals = 0
+  run_all_for(edit worlds, 30)
+  for world in worlds {
+    [rim, middle] = take_census(world)[..] else panic("there are two zones")
+    expect (rim.zone, middle.zone) == (:rim, :middle)
+    lead += (rim.hunger else 0) - (middle.hunger else 100)
+    rim_meals += rim.score.meals
+    middle_meals += middle.score.meals
+  }
+
+  // In each pond, the rim is hungrier by about 36, and has had about 15 meals.
+  expect lead > 8 * 28
+  expect rim_meals > 8 * 10 and middle_meals <= 2
+}
+
+test "the census counts each beetle in its own zone" {
+  var world = Pond(1, 1.6, rafts: [80])
+  watching.run_for(edit world, 10)
+  var shallow = List<Int>(), deep = List<Int>()
+  for k, beetle in world.beetles {
+    if beetle.place.depth() < 55 {
+      shallow.push(world.hunger(k))
+    } else {
+      deep.push(world.hunger(k))
+    }
+  }
+
   [rim, middle] = take_census(world)[..] else panic("there are two zones")
-  expect (rim.zone, middle.zone) == (:rim, :middle)
-  expect (rim.hunger else 0) > (middle.hunger else 100) + 25
-  expect rim.score.meals > 5 and middle.score.meals == 0
+  expect rim.hunger == shallow.sum() / shallow.size and middle.hunger == deep.sum() / deep.size
+  expect rim.score == world.tally.rim and middle.score == world.tally.middle
 }
 
 test "an empty zone has no hunger to show" {

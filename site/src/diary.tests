@@ -3,17 +3,26 @@ import ./watching
 test "a diary records a whole trip, out to the rim hungry and back in fed" {
   set_time_limit(2m)
   var world = Pond(1, 1.6, rafts: [80], has_fish: false)
-  var diary = Diary(world, 0), doings = Set<Doing>()
+  var diaries = List.filled_by(80, k => Diary(world, k)), doings = List.filled(80, Set<Doing>())
   for _ in 0..250 * 60 {
     world.step()
-    diary.observe(world)
-    doings.add(diary.doing)
+    for k in 0..80 {
+      diaries[k].observe(world)
+      doings[k].add(diaries[k].doing)
+    }
   }
 
-  expect diary.entries.size == 240 and diary.now.hunger == world.hunger(0)
-  expect diary.entries.any(entry => entry.hunger > 70 and entry.depth < 35)
-  expect diary.entries.any(entry => entry.hunger < 30 and entry.depth > 75)
-  expect doings.has(:at_rim) and doings.has(:eating) and doings.has(:going_in)
+  var whole_trips = 0
+  for k, diary in diaries {
+    expect diary.entries.size == 240 and diary.now.hunger == world.hunger(k)
+    was_out = diary.entries.any(entry => entry.hunger > 70 and entry.depth < 35)
+    was_in = diary.entries.any(entry => entry.hunger < 30 and entry.depth > 75)
+    did_all = doings[k].has(:at_rim) and doings[k].has(:eating) and doings[k].has(:going_in)
+    if was_out and was_in and did_all { whole_trips += 1 }
+  }
+
+  // Which beetles make the whole trip in this time is luck, but about 67 do.
+  expect whole_trips >= 55
 }
 
 test "a diary ends with its beetle, and doesn't go on with the newcomer" {

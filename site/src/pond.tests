@@ -1,16 +1,25 @@
-import ./watching { distance_of, distances, mean, run_for, swirl }
+import ./watching { distance_of, distances, lone_rafts, mean, run_all_for, run_for, swirl }
 
 test "a raft holds together, and keeps swirling" {
-  var world = Pond(each(1, 2), 1.6, rafts: [80], has_fish: false)
+  set_time_limit(2m)
+  var worlds = lone_rafts(8), strays = 0, spreads = List<F32>(), swirls = List<F32>()
   for _ in 0..4 {
-    run_for(edit world, 5)
-    for k, distance in distances(world) {
-      // Only a hungry beetle leaves, to dash at food, and it stays within reach of the wakes.
-      expect distance < 20 or (world.hunger(k) > 70 and distance < 30)
-    }
+    run_all_for(edit worlds, 5)
+    for world in worlds {
+      // A hungry beetle may leave to dash at food, but it stays within reach of the wakes.
+      for k, distance in distances(world) {
+        if distance >= (if world.hunger(k) > 70 { 30 } else { 20 }) { strays += 1 }
+      }
 
-    expect swirl(world).abs() > 0.6
+      spreads.push(mean(distances(world)))
+      swirls.push(swirl(world).abs())
+    }
   }
+
+  // Of these 2,560 sightings, about one is of a stray. The spread is about 8.6, and the swirl 0.92.
+  expect strays <= 10
+  expect 7.5 < mean(spreads) < 9.5
+  expect swirls.all(amount => amount > 0.6) and mean(swirls) > 0.85
 }
 
 test "hungry beetles work outward, and full ones slip inward" {
@@ -57,23 +66,38 @@ test "bread that nobody finds sinks, and there's a limit to how much floats" {
 
 fn bolting(world: Pond) -> Int { world.beetles.count(beetle => beetle.nerves.is_bolting()) }
 
+// The mean size of each pond's largest raft.
+fn largest_raft(worlds: [Pond]) -> F32 { mean(worlds.map(world => F32(watching.rafts(world)[0]))) }
+
+// The mean number of beetles in each pond that are in a raft of ten or more.
+fn in_rafts(worlds: [Pond]) -> F32 {
+  mean(worlds.map(world => F32(watching.rafts(world).filter(size => size >= 10).sum())))
+}
+
 test "a slap scatters a raft, which then calms down and regroups" {
-  var world = Pond(each(1, 2, 3), 1.6, rafts: [80], has_fish: false)
-  run_for(edit world, 5)
-  spread = mean(distances(world))
-  expect bolting(world) == 0
+  set_time_limit(5m)
+  var worlds = lone_rafts(24)
+  for edit world in worlds {
+    run_for(edit world, 5)
+    spread = mean(distances(world))
+    expect bolting(world) == 0
 
-  world.slap(watching.center(world) + vec2(3, 0))
-  run_for(edit world, 1)
-  expect bolting(world) == 80 and mean(distances(world)) > spread * 2
+    world.slap(watching.center(world) + vec2(3, 0))
+    run_for(edit world, 1)
+    expect bolting(world) == 80 and mean(distances(world)) > spread * 2
 
-  run_for(edit world, 4)
-  expect bolting(world) == 0
+    run_for(edit world, 4)
+    expect bolting(world) == 0
+  }
 
-  // A slap may split off a small raft, but hardly any beetle is left on its own.
-  run_for(edit world, 30)
-  rafts = watching.rafts(world)
-  expect rafts[0] >= 45 and rafts.filter(size => size >= 10).sum() >= 74
+  // Half a minute on, a raft may still be in two or three parts, but hardly any beetle is on its
+  // own. These two means are about 66 and 77.
+  run_all_for(edit worlds, 30)
+  expect largest_raft(worlds) >= 50 and in_rafts(worlds) >= 73
+
+  // After a minute, the parts have nearly always joined up. The means are about 77 and 78.6.
+  run_all_for(edit worlds, 30)
+  expect largest_raft(worlds) >= 70 and in_rafts(worlds) >= 76
 }
 
 test "a slap across the pond goes unnoticed" {
@@ -95,13 +119,18 @@ test "however much the water is slapped, the beetles stay on the pond" {
 }
 
 test "the fish takes beetles from the rim, and newcomers keep up the numbers" {
-  set_time_limit(3m)
-  var world = Pond(each(1, 2), 1.6, rafts: [80])
-  run_for(edit world, 240)
-  (rim, middle) = (world.tally.rim, world.tally.middle)
-  expect rim.taken >= 3 and middle.taken == 0
-  expect rim.meals > middle.meals * 10
-  expect world.beetles.size == 80 and world.larder.lost > 0
+  set_time_limit(5m)
+  var worlds = lone_rafts(6, has_fish: true)
+  run_all_for(edit worlds, 240)
+  for world in worlds {
+    expect world.tally.rim.taken >= 3
+    expect world.beetles.size == 80 and world.larder.lost > 0
+  }
+
+  // About one catch in 80, and one meal in 60, is of a beetle that felt itself to be in the middle.
+  (rim, middle) = (worlds.map(world => world.tally.rim), worlds.map(world => world.tally.middle))
+  expect rim.sum(score => score.taken) > middle.sum(score => score.taken) * 7
+  expect rim.sum(score => score.meals) > middle.sum(score => score.meals) * 25
 }
 
 fn run_until_stalked(edit world: Pond) {
@@ -109,12 +138,17 @@ fn run_until_stalked(edit world: Pond) {
 }
 
 test "beetles feel the fish coming before it strikes" {
-  var world = Pond(1, 1.6, rafts: [80])
-  run_until_stalked(edit world)
-  expect world.beetles.all(beetle => beetle.nerves.fear() == 0)
-  while world.fish?.mode == :stalking { world.step() }
-  expect world.fish?.mode == :lunging and bolting(world) == 0
-  expect world.beetles.count(beetle => beetle.nerves.fear() > 10) >= 3
+  set_time_limit(2m)
+  var worlds = lone_rafts(8, has_fish: true)
+  for edit world in worlds {
+    run_until_stalked(edit world)
+    expect world.beetles.all(beetle => beetle.nerves.fear() == 0)
+    while world.fish?.mode == :stalking { world.step() }
+    expect world.fish?.mode == :lunging and bolting(world) == 0
+  }
+
+  // About twelve in each raft are wary by now.
+  expect worlds.sum(world => world.beetles.count(beetle => beetle.nerves.fear() > 10)) >= 8 * 6
 }
 
 test "a slap near the fish calls off its hunt, and a far one doesn't" {

@@ -2,6 +2,16 @@
 import shading { Vec2 }
 import ./pond { Pond }
 
+// The least change sends every beetle down another path, so one raft's fate is partly luck. A test
+// of such a fate judges several ponds together, and leaves room for the spread between them.
+pub fn lone_rafts(count: Size, has_fish: Bool = false) -> List<Pond> {
+  List.filled_by(count, k => Pond(k + 1, 1.6, rafts: [80], has_fish: has_fish))
+}
+
+pub fn run_all_for(edit worlds: List<Pond>, seconds: Int) {
+  for edit world in worlds { run_for(edit world, seconds) }
+}
+
 pub fn run_for(edit world: Pond, seconds: Int) {
   for _ in 0..seconds * pond.steps_a_second { world.step() }
 }
