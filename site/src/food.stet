@@ -35,15 +35,31 @@ pub fn Crumb.drift(edit self, time: F32, seconds: F32, edit ripples: List<Ripple
 fn Crumb.gap_to(self, body: Body) -> F32 { (body.at - @at).length_squared() }
 
 fn Crumb.is_reached_by(self, body: Body) -> Bool {
-  claim if result { (body.at - @at).length_squared() <= reach * reach }
+  claim result == is_within_reach(@at, body.at)
 
   (body.at.x - @at.x).abs() <= reach and @gap_to(body) <= reach * reach
 }
 
-// The nearest of the beetles that have reached the crumb. In a dead heat, it's the first of them.
+// The claims measure for themselves, so that they can't share a slip with the code.
+spec fn gap(crumb: Vec2, beetle: Vec2) -> F32 { (beetle - crumb).length_squared() }
+
+pub spec fn is_within_reach(crumb: Vec2, beetle: Vec2) -> Bool {
+  gap(crumb, beetle) <= F32(1.3) * 1.3
+}
+
+// Whether this beetle has reached the crumb, with none nearer. In a dead heat, the first one wins.
+pub spec fn is_first_to(crumb: Vec2, bodies: [Body], beetle: Int) -> Bool {
+  0 <= beetle < bodies.size
+    and is_within_reach(crumb, bodies[beetle].at)
+    and every k, rival in bodies {
+      not (gap(crumb, rival.at) < gap(crumb, bodies[beetle].at))
+        and not (k < beetle and gap(crumb, rival.at) == gap(crumb, bodies[beetle].at))
+    }
+}
+
 fn Crumb.finder(self, bodies: [Body]) -> Size? {
-  claim if result is some(k) { k < bodies.size and @is_reached_by(bodies[k]) }
-  claim (result is none) == (every body in bodies { not @is_reached_by(body) })
+  claim if result is some(k) { is_first_to(@at, bodies, k) }
+  claim (result is none) == (every body in bodies { not is_within_reach(@at, body.at) })
 
   var nearest: Size? = none
   for k, body in bodies {
@@ -59,10 +75,11 @@ fn Crumb.finder(self, bodies: [Body]) -> Size? {
 pub fn Crumb.serve(self, bodies: [Body], edit larder: Larder) -> Size? {
   require bodies.size == larder.reserves.size
   spec value = (old larder.afloat).get(@id)
-  claim (result is not none) == (value is not none and bodies.any(body => @is_reached_by(body)))
+  claim (result is not none)
+    == (value is not none and bodies.any(body => is_within_reach(@at, body.at)))
   claim if result is none { identical(larder, old larder) }
   claim if result is some(eater) {
-    eater < bodies.size and @is_reached_by(bodies[eater]) and not larder.afloat.has(@id)
+    is_first_to(@at, bodies, eater) and not larder.afloat.has(@id)
   }
 
   claim larder.reserves.size == bodies.size

@@ -23,3 +23,11 @@ test "a crumb that's just out of reach, or has no beetles, stays afloat" {
   expect crumb.serve([], edit empty) is none
   expect store.afloat.has(crumb.id)
 }
+
+test "reach is 1.3 in every direction" {
+  var store = Larder([0])
+  crumb = Crumb { id: store.drop(61), kind: :bread, at: vec2(5, -7) }
+  way = direction(F32(each(0..16)) * 0.3927)
+  expect crumb.serve([resting(5 + way.x * 1.31, way.y * 1.31 - 7)], edit store) is none
+  expect crumb.serve([resting(5 + way.x * 1.29, way.y * 1.29 - 7)], edit store) == 0
+}

@@ -16,17 +16,43 @@ pub table Cause | speed: F32 | reach: F32 | train: F32 {
 pub data Ripple { cause: Cause, origin: Vec2, power: F32 = 1, radius: F32 = 0 }
 
 pub fn spread(edit ripples: List<Ripple>, seconds: F32) {
+  claim every ripple in ripples { ripple.radius < ripple.cause.reach <= 50 }
+
   for edit ripple in ripples { ripple.radius += ripple.cause.speed * seconds }
   ripples.retain(ripple => ripple.radius < ripple.cause.reach)
 }
 
 // Whether the ripple's waves are passing under this place now.
 pub fn Ripple.touches(self, at: Vec2) -> Bool {
-  claim if result { (@origin - at).length_squared() <= @radius * @radius }
+  spec distance_squared = (@origin - at).length_squared()
+  spec is_ahead_of_tail = distance_squared.sqrt() >= @radius - @cause.train
+  claim if result { distance_squared <= @radius * @radius and is_ahead_of_tail }
 
-  if (@origin.x - at.x).abs() > @radius { return false }
+  // This leaves out only the front's very edge, where rounding decides.
+  claim if 0 <= @radius <= 100 and distance_squared < @radius * @radius {
+    result == is_ahead_of_tail
+  }
+
+  if (@origin.x - at.x).abs() > @radius {
+    proof if 0 <= @radius <= 100 { one_axis_rules_out(@origin - at, @radius) }
+    return false
+  }
+
   square = (@origin - at).length_squared()
   square <= @radius * @radius and square.sqrt() >= @radius - @cause.train
+}
+
+// The cheap test in `touches` turns away no place that's inside the ring, however floats round.
+proof fn one_axis_rules_out(offset: Vec2, radius: F32) {
+  require 0 <= radius <= 100, offset.x.abs() > radius
+  claim not (offset.length_squared() < radius * radius)
+
+  x = offset.x
+  prove not (offset.length_squared() < x * x)
+  if 0 <= x <= 1000 { prove x * x >= radius * radius }
+  if -1000 <= x < 0 { prove x * x >= radius * radius }
+  if x.abs() > 1000 { prove x * x >= 100_000 }
+  prove radius * radius <= 10_001
 }
 
 // A ripple fades evenly as it spreads, and ends at nothing.

@@ -16,7 +16,7 @@ pub type Senses { pub readonly neighbors: List<Neighbor>, pub readonly tremors: 
 
 // A beetle's own body is at no distance, so it isn't a neighbor.
 pub fn Body.is_near(self, at: Vec2) -> Bool {
-  claim if result { (@at - at).length_squared() < sight * sight }
+  claim result == (0 < (@at - at).length_squared() < 5 * 5)
 
   // Most bodies are far off, and the first test is a cheap way to rule them out.
   (@at.x - at.x).abs() < sight and 0 < (@at - at).length_squared() < sight * sight
@@ -32,6 +32,15 @@ fn feel(ripple: Ripple, at: Vec2) -> Tremor {
 pub fn sense(at: Vec2, bodies: [Body], ripples: [Ripple]) -> Senses {
   claim result.neighbors.size == bodies.count(body => body.is_near(at))
   claim result.tremors.size == ripples.count(ripple => ripple.touches(at))
+
+  // Each near body is seen where it truly is, and each passing ripple is felt as what it is.
+  spec near = bodies.filter(body => body.is_near(at))
+  claim every k, body in near {
+    identical(result.neighbors[k], Neighbor { offset: body.at - at, velocity: body.velocity })
+  }
+
+  spec passing = ripples.filter(ripple => ripple.touches(at))
+  claim every k, ripple in passing { result.tremors[k].cause == ripple.cause }
 
   Senses {
     neighbors: bodies.filter(body => body.is_near(at)).map(body => body.seen_from(at)),

@@ -22,3 +22,15 @@ test "a ripple is felt only while it passes, and points back to its source" {
 
   expect felt_at == [7, 7.875, 8.75, 9.625, 10.5]
 }
+
+test "each kind of ripple is felt from its front to its tail, in every direction" {
+  (cause, width) = each((Cause.wake, 4), (:murmur, 3), (:food, 4), (:fin, 4), (:splash, 7))
+  ring = Ripple { cause, origin: vec2(3, -2), radius: 10 }
+  for turn in 0..16 {
+    way = shading.direction(F32(turn) * 0.3927)
+    distances = [F32(10.01), 9.99, 10.01 - F32(width), 9.99 - F32(width)]
+    felt = distances.map(distance => sense(ring.origin + way * distance, [], [ring]).tremors)
+    expect felt.map(tremors => tremors.size) == [0, 1, 1, 0]
+    expect felt[1][0].toward.dot(way) < -0.999
+  }
+}
