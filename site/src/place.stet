@@ -2,7 +2,8 @@
 // all sides. At the rim they all come from one side, which must be the way in.
 import shading { Vec2, mix, saturate, smoothstep }
 import ./appetite { Depth }
-import ./senses { Senses }
+import ./ripple { Ripple }
+import ./senses { Body, Neighbor, Senses, Tremor }
 
 // Single glimpses are noisy, so these are running averages. `pull` adds up the directions of the
 // bodies and wakes, and `company` adds up their weights.
@@ -18,16 +19,17 @@ const wake_weight: F32 = 0.6
 
 pub fn Place.new() -> Place { Place {} }
 
-pub fn Place.reckon(edit self, senses: Senses) {
+pub fn Place.reckon(edit self, senses: Senses) { @glimpse(senses.neighbors, senses.wakes()) }
+
+fn Place.glimpse(edit self, neighbors: [Neighbor], wakes: [Tremor]) {
   var pull = Vec2.zero(), company: F32 = 0
-  for neighbor in senses.neighbors {
+  for neighbor in neighbors {
     pull += neighbor.offset.normalize_or_zero() * neighbor_weight
     company += neighbor_weight
   }
 
-  for tremor in senses.tremors {
-    if tremor.cause != :wake { continue }
-    pull += tremor.toward * wake_weight
+  for wake in wakes {
+    pull += wake.toward * wake_weight
     company += wake_weight
   }
 
@@ -45,4 +47,34 @@ pub fn Place.loneliness(self) -> F32 { smoothstep(5.5, 2.5, @company) }
 // The way to the middle, which is zero for a beetle that's all alone.
 pub fn Place.inward(self) -> Vec2 {
   if @company < 0.02 { Vec2.zero() } else { @pull.normalize_or_zero() }
+}
+
+// What `reckon` would make of an estimate. A claim can't call a method that edits.
+pub spec fn Place.after(self, senses: Senses) -> Place {
+  var next = self
+  next.reckon(senses)
+  next
+}
+
+// Take away every body that's out of sight, and every ripple but the wakes that are passing under
+// the beetle, and its estimate is exactly the same. So murmurs, food and danger have no part in it.
+pub proof fn only_near_bodies_and_wakes_tell_of_place(
+  place: Place,
+  at: Vec2,
+  bodies: [Body],
+  ripples: [Ripple],
+) {
+  spec near = bodies.filter(body => body.is_near(at))
+  spec wakes = senses.passing_wakes(at, ripples)
+  claim identical(
+    place.after(senses.sense(at, bodies, ripples)),
+    place.after(senses.sense(at, near, wakes)),
+  )
+
+  senses.wakes_are_felt_alone(at, bodies, ripples)
+  senses.wakes_are_felt_alone(at, near, wakes)
+  prove identical(senses.passing_wakes(at, wakes), wakes)
+  (all, few) = (senses.sense(at, bodies, ripples), senses.sense(at, near, wakes))
+  prove identical(all.neighbors, few.neighbors)
+  prove identical(all.wakes(), few.wakes())
 }

@@ -1,9 +1,9 @@
 import shading { direction, vec2 }
-import ./ripple { Ripple }
+import ./ripple { Cause, Ripple }
 import ./senses { Body }
 
 // A still raft of radius 12 around the origin, whose wakes have spread by different amounts.
-fn estimate_in_raft(at: Vec2, strangers: [Body] = []) -> Place {
+fn estimate_in_raft(at: Vec2, strangers: [Body] = [], others: [Ripple] = []) -> Place {
   raft = List.filled_by(120, k => Body {
     at: direction(F32(k) * 2.4) * (F32(k).sqrt() * 1.1),
     velocity: Vec2.zero(),
@@ -17,7 +17,7 @@ fn estimate_in_raft(at: Vec2, strangers: [Body] = []) -> Place {
       radius: shading.random(k + round * 1000) * 17,
     })
 
-    place.reckon(senses.sense(at, raft + strangers, wakes))
+    place.reckon(senses.sense(at, raft + strangers, wakes + others))
   }
 
   place
@@ -36,6 +36,13 @@ test "the way in is found from every side" {
 test "a crowd that's out of sight changes nothing" {
   crowd = List.filled(50, Body { at: vec2(17.1, 0), velocity: Vec2.zero() })
   expect estimate_in_raft(vec2(12, 0), crowd) == estimate_in_raft(vec2(12, 0))
+}
+
+test "of the ripples that pass under a beetle, only a wake tells of its place" {
+  cause = Cause.all[each(0..Cause.all.size)]
+  passing = [Ripple { cause, origin: vec2(12, 8), radius: 9 }]
+  is_unchanged = estimate_in_raft(vec2(12, 0), others: passing) == estimate_in_raft(vec2(12, 0))
+  expect is_unchanged == (cause != :wake)
 }
 
 test "a beetle that's alone has no way in" {

@@ -42,6 +42,12 @@ pub fn Ripple.touches(self, at: Vec2) -> Bool {
   square <= @radius * @radius and square.sqrt() >= @radius - @cause.train
 }
 
+// `spread` drops a ripple at its reach, so a wake only ever tells of a beetle that was close by.
+pub proof fn a_wake_is_felt_only_nearby(wake: Ripple, at: Vec2) {
+  require wake.cause == :wake, wake.radius < wake.cause.reach, wake.touches(at)
+  claim (wake.origin - at).length_squared() <= 17 * 17
+}
+
 // The cheap test in `touches` turns away no place that's inside the ring, however floats round.
 proof fn one_axis_rules_out(offset: Vec2, radius: F32) {
   require 0 <= radius <= 100, offset.x.abs() > radius

@@ -14,6 +14,8 @@ pub data Tremor { cause: Cause, toward: Vec2, strength: F32 }
 
 pub type Senses { pub readonly neighbors: List<Neighbor>, pub readonly tremors: List<Tremor> }
 
+pub fn Senses.wakes(self) -> List<Tremor> { @tremors.filter(tremor => tremor.cause == :wake) }
+
 // A beetle's own body is at no distance, so it isn't a neighbor.
 pub fn Body.is_near(self, at: Vec2) -> Bool {
   claim result == (0 < (@at - at).length_squared() < 5 * 5)
@@ -59,4 +61,31 @@ pub proof fn only_what_is_near_is_sensed(at: Vec2, bodies: [Body], ripples: [Rip
       ripples.filter(ripple => ripple.touches(at)),
     ),
   )
+}
+
+pub spec fn passing_wakes(at: Vec2, ripples: [Ripple]) -> [Ripple] {
+  ripples.filter(ripple => ripple.cause == :wake and ripple.touches(at))
+}
+
+// The wakes that a beetle feels owe nothing to any other ripple.
+pub proof fn wakes_are_felt_alone(at: Vec2, bodies: [Body], ripples: [Ripple]) {
+  claim identical(
+    sense(at, bodies, ripples).wakes(),
+    passing_wakes(at, ripples).map(ripple => feel(ripple, at)),
+  )
+
+  sifting_keeps_causes(at, ripples)
+  felt = ripples.filter(ripple => ripple.touches(at)).map(ripple => feel(ripple, at))
+  prove identical(sense(at, bodies, ripples).tremors, felt)
+  prove identical(sense(at, bodies, ripples).wakes(), felt.filter(tremor => tremor.cause == :wake))
+}
+
+proof fn sifting_keeps_causes(at: Vec2, ripples: [Ripple]) {
+  spec felt = ripples.filter(ripple => ripple.touches(at)).map(ripple => feel(ripple, at))
+  claim identical(
+    felt.filter(tremor => tremor.cause == :wake),
+    passing_wakes(at, ripples).map(ripple => feel(ripple, at)),
+  )
+
+  if ripples.size > 0 { sifting_keeps_causes(at, ripples[..ripples.size - 1]) }
 }
