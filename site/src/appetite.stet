@@ -45,3 +45,8 @@ pub proof fn losing_food_never_pushes_inward(more: Size, less: Size, fear: Fear,
 pub proof fn the_starving_and_the_full_part_ways(fear: Fear) {
   claim inward_urge(hunger_of(0), fear, 50) < 0 < inward_urge(hunger_of(full_reserve), fear, 50)
 }
+
+pub proof fn warier_is_never_less_central(hunger: Hunger, calm: Fear, warier: Fear) {
+  require calm <= warier
+  claim preferred_depth(hunger, calm) <= preferred_depth(hunger, warier)
+}

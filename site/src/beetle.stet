@@ -30,6 +30,8 @@ pub fn Beetle.new(at: Vec2, heading: Vec2, spin: F32, quirk: F32) -> Beetle {
 pub fn Beetle.body(self) -> Body { Body { at: @at, velocity: @heading * @speed } }
 
 pub fn Beetle.think(edit self, senses: Senses, hunger: Hunger) {
+  claim identical(@place, (old @place).after(senses))
+
   @place.reckon(senses)
   @nerves.notice(senses)
   @follow_scent(senses)
@@ -40,6 +42,46 @@ pub fn Beetle.think(edit self, senses: Senses, hunger: Hunger) {
 
   mood = Mood { hunger, fear: @nerves.fear(), spin: @spin, scent: @scent }
   @wish = steering.wish(senses, @place, mood) - @nerves.threat * 6 + @spacing.drift()
+}
+
+// What `think` would make of a beetle. A claim can't call a method that edits.
+pub spec fn Beetle.after(self, senses: Senses, hunger: Hunger) -> Beetle {
+  var next = self
+  next.think(senses, hunger)
+  next
+}
+
+// Take two beetles that differ only in hunger. After a thought they differ only in their wishes,
+// and the hungrier one's is no more inward, give or take rounding.
+pub proof fn a_hungrier_beetle_never_wishes_further_in(
+  beetle: Beetle,
+  senses: Senses,
+  less: Hunger,
+  more: Hunger,
+) {
+  require less <= more
+
+  spec (fed, hungrier) = (beetle.after(senses, less), beetle.after(senses, more))
+  claim identical(hungrier, Beetle { ..fed, wish: hungrier.wish })
+  claim if fed.is_ordinary(senses) { (hungrier.wish - fed.wish).dot(fed.place.inward()) <= 0.01 }
+
+  if fed.is_ordinary(senses) {
+    mood = Mood { hunger: less, fear: fed.nerves.fear(), spin: fed.spin, scent: fed.scent }
+    steering.hunger_never_steers_inward(senses, fed.place, mood, more)
+    steering.shying_never_gains(
+      fed.place.inward(),
+      steering.wish(senses, fed.place, mood),
+      steering.wish(senses, fed.place, Mood { ..mood, hunger: more }),
+      fed.nerves.threat * 6,
+      fed.spacing.drift(),
+    )
+  }
+}
+
+fn Beetle.is_ordinary(self, senses: Senses) -> Bool {
+  steering.is_ordinary(senses, @place, @spin, @scent)
+    and steering.is_within(@nerves.threat, 2)
+    and steering.is_within(@spacing.drift(), 300)
 }
 
 fn Beetle.follow_scent(edit self, senses: Senses) {

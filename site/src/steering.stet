@@ -1,8 +1,10 @@
 // The velocity that a calm beetle wishes for. This is the only place where hunger moves it.
 import shading { Vec2, mix, smoothstep }
-import ./appetite { Fear, Hunger }
+import ./appetite { Depth, Fear, Hunger }
 import ./place { Place }
 import ./senses { Senses }
+
+part proofs/steering
 
 const elbow_room: F32 = 2.7
 const rim_speed: F32 = 6.5
@@ -20,20 +22,43 @@ pub fn wish(senses: Senses, place: Place, mood: Mood) -> Vec2 {
     + roam(senses, place)
 }
 
-fn seek_depth(place: Place, mood: Mood) -> Vec2 {
-  urge = F32(appetite.inward_urge(mood.hunger, mood.fear, place.depth()))
+pub fn is_within(v: Vec2, limit: F32) -> Bool { v.x.abs() <= limit and v.y.abs() <= limit }
 
+// Rounding has no bound unless the numbers have. So the proofs about hunger take it that the way in
+// is a direction or nothing, that a scent is about as long as one, and that no other pull is over
+// 300 cm/s. A beetle cruises at 13 at most.
+pub fn is_ordinary(senses: Senses, place: Place, spin: F32, scent: Vec2) -> Bool {
+  is_direction(place.inward())
+    and is_within(scent, 2)
+    and is_within(circle(place, spin), 300)
+    and is_within(keep_clear(senses), 300)
+    and is_within(roam(senses, place), 300)
+}
+
+pub fn is_direction(v: Vec2) -> Bool {
+  is_within(v, 1.001) and (v == Vec2.zero() or (v.length_squared() - 1).abs() <= 0.00001)
+}
+
+fn seek_depth(place: Place, mood: Mood) -> Vec2 {
+  place.inward()
+    * inward_speed(appetite.inward_urge(mood.hunger, mood.fear, place.depth()), place.depth())
+}
+
+fn inward_speed(urge: Int, depth: Depth) -> F32 {
   // Any beetle that has slipped off the edge hurries back.
-  straying = smoothstep(24, 6, F32(place.depth()))
-  place.inward() * (urge * 0.06 + straying * 4 + 1.9)
+  straying = smoothstep(24, 6, F32(depth))
+  F32(urge) * 0.06 + straying * 4 + 1.9
 }
 
 // Any beetle leans toward food. Hunger adds a dash, but never the part of one that would lead
 // inward.
 fn chase_food(inward: Vec2, mood: Mood) -> Vec2 {
-  dash = mood.scent - inward * max(mood.scent.dot(inward), 0)
-  mood.scent + dash * ((F32(mood.hunger) / 100).powi(3) * 17)
+  mood.scent + dash(inward, mood.scent) * zeal(mood.hunger)
 }
+
+fn dash(inward: Vec2, scent: Vec2) -> Vec2 { scent - inward * max(scent.dot(inward), 0) }
+
+fn zeal(hunger: Hunger) -> F32 { (F32(hunger) / 100).powi(3) * 17 }
 
 fn circle(place: Place, spin: F32) -> Vec2 {
   speed = mix(rim_speed, middle_speed, smoothstep(30, 100, F32(place.depth())))

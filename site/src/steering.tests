@@ -4,8 +4,7 @@ import ./senses { Body }
 
 fn spot(seed: u8, distance: u8) -> Vec2 { direction(F32(seed)) * (F32(distance) / 40) }
 
-// The proofs in appetite.stet are about the depth that a beetle prefers. This covers all the rest
-// of its wish too, and above all the chase for food, which may lie in any direction.
+// This is proved too, but with more room for rounding, and only of ordinary numbers.
 test "a hungrier beetle never wishes to go inward faster" (
   around: List<(u8, u8)>,
   food: (u8, u8),

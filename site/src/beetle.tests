@@ -1,0 +1,43 @@
+import ./pond { Pond }
+import ./watching
+
+// The proof of this holds only of ordinary numbers. These are the beetles of a real pond, calm and
+// bolting, in a raft and alone, with bread on all sides.
+test "no beetle in a busy pond would wish further in if it were hungrier" {
+  set_time_limit(2m)
+  var world = Pond(1, 1.6, rafts: [80, 3, 1])
+  for second in 0..40 {
+    if second % 4 == 0 { world.drop_bread(world.beetles[second].at, 8) }
+    if second == 20 { world.slap(world.beetles[0].at) }
+    watching.run_for(edit world, 1)
+    bodies = world.bodies()
+    for beetle in world.beetles {
+      felt = senses.sense(beetle.at, bodies, world.ripples)
+      var fed = thought(beetle, felt, 0)
+      expect fed.is_ordinary(felt)
+      for hunger in 1..=100 {
+        hungrier = thought(beetle, felt, hunger)
+        expect (hungrier.wish - fed.wish).dot(fed.place.inward()) < 0.001
+        fed = hungrier
+      }
+    }
+  }
+}
+
+fn thought(beetle: Beetle, felt: Senses, hunger: Hunger) -> Beetle {
+  var next = beetle
+  next.think(felt, hunger)
+  next
+}
+
+test "halfway into a raft, a starving beetle wishes to be well outward of a full one" {
+  var world = Pond(1, 1.6, rafts: [80])
+  watching.run_for(edit world, 5)
+  halfway = world.beetles.filter(beetle => 45 <= beetle.place.depth() <= 65)
+  expect halfway.size >= 5
+  for beetle in halfway {
+    felt = senses.sense(beetle.at, world.bodies(), world.ripples)
+    (full, starving) = (thought(beetle, felt, 0), thought(beetle, felt, 100))
+    expect (starving.wish - full.wish).dot(full.place.inward()) < -3
+  }
+}
