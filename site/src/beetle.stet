@@ -22,15 +22,23 @@ pub type Beetle {
   wish: Vec2 = Vec2.zero(),
   age: F32 = 0,
 }
+  // Only a thought changes a beetle's estimate or its wish.
+  claim every method except [think] {
+    identical(@place, old @place) and identical(@wish, old @wish)
+  }
 
 pub fn Beetle.new(at: Vec2, heading: Vec2, spin: F32, quirk: F32) -> Beetle {
   Beetle { at, heading, spin, quirk }
 }
 
-pub fn Beetle.body(self) -> Body { Body { at: @at, velocity: @heading * @speed } }
+pub fn Beetle.body(self) -> Body {
+  claim identical(result.at, @at)
+
+  Body { at: @at, velocity: @heading * @speed }
+}
 
 pub fn Beetle.think(edit self, senses: Senses, hunger: Hunger) {
-  claim identical(@place, (old @place).after(senses))
+  claim identical(@place, (old @place).after(senses)) and identical(@at, old @at)
 
   @place.reckon(senses)
   @nerves.notice(senses)
@@ -44,13 +52,6 @@ pub fn Beetle.think(edit self, senses: Senses, hunger: Hunger) {
   @wish = steering.wish(senses, @place, mood) - @nerves.threat * 6 + @spacing.drift()
 }
 
-// What `think` would make of a beetle. A claim can't call a method that edits.
-pub spec fn Beetle.after(self, senses: Senses, hunger: Hunger) -> Beetle {
-  var next = self
-  next.think(senses, hunger)
-  next
-}
-
 // Take two beetles that differ only in hunger. After a thought they differ only in their wishes,
 // and the hungrier one's is no more inward, give or take rounding.
 pub proof fn a_hungrier_beetle_never_wishes_further_in(
@@ -61,7 +62,7 @@ pub proof fn a_hungrier_beetle_never_wishes_further_in(
 ) {
   require less <= more
 
-  spec (fed, hungrier) = (beetle.after(senses, less), beetle.after(senses, more))
+  spec (fed, hungrier) = (beetle.after_thinking(senses, less), beetle.after_thinking(senses, more))
   claim identical(hungrier, Beetle { ..fed, wish: hungrier.wish })
   claim if fed.is_ordinary(senses) { (hungrier.wish - fed.wish).dot(fed.place.inward()) <= 0.01 }
 
@@ -127,3 +128,23 @@ fn Beetle.angle_to(self, goal: Vec2) -> F32 { @heading.cross(goal).atan2(@headin
 
 // A number from -1 to 1 that's the beetle's own, and changes about this many times a second.
 fn Beetle.whim(self, rate: F32) -> F32 { noise(vec2(@age * rate, @quirk * 500)) * 2 - 1 }
+
+// ## For claims, which can't call a method that edits
+
+pub spec fn Beetle.after_thinking(self, senses: Senses, hunger: Hunger) -> Beetle {
+  var next = self
+  next.think(senses, hunger)
+  next
+}
+
+pub spec fn Beetle.after_swallowing(self) -> Beetle {
+  var next = self
+  next.swallow()
+  next
+}
+
+pub spec fn Beetle.after_swimming(self, seconds: F32, push: Vec2) -> Beetle {
+  var next = self
+  next.swim(seconds, push)
+  next
+}

@@ -7,6 +7,7 @@ import ./beetle { Beetle }
 import ./fish { Fish }
 import ./food { Crumb }
 import ./larder { Larder, Value }
+import ./place
 import ./ripple { Ripple }
 import ./senses { Body }
 import ./shore { Shore }
@@ -51,6 +52,8 @@ pub type Pond {
   rng: Rng,
 }
   claim @beetles.size == @larder.reserves.size
+  // The viewer acts on a beetle only through the water.
+  claim every pub method except [step] { identical(@beetles, old @beetles) }
 
 pub fn Pond.new(
   seed: Int,
@@ -80,7 +83,12 @@ pub fn Pond.new(
   }
 }
 
-pub fn Pond.bodies(self) -> List<Body> { @beetles.map(beetle => beetle.body()) }
+pub fn Pond.bodies(self) -> List<Body> {
+  claim result.size == @beetles.size
+  claim every k, beetle in @beetles { identical(result[k].at, beetle.at) }
+
+  @beetles.map(beetle => beetle.body())
+}
 
 pub fn Pond.hunger(self, beetle: Size) -> Hunger { appetite.hunger_of(@larder.reserves[beetle]) }
 
@@ -91,6 +99,32 @@ pub fn Pond.seconds(self) -> F32 { F32(@steps) * step_seconds }
 pub fn Pond.reshape(edit self, aspect: F32) { @shore = Shore(aspect) }
 
 pub fn Pond.step(edit self) {
+  spec start = old self
+  spec seen = start.bodies()
+  spec felt = ripple.after_spreading(start.ripples, step_seconds)
+  claim @steps == start.steps + 1 and @beetles.size == start.beetles.size
+
+  // Unless it's taken, all that a beetle does is to think, perhaps swallow, and swim.
+  claim every k in 0..@beetles.size {
+    @just_taken == k or is_moved_on(@beetles[k], start.after_turn(k, @steps, seen, felt), @shore)
+  }
+
+  // Of the whole pond, only the bodies and wakes that are truly near it can change its estimate.
+  claim every k, was in start.beetles {
+    near = senses.sense(
+      was.at,
+      seen.filter(body => body.is_near(was.at)),
+      senses.passing_wakes(was.at, felt),
+    )
+    @just_taken == k
+      or identical(
+        @beetles[k].place,
+        if has_turn(k, @steps, 5) { was.place.after(near) } else { was.place },
+      )
+  } by {
+    place.only_near_bodies_and_wakes_tell_of_place(was.place, was.at, seen, felt)
+  }
+
   @steps += 1
   @just_taken = none
   ripple.spread(edit @ripples, step_seconds)
@@ -107,7 +141,21 @@ fn Pond.is_turn_of(self, beetle: Size, interval: Int) -> Bool {
 }
 
 fn Pond.think(edit self, bodies: [Body]) {
+  proved require identical(bodies, @bodies())
+  spec start = old self
+  claim identical(self, Pond { ..start, beetles: @beetles })
+  claim every k in 0..bodies.size {
+    identical(@beetles[k], start.after_turn(k, @steps, bodies, @ripples))
+  }
+
   for k, body in bodies {
+    invariant identical(self, Pond { ..start, beetles: @beetles })
+    invariant every j in 0..k {
+      identical(@beetles[j], start.after_turn(j, @steps, bodies, @ripples))
+    }
+
+    invariant every j in k..bodies.size { identical(@beetles[j], start.beetles[j]) }
+
     if @is_turn_of(k, steps_between_thoughts) {
       @beetles[k].think(senses.sense(body.at, bodies, @ripples), @hunger(k))
     }
@@ -115,7 +163,24 @@ fn Pond.think(edit self, bodies: [Body]) {
 }
 
 fn Pond.swim(edit self) {
+  spec start = old self
+  claim identical(self, Pond { ..start, beetles: @beetles, larder: @larder, ripples: @ripples })
+  claim @beetles.size == start.beetles.size
+  claim every k, was in start.beetles {
+    identical(@beetles[k], was.after_swimming(step_seconds, @shore.push(was.at)))
+  }
+
   for k in 0..@beetles.size {
+    invariant @beetles.size == start.beetles.size
+    invariant every j in 0..k {
+      identical(
+        @beetles[j],
+        start.beetles[j].after_swimming(step_seconds, @shore.push(start.beetles[j].at)),
+      )
+    }
+
+    invariant every j in k..@beetles.size { identical(@beetles[j], start.beetles[j]) }
+
     @beetles[k].swim(step_seconds, @shore.push(@beetles[k].at))
     if @is_turn_of(k, steps_between_digesting) { @larder.digest(k) }
     origin = @beetles[k].at
@@ -132,6 +197,10 @@ pub fn Pond.slap(edit self, at: Vec2, power: F32 = 1) {
 }
 
 fn Pond.move_fish(edit self, bodies: [Body]) {
+  proved require @just_taken is none
+  claim @beetles.size == old @beetles.size
+  claim every k, was in old @beetles { @just_taken == k or identical(@beetles[k], was) }
+
   var pike = @fish else return
   strike = pike.hunt(step_seconds, bodies)
   pike.swim(step_seconds, @seconds(), @shore, bodies)
@@ -184,6 +253,11 @@ fn Pond.drop(edit self, kind: food.Kind, value: Value, at: Vec2, toss: Vec2) {
 }
 
 fn Pond.feed(edit self, bodies: [Body]) {
+  claim @beetles.size == old @beetles.size
+  claim every k, was in old @beetles {
+    identical(@beetles[k], was) or identical(@beetles[k], was.after_swallowing())
+  }
+
   time = @seconds()
   for edit crumb in @crumbs {
     crumb.drift(time, step_seconds, edit @ripples)
@@ -199,3 +273,30 @@ fn Pond.feed(edit self, bodies: [Body]) {
 }
 
 fn Pond.random_direction(edit self) -> Vec2 { direction(F32(@rng.float() * math.tau)) }
+
+// ## What the claims mean
+
+spec fn has_turn(beetle: Int, step: Int, interval: Int) -> Bool {
+  require interval > 0
+
+  (step + beetle * 7) % interval == 0
+}
+
+// A beetle once it has had any thought that's due in this step. It senses the pond from where it
+// truly is, and is as hungry as its own reserve makes it.
+spec fn Pond.after_turn(self, k: Size, step: Int, bodies: [Body], ripples: [Ripple]) -> Beetle {
+  require k < @beetles.size
+
+  beetle = @beetles[k]
+  if not has_turn(k, step, 5) { return beetle }
+  beetle.after_thinking(
+    senses.sense(beetle.at, bodies, ripples),
+    appetite.hunger_of(@larder.reserves[k]),
+  )
+}
+
+// Whether all that has happened to a beetle is that it swam, perhaps with a mouthful.
+spec fn is_moved_on(now: Beetle, was: Beetle, shore: Shore) -> Bool {
+  identical(now, was.after_swimming(step_seconds, shore.push(was.at)))
+    or identical(now, was.after_swallowing().after_swimming(step_seconds, shore.push(was.at)))
+}

@@ -187,3 +187,35 @@ test "a newcomer starts at the bank, with none of the food of the beetle that wa
   expect world.hunger(7) == 100 and world.larder.lost == reserve > 0
   expect not world.shore.has(world.beetles[7].at * 1.02)
 }
+
+// A pond with nothing in it but beetles at these places.
+fn placed(places: [Vec2]) -> Pond {
+  var world = Pond(1, 1.6, rafts: [places.size], has_fish: false)
+  for k, at in places { world.beetles[k] = Beetle(at, vec2(1, 0), 1, 0.5) }
+  world
+}
+
+test "in the pond, a beetle sees another that's 4.99 off, and not one that's 5.01 off" {
+  (here, way) = (vec2(20, -10), direction(F32(each(0..6))))
+  var near = placed([here, here + way * 4.99]), far = placed([here, here + way * 5.01])
+
+  // The first beetle thinks in the fifth step.
+  (near.steps, far.steps) = (4, 4)
+  near.step()
+  far.step()
+  expect near.beetles[0].place.inward().dot(way) > 0.999
+  expect far.beetles[0].place.inward() == Vec2.zero()
+}
+
+test "each beetle leaves a wake every second and a half, just where it is" {
+  var world = Pond(1, 1.6, rafts: [20]), wakes = List.filled(20, 0)
+  for _ in 0..180 {
+    world.step()
+    for ring in world.ripples.filter(ring => ring.cause == :wake and ring.radius == 0) {
+      maker = world.beetles.find_where(beetle => beetle.at == ring.origin)
+      wakes[maker else panic("a wake came from where no beetle is")] += 1
+    }
+  }
+
+  expect wakes.all(count => count == 2)
+}

@@ -22,6 +22,12 @@ pub fn spread(edit ripples: List<Ripple>, seconds: F32) {
   ripples.retain(ripple => ripple.radius < ripple.cause.reach)
 }
 
+pub spec fn after_spreading(ripples: List<Ripple>, seconds: F32) -> List<Ripple> {
+  var next = ripples
+  spread(edit next, seconds)
+  next
+}
+
 // Whether the ripple's waves are passing under this place now.
 pub fn Ripple.touches(self, at: Vec2) -> Bool {
   spec distance_squared = (@origin - at).length_squared()
