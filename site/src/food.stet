@@ -23,13 +23,20 @@ pub fn current(at: Vec2, time: F32) -> Vec2 {
 
 // A crumb trembles as it soaks, and that's how beetles find it.
 pub fn Crumb.drift(edit self, time: F32, seconds: F32, edit ripples: List<Ripple>) {
+  claim identical(self, (old self).drifted(time, seconds))
+
   if @age % steps_between_ripples == 0 {
     ripples.push(Ripple { cause: :food, origin: @at, power: if @age == 0 { 1 } else { 0.6 } })
   }
 
-  @age += 1
-  @toss *= 1 - seconds * 4
-  @at += (current(@at, time) + @toss) * seconds
+  self = @drifted(time, seconds)
+}
+
+pub fn Crumb.drifted(self, time: F32, seconds: F32) -> Crumb {
+  claim result.id == @id and result.age == @age + 1
+
+  toss = @toss * (1 - seconds * 4)
+  Crumb { ..self, at: @at + (current(@at, time) + toss) * seconds, toss, age: @age + 1 }
 }
 
 fn Crumb.gap_to(self, body: Body) -> F32 { (body.at - @at).length_squared() }
@@ -82,6 +89,11 @@ pub fn Crumb.serve(self, bodies: [Body], edit larder: Larder) -> Size? {
     is_first_to(@at, bodies, eater) and not larder.afloat.has(@id)
   }
 
+  claim every id: CrumbId {
+    id == @id or larder.afloat.get(id) == (old larder.afloat).get(id)
+  }
+
+  claim larder.keeps_gone(old larder)
   claim larder.reserves.size == bodies.size
   claim every k in 0..bodies.size {
     larder.reserves[k] == (old larder.reserves)[k] + (if result == k { value else 0 } else { 0 })

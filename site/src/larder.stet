@@ -17,6 +17,7 @@ pub type Larder {
   // Food is never made or mislaid: all that came in can be accounted for.
   claim @supplied == @afloat.values().sum() + @reserves.sum() + @burned + @lost
   claim every id, _ in @afloat { id < @next_id }
+  claim every method { @keeps_gone(old self) }
 
 pub fn Larder.new(reserves: List<Size>) -> Larder {
   claim result.reserves == reserves and result.afloat.is_empty()
@@ -24,15 +25,25 @@ pub fn Larder.new(reserves: List<Size>) -> Larder {
   Larder { reserves, supplied: reserves.sum() }
 }
 
-// A crumb is gone once it has been eaten or has sunk. Each method claims that it stays gone.
+// A crumb is gone once it has been eaten or has sunk.
 spec fn Larder.is_gone(self, crumb: Int) -> Bool {
   0 <= crumb < @next_id and not @afloat.has(crumb)
 }
 
+// Whether every crumb that was gone earlier is still gone.
+pub spec fn Larder.keeps_gone(self, earlier: Larder) -> Bool {
+  every id: CrumbId { not earlier.is_gone(id) or @is_gone(id) }
+}
+
+// Whether every crumb that had been dropped earlier is just as it was, afloat or gone.
+pub spec fn Larder.only_adds_to(self, earlier: Larder) -> Bool {
+  @next_id >= earlier.next_id
+    and every id in 0..earlier.next_id { @afloat.get(id) == earlier.afloat.get(id) }
+}
+
 pub fn Larder.drop(edit self, value: Value) -> CrumbId {
   claim @afloat.get(result) == value and not (old @afloat).has(result)
-  claim every id, worth in old @afloat { @afloat.get(id) == worth }
-  claim every id: CrumbId { not (old self).is_gone(id) or @is_gone(id) }
+  claim every id: CrumbId { id == result or @afloat.get(id) == (old @afloat).get(id) }
   claim @reserves == old @reserves and @supplied == old @supplied + value
 
   id = @next_id
@@ -54,8 +65,7 @@ pub fn Larder.eat(edit self, crumb: CrumbId, beetle: Size) -> Bool {
     other == beetle or @reserves[other] == (old @reserves)[other]
   }
 
-  claim every id, worth in old @afloat { id == crumb or @afloat.get(id) == worth }
-  claim every id: CrumbId { not (old self).is_gone(id) or @is_gone(id) }
+  claim every id: CrumbId { id == crumb or @afloat.get(id) == (old @afloat).get(id) }
 
   value = @afloat.swap_remove(crumb) else return false
   @reserves[beetle] += value
@@ -64,23 +74,24 @@ pub fn Larder.eat(edit self, crumb: CrumbId, beetle: Size) -> Bool {
 
 pub fn Larder.sink(edit self, crumb: CrumbId) {
   claim not @afloat.has(crumb) and @reserves == old @reserves
-  claim every id, worth in old @afloat { id == crumb or @afloat.get(id) == worth }
-  claim every id: CrumbId { not (old self).is_gone(id) or @is_gone(id) }
+  claim every id: CrumbId { id == crumb or @afloat.get(id) == (old @afloat).get(id) }
 
   value = @afloat.swap_remove(crumb) else return
   @lost += value
 }
+
+// What's left of a reserve once it has burned one, and one more for each hundred.
+pub spec fn digested(reserve: Int) -> Int { max(reserve - 1 - reserve / 100, 0) }
 
 // Burns a little of a beetle's reserve. A stuffed beetle burns more, so a feast soon wears off.
 pub fn Larder.digest(edit self, beetle: Size) {
   require beetle < @reserves.size
   claim @reserves.size == old @reserves.size and identical(@afloat, old @afloat)
   claim @reserves[beetle] < old @reserves[beetle] or @reserves[beetle] == 0
+  claim @reserves[beetle] == digested(old @reserves[beetle])
   claim every other in 0..@reserves.size {
     other == beetle or @reserves[other] == (old @reserves)[other]
   }
-
-  claim every id: CrumbId { not (old self).is_gone(id) or @is_gone(id) }
 
   amount = min(@reserves[beetle], 1 + @reserves[beetle] / 100)
   @reserves[beetle] -= amount
@@ -95,8 +106,6 @@ pub fn Larder.forfeit(edit self, beetle: Size) {
   claim every other in 0..@reserves.size {
     other == beetle or @reserves[other] == (old @reserves)[other]
   }
-
-  claim every id: CrumbId { not (old self).is_gone(id) or @is_gone(id) }
 
   @lost += @reserves[beetle]
   @reserves[beetle] = 0

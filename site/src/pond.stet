@@ -52,8 +52,13 @@ pub type Pond {
   rng: Rng,
 }
   claim @beetles.size == @larder.reserves.size
+  // The crumbs on the water are those in the larder, each of them once.
+  claim are_afloat(@crumbs, @larder) and @crumbs.size <= 300
+  claim every method { @larder.keeps_gone(old @larder) }
   // The viewer acts on a beetle only through the water.
-  claim every pub method except [step] { identical(@beetles, old @beetles) }
+  claim every pub method except [step] {
+    identical(@beetles, old @beetles) and @larder.reserves == old @larder.reserves
+  }
 
 pub fn Pond.new(
   seed: Int,
@@ -119,10 +124,23 @@ pub fn Pond.step(edit self) {
     @just_taken == k
       or identical(
         @beetles[k].place,
-        if has_turn(k, @steps, 5) { was.place.after(near) } else { was.place },
+        if has_turn(k, @steps, steps_between_thoughts) { was.place.after(near) } else { was.place },
       )
   } by {
     place.only_near_bodies_and_wakes_tell_of_place(was.place, was.at, seen, felt)
+  }
+
+  // A beetle gains the whole of each crumb that it's first to. It loses food only by digesting
+  // in its turn, or by being taken.
+  claim every k, reserve in start.larder.reserves {
+    fed = reserve + start.crumbs.sum(crumb => share(crumb, start.larder, @seconds(), seen, k))
+    kept = if has_turn(k, @steps, steps_between_digesting) { larder.digested(fed) } else { fed }
+    @larder.reserves[k] == if @just_taken == k { 0 } else { kept }
+  }
+
+  // A crumb stays whole until it's reached or sinks.
+  claim every crumb in start.crumbs {
+    @larder.afloat.get(crumb.id) == left_of(crumb, start.larder, @seconds(), seen)
   }
 
   @steps += 1
@@ -130,8 +148,8 @@ pub fn Pond.step(edit self) {
   ripple.spread(edit @ripples, step_seconds)
   bodies = @bodies()
   @think(bodies)
-  @drop_midges(bodies)
   @feed(bodies)
+  @drop_midges(bodies)
   @move_fish(bodies)
   @swim()
 }
@@ -170,8 +188,28 @@ fn Pond.swim(edit self) {
     identical(@beetles[k], was.after_swimming(step_seconds, @shore.push(was.at)))
   }
 
+  claim identical(@larder.afloat, start.larder.afloat)
+  claim every k, reserve in start.larder.reserves {
+    @larder.reserves[k]
+      == if has_turn(k, @steps, steps_between_digesting) {
+        larder.digested(reserve)
+      } else {
+        reserve
+      }
+  }
+
   for k in 0..@beetles.size {
     invariant @beetles.size == start.beetles.size
+    invariant identical(@larder.afloat, start.larder.afloat) and @larder.keeps_gone(start.larder)
+    invariant every j, reserve in start.larder.reserves {
+      @larder.reserves[j]
+        == if j < k and has_turn(j, @steps, steps_between_digesting) {
+          larder.digested(reserve)
+        } else {
+          reserve
+        }
+    }
+
     invariant every j in 0..k {
       identical(
         @beetles[j],
@@ -200,6 +238,10 @@ fn Pond.move_fish(edit self, bodies: [Body]) {
   proved require @just_taken is none
   claim @beetles.size == old @beetles.size
   claim every k, was in old @beetles { @just_taken == k or identical(@beetles[k], was) }
+  claim identical(@larder.afloat, old @larder.afloat)
+  claim every k, reserve in old @larder.reserves {
+    @larder.reserves[k] == if @just_taken == k { 0 } else { reserve }
+  }
 
   var pike = @fish else return
   strike = pike.hunt(step_seconds, bodies)
@@ -235,6 +277,9 @@ pub fn Pond.drop_bread(edit self, at: Vec2, count: Size) {
 
 // A midge lands on open water upstream of some beetle, so food always drifts in from outside.
 fn Pond.drop_midges(edit self, bodies: [Body]) {
+  claim @larder.reserves == old @larder.reserves
+  claim @larder.only_adds_to(old @larder)
+
   if not @rng.chance(midges_a_second * F64(bodies.size) / F64(steps_a_second)) { return }
   downstream = (@rng.choice(bodies) else return).at
   for _ in 0..8 {
@@ -253,13 +298,49 @@ fn Pond.drop(edit self, kind: food.Kind, value: Value, at: Vec2, toss: Vec2) {
 }
 
 fn Pond.feed(edit self, bodies: [Body]) {
-  claim @beetles.size == old @beetles.size
-  claim every k, was in old @beetles {
+  proved require bodies.size == @beetles.size
+  spec start = old self
+  claim @beetles.size == start.beetles.size
+  claim every k, was in start.beetles {
     identical(@beetles[k], was) or identical(@beetles[k], was.after_swallowing())
   }
 
+  claim every k in 0..bodies.size {
+    @larder.reserves[k]
+      == start.larder.reserves[k]
+        + start.crumbs.sum(crumb => share(crumb, start.larder, start.seconds(), bodies, k))
+  }
+
+  claim every crumb in start.crumbs {
+    @larder.afloat.get(crumb.id) == left_of(crumb, start.larder, start.seconds(), bodies)
+  }
+
   time = @seconds()
-  for edit crumb in @crumbs {
+  for done, edit crumb in @crumbs {
+    invariant @beetles.size == @larder.reserves.size == bodies.size
+      and @crumbs.size == start.crumbs.size
+    invariant every k, was in start.beetles {
+      identical(@beetles[k], was) or identical(@beetles[k], was.after_swallowing())
+    }
+
+    invariant every k in 0..bodies.size {
+      @larder.reserves[k]
+        == start.larder.reserves[k]
+          + start.crumbs[..done].sum(was => share(was, start.larder, time, bodies, k))
+    }
+
+    invariant every j, was in start.crumbs {
+      if j < done {
+        identical(@crumbs[j], was.drifted(time, step_seconds))
+          and @larder.afloat.get(was.id) == left_of(was, start.larder, time, bodies)
+      } else {
+        identical(@crumbs[j], was) and @larder.afloat.get(was.id) == start.larder.afloat.get(was.id)
+      }
+    }
+
+    invariant every id, _ in @larder.afloat { start.larder.afloat.has(id) }
+    invariant @larder.keeps_gone(start.larder)
+
     crumb.drift(time, step_seconds, edit @ripples)
     if crumb.serve(bodies, edit @larder) is some(eater) {
       @beetles[eater].swallow()
@@ -288,7 +369,7 @@ spec fn Pond.after_turn(self, k: Size, step: Int, bodies: [Body], ripples: [Ripp
   require k < @beetles.size
 
   beetle = @beetles[k]
-  if not has_turn(k, step, 5) { return beetle }
+  if not has_turn(k, step, steps_between_thoughts) { return beetle }
   beetle.after_thinking(
     senses.sense(beetle.at, bodies, ripples),
     appetite.hunger_of(@larder.reserves[k]),
@@ -299,4 +380,29 @@ spec fn Pond.after_turn(self, k: Size, step: Int, bodies: [Body], ripples: [Ripp
 spec fn is_moved_on(now: Beetle, was: Beetle, shore: Shore) -> Bool {
   identical(now, was.after_swimming(step_seconds, shore.push(was.at)))
     or identical(now, was.after_swallowing().after_swimming(step_seconds, shore.push(was.at)))
+}
+
+spec fn are_afloat(crumbs: [Crumb], store: Larder) -> Bool {
+  (every crumb in crumbs { store.afloat.has(crumb.id) and crumb.age < 2400 })
+    and (every id, _ in store.afloat { crumbs.any(crumb => crumb.id == id) })
+    and every later in 0..crumbs.size {
+      every k in 0..later { crumbs[k].id != crumbs[later].id }
+    }
+}
+
+// What a beetle gets of a crumb: all of it, if it's the first to where the crumb drifts, or else
+// nothing.
+spec fn share(crumb: Crumb, store: Larder, time: F32, bodies: [Body], k: Int) -> Int {
+  if food.is_first_to(crumb.drifted(time, step_seconds).at, bodies, k) {
+    store.afloat.get(crumb.id) else 0
+  } else {
+    0
+  }
+}
+
+// What's still afloat of a crumb after a step: all of it, unless it's reached or is 40 seconds old.
+spec fn left_of(crumb: Crumb, store: Larder, time: F32, bodies: [Body]) -> Value? {
+  at = crumb.drifted(time, step_seconds).at
+  is_reached = bodies.any(body => food.is_within_reach(at, body.at))
+  if is_reached or crumb.age + 1 >= 40 * 60 { none } else { store.afloat.get(crumb.id) }
 }

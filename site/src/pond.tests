@@ -219,3 +219,63 @@ test "each beetle leaves a wake every second and a half, just where it is" {
 
   expect wakes.all(count => count == 2)
 }
+
+test "in one step, each crumb goes whole to its nearest beetle, and is counted once" {
+  var world = placed([vec2(0, 0), vec2(1.5, 0), vec2(30, 0)])
+  world.larder = Larder([10, 250, 0])
+  for (value, at) in [
+    (41, vec2(0.6, 0)), (52, vec2(0.9, 0)), (63, vec2(1.5, 1.2)), (74, vec2(30, 1.4)),
+  ] {
+    world.drop(:bread, Value(value), at, Vec2.zero())
+  }
+
+  world.step()
+  expect world.larder.reserves == [10 + 41, 250 + 52 + 63, 0]
+  expect world.crumbs.size == 1 and world.larder.afloat.values() == [74]
+  expect world.beetles.map(beetle => beetle.since_meal < 1) == [true, true, false]
+  expect world.tally == Tally { rim: tally.Score { meals: 3 } }
+
+  // Nothing is eaten twice.
+  world.step()
+  expect world.larder.reserves == [51, 365, 0] and world.tally.rim.meals == 3
+}
+
+test "a beetle that eats nothing burns 3 in four seconds, and a stuffed one twice that" {
+  var world = placed([vec2(0, 0), vec2(30, 0), vec2(-30, 0)])
+  world.larder = Larder([50, 150, 2])
+  run_for(edit world, 4)
+  expect world.larder.reserves == [47, 144, 0]
+}
+
+test "a beetle that's taken as it eats takes the whole crumb with it" {
+  var world = Pond(1, 1.6, rafts: [80]), before = copy world
+  while world.just_taken is none {
+    before = copy world
+    world.step()
+  }
+
+  victim = world.just_taken else panic("one was taken")
+  (reserve, lost) = (before.larder.reserves[victim], before.larder.lost)
+  before.drop(:bread, 55, before.beetles[victim].at, Vec2.zero())
+  before.step()
+  expect before.just_taken == victim and before.larder.reserves[victim] == 0
+  expect before.larder.lost == lost + reserve + 55
+}
+
+test "a midge lands on open water, and drifts with the breeze" {
+  var world = Pond(1, 1.6), midges = 0
+  for _ in 0..10 * steps_a_second {
+    (bodies, earlier) = (world.bodies(), copy world.crumbs)
+    world.step()
+    for crumb in world.crumbs {
+      if earlier.first_where(was => was.id == crumb.id) is some(was) {
+        expect 2.3 < (crumb.at - was.at).length() / step_seconds < 2.5
+      } else {
+        expect world.shore.has(crumb.at) and bodies.all(body => (body.at - crumb.at).length() > 7)
+        midges += 1
+      }
+    }
+  }
+
+  expect midges >= 20
+}
