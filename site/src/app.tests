@@ -141,6 +141,19 @@ test "pausing holds the beetles still, and fast forward runs three times as fast
   expect beetle_colors(tab, twin(11), 85, 100).count(is_ember) >= 18
 }
 
+test "touching the water ends a pause, and following a beetle doesn't" {
+  set_time_limit(3m)
+  (tab, world) = (open_pond(), twin(2))
+  tab.set_gpu_drawing(false)
+  for (tool, is_still_paused) in [("Crumbs", "false"), ("Slap", "false"), ("Follow", "true")] {
+    tab.click("Pause")
+    tab.click(tool)
+    expect tab.attribute("Pause", "aria-pressed") == "true"
+    tap_at(tab, world, open_water)
+    expect tab.attribute("Pause", "aria-pressed") == is_still_paused
+  }
+}
+
 test "zooming in spreads the beetles out from the middle of the window" {
   set_time_limit(3m)
   (tab, world) = (open_pond(), twin(2))

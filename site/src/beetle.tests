@@ -1,4 +1,5 @@
 import ./pond { Pond }
+import ./ripple
 import ./watching
 
 // The proof of this holds only of ordinary numbers. These are the beetles of a real pond, calm and
@@ -40,4 +41,33 @@ test "halfway into a raft, a starving beetle wishes to be well outward of a full
     (full, starving) = (thought(beetle, felt, 0), thought(beetle, felt, 100))
     expect (starving.wish - full.wish).dot(full.place.inward()) < -3
   }
+}
+
+test "a beetle that circles against its raft falls in with the others" {
+  var world = Pond(1, 1.6, rafts: [80], has_fish: false)
+  watching.run_for(edit world, 5)
+  var rebel = Beetle { ..world.beetles[0], spin: -1 }
+  for _ in 0..120 {
+    for _ in 0..5 { world.step() }
+    rebel.think(
+      senses.sense(watching.center(world) + vec2(8, 0), world.bodies(), world.ripples),
+      50,
+    )
+  }
+
+  expect rebel.spin > 0.9
+}
+
+test "a beetle that has felt the pike wishes further in than one that hasn't" {
+  var world = Pond(1, 1.6, rafts: [80], has_fish: false)
+  watching.run_for(edit world, 5)
+  calm = world.beetles.first_where(beetle => 45 <= beetle.place.depth() <= 65)
+    else panic("some beetle is halfway in")
+
+  // A ripple from right underneath gives it no way to shy.
+  var wary = copy calm
+  wary.nerves.notice(senses.sense(calm.at, [], [ripple.Ripple { cause: :fin, origin: calm.at }]))
+  felt = senses.sense(calm.at, world.bodies(), world.ripples)
+  change = thought(wary, felt, 60).wish - thought(calm, felt, 60).wish
+  expect 1.4 < change.dot(thought(calm, felt, 60).place.inward()) < 1.6
 }

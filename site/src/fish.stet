@@ -10,7 +10,7 @@ import ./shore { Shore }
 const rest_seconds: F32 = 20
 const stalking_distance: F32 = 10
 const lunging_distance: F32 = 7
-const bite_radius: F32 = 1.7
+pub const bite_radius: F32 = 1.7
 const seconds_between_ripples: F32 = 0.45
 
 // `depth` is 1 at the bottom and 0 at the surface. `agility` is in radians a second.
@@ -49,6 +49,10 @@ pub fn Fish.startle(edit self, slap: Vec2) {
 fn Fish.begin(edit self, mode: Mode) { (@mode, @in_mode) = (mode, 0) }
 
 pub fn Fish.hunt(edit self, seconds: F32, bodies: [Body]) -> Strike? {
+  claim if result is some(strike) and strike.victim is some(k) {
+    k < bodies.size and (bodies[k].at - old @at).length() < bite_radius
+  }
+
   @in_mode += seconds
   prey = try search.nearest(@at, bodies)
   offset = bodies[prey].at - @at

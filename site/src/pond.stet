@@ -143,6 +143,9 @@ pub fn Pond.step(edit self) {
     @larder.afloat.get(crumb.id) == left_of(crumb, start.larder, @seconds(), seen)
   }
 
+  // Only a beetle at the pike's snout is taken, and its newcomer knows nothing of the pond.
+  claim if @just_taken is some(k) { start.is_at_snout(k) and identical(@beetles[k].place, place.Place()) }
+
   @steps += 1
   @just_taken = none
   ripple.spread(edit @ripples, step_seconds)
@@ -235,7 +238,11 @@ pub fn Pond.slap(edit self, at: Vec2, power: F32 = 1) {
 }
 
 fn Pond.move_fish(edit self, bodies: [Body]) {
-  proved require @just_taken is none
+  proved require @just_taken is none and bodies.size == @beetles.size
+  claim if @just_taken is some(k) {
+    k < bodies.size and identical(@beetles[k].place, place.Place())
+      and (old @fish) is some(pike) and (bodies[k].at - pike.at).length() < fish.bite_radius
+  }
   claim @beetles.size == old @beetles.size
   claim every k, was in old @beetles { @just_taken == k or identical(@beetles[k], was) }
   claim identical(@larder.afloat, old @larder.afloat)
@@ -380,6 +387,10 @@ spec fn Pond.after_turn(self, k: Size, step: Int, bodies: [Body], ripples: [Ripp
 spec fn is_moved_on(now: Beetle, was: Beetle, shore: Shore) -> Bool {
   identical(now, was.after_swimming(step_seconds, shore.push(was.at)))
     or identical(now, was.after_swallowing().after_swimming(step_seconds, shore.push(was.at)))
+}
+
+spec fn Pond.is_at_snout(self, k: Size) -> Bool {
+  k < @beetles.size and @fish is some(pike) and (@beetles[k].at - pike.at).length() < fish.bite_radius
 }
 
 spec fn are_afloat(crumbs: [Crumb], store: Larder) -> Bool {

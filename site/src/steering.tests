@@ -1,4 +1,4 @@
-import shading { direction }
+import shading { direction, vec2 }
 import ./ripple { Ripple }
 import ./senses { Body }
 
@@ -31,4 +31,20 @@ test "a hungry beetle chases food harder than a full one" {
   (outward, inward) = (direction(0), direction(0) * -1)
   full = Mood { hunger: 0, fear: 0, spin: 1, scent: outward }
   expect chase_food(inward, Mood { ..full, hunger: 100 }).x > chase_food(inward, full).x * 4 > 0
+}
+
+// The estimate of a beetle at the origin that has long had these bodies around it.
+fn settled(bodies: [Body]) -> (Senses, Place) {
+  felt = senses.sense(Vec2.zero(), bodies, [])
+  var estimate = Place()
+  for _ in 0..40 { estimate.reckon(felt) }
+  (felt, estimate)
+}
+
+test "a beetle with one companion keeps up with it, and hurries toward it even when starving" {
+  (felt, estimate) = settled([Body { at: vec2(4, 0), velocity: vec2(0, 3) }])
+  wished = wish(felt, estimate, Mood { hunger: 100, fear: 0, spin: 0, scent: Vec2.zero() })
+
+  // Its urge of 20 gives 1.2, straying gives 4, and any beetle leans in by 1.9.
+  expect (wished - vec2(7.1, 6)).length() < 0.01
 }
