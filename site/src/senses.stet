@@ -42,7 +42,14 @@ pub fn sense(at: Vec2, bodies: [Body], ripples: [Ripple]) -> Senses {
   }
 
   spec passing = ripples.filter(ripple => ripple.touches(at))
-  claim every k, ripple in passing { result.tremors[k].cause == ripple.cause }
+  claim every k, ripple in passing {
+    toward = (ripple.origin - at).normalize_or_zero()
+    identical(result.tremors[k], Tremor {
+      cause: ripple.cause,
+      toward,
+      strength: ripple.strength(),
+    })
+  }
 
   Senses {
     neighbors: bodies.filter(body => body.is_near(at)).map(body => body.seen_from(at)),
