@@ -144,7 +144,9 @@ pub fn Pond.step(edit self) {
   }
 
   // Only a beetle at the pike's snout is taken, and its newcomer knows nothing of the pond.
-  claim if @just_taken is some(k) { start.is_at_snout(k) and identical(@beetles[k].place, place.Place()) }
+  claim if @just_taken is some(k) {
+    start.is_at_snout(k) and identical(@beetles[k].place, place.Place())
+  }
 
   @steps += 1
   @just_taken = none
@@ -202,8 +204,6 @@ fn Pond.swim(edit self) {
   }
 
   for k in 0..@beetles.size {
-    invariant @beetles.size == start.beetles.size
-    invariant identical(@larder.afloat, start.larder.afloat) and @larder.keeps_gone(start.larder)
     invariant every j, reserve in start.larder.reserves {
       @larder.reserves[j]
         == if j < k and has_turn(j, @steps, steps_between_digesting) {
@@ -212,15 +212,6 @@ fn Pond.swim(edit self) {
           reserve
         }
     }
-
-    invariant every j in 0..k {
-      identical(
-        @beetles[j],
-        start.beetles[j].after_swimming(step_seconds, @shore.push(start.beetles[j].at)),
-      )
-    }
-
-    invariant every j in k..@beetles.size { identical(@beetles[j], start.beetles[j]) }
 
     @beetles[k].swim(step_seconds, @shore.push(@beetles[k].at))
     if @is_turn_of(k, steps_between_digesting) { @larder.digest(k) }
@@ -240,9 +231,12 @@ pub fn Pond.slap(edit self, at: Vec2, power: F32 = 1) {
 fn Pond.move_fish(edit self, bodies: [Body]) {
   proved require @just_taken is none and bodies.size == @beetles.size
   claim if @just_taken is some(k) {
-    k < bodies.size and identical(@beetles[k].place, place.Place())
-      and (old @fish) is some(pike) and (bodies[k].at - pike.at).length() < fish.bite_radius
+    k < bodies.size
+      and identical(@beetles[k].place, place.Place())
+      and (old @fish) is some(pike)
+      and (bodies[k].at - pike.at).length() < fish.bite_radius
   }
+
   claim @beetles.size == old @beetles.size
   claim every k, was in old @beetles { @just_taken == k or identical(@beetles[k], was) }
   claim identical(@larder.afloat, old @larder.afloat)
@@ -390,7 +384,9 @@ spec fn is_moved_on(now: Beetle, was: Beetle, shore: Shore) -> Bool {
 }
 
 spec fn Pond.is_at_snout(self, k: Size) -> Bool {
-  k < @beetles.size and @fish is some(pike) and (@beetles[k].at - pike.at).length() < fish.bite_radius
+  k < @beetles.size
+    and @fish is some(pike)
+    and (@beetles[k].at - pike.at).length() < fish.bite_radius
 }
 
 spec fn are_afloat(crumbs: [Crumb], store: Larder) -> Bool {

@@ -61,10 +61,6 @@ proof fn one_axis_rules_out(offset: Vec2, radius: F32) {
 
   x = offset.x
   prove not (offset.length_squared() < x * x)
-  if 0 <= x <= 1000 { prove x * x >= radius * radius }
-  if -1000 <= x < 0 { prove x * x >= radius * radius }
-  if x.abs() > 1000 { prove x * x >= 100_000 }
-  prove radius * radius <= 10_001
 }
 
 // A ripple fades evenly as it spreads, and ends at nothing.

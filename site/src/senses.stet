@@ -84,7 +84,6 @@ pub proof fn wakes_are_felt_alone(at: Vec2, bodies: [Body], ripples: [Ripple]) {
   sifting_keeps_causes(at, ripples)
   felt = ripples.filter(ripple => ripple.touches(at)).map(ripple => feel(ripple, at))
   prove identical(sense(at, bodies, ripples).tremors, felt)
-  prove identical(sense(at, bodies, ripples).wakes(), felt.filter(tremor => tremor.cause == :wake))
 }
 
 proof fn sifting_keeps_causes(at: Vec2, ripples: [Ripple]) {

@@ -34,7 +34,6 @@ proof fn seeking_never_gains(place: Place, fed: Mood, hunger: Hunger) {
   depth = place.depth()
   urge = appetite.inward_urge(fed.hunger, fed.fear, depth)
   weaker = appetite.inward_urge(hunger, fed.fear, depth)
-  appetite.hungrier_is_never_more_central(fed.hunger, hunger, fed.fear)
   speed_follows_urge(weaker, urge, depth)
   slower_never_gains(place.inward(), inward_speed(weaker, depth), inward_speed(urge, depth))
 }
