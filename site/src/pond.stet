@@ -55,9 +55,11 @@ pub type Pond {
   // The crumbs on the water are those in the larder, each of them once.
   claim are_afloat(@crumbs, @larder) and @crumbs.size <= 300
   claim every method { @larder.keeps_gone(old @larder) }
-  // The viewer acts on a beetle only through the water.
+  // The viewer acts on a beetle only through the water, and can add crumbs but not spoil any.
   claim every pub method except [step] {
-    identical(@beetles, old @beetles) and @larder.reserves == old @larder.reserves
+    identical(@beetles, old @beetles)
+      and @larder.reserves == old @larder.reserves
+      and @larder.only_adds_to(old @larder)
   }
 
 pub fn Pond.new(
