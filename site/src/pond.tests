@@ -279,3 +279,9 @@ test "a midge lands on open water, and drifts with the breeze" {
 
   expect midges >= 20
 }
+
+test "a beetle that's alone on the pond doesn't take its own wake for a raft" {
+  var world = placed([vec2(0, 0)])
+  run_for(edit world, 2)
+  expect world.beetles[0].place.inward() == Vec2.zero()
+}
