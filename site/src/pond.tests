@@ -285,3 +285,44 @@ test "a beetle that's alone on the pond doesn't take its own wake for a raft" {
   run_for(edit world, 2)
   expect world.beetles[0].place.inward() == Vec2.zero()
 }
+
+type Meddling = slap(i8, i8) | feed(i8, i8) | leave_alone
+type Meddlings = List<Meddling> where 1 <= it.size <= 10
+
+test "with no other beetle on the pond, nothing gives one a place in a raft" (
+  start: (i8, i8),
+  meddlings: Meddlings,
+) {
+  var world = placed([vec2(F32(start.0), F32(start.1)) * 0.4])
+  for meddling in meddlings {
+    at = world.beetles[0].at
+    match meddling {
+      :slap(x, y) => world.slap(at + vec2(F32(x), F32(y)) / 8)
+      :feed(x, y) => world.drop_bread(at + vec2(F32(x), F32(y)) / 8, 8)
+      :leave_alone => {}
+    }
+
+    run_for(edit world, 2)
+    expect world.beetles[0].place == place.Place()
+  }
+}
+
+// How long a beetle that's set down here takes to join a raft in the middle, up to five minutes.
+fn seconds_to_rejoin(seed: Int, at: Vec2) -> Int {
+  var world = Pond(seed, 1.6, rafts: [60], has_fish: false), seconds = 0
+  world.beetles[0] = Beetle(at, direction(F32(seed)), 1, shading.random(seed))
+  while seconds < 300 and (world.beetles[0].at - watching.center(world)).length() > 15 {
+    run_for(edit world, 1)
+    seconds += 1
+  }
+
+  seconds
+}
+
+test "a stray finds its way back to a raft from anywhere on the pond" {
+  set_time_limit(5m)
+  waits = List.filled_by(24, k => seconds_to_rejoin(k, direction(F32(k) * 2.4) * vec2(80, 50)))
+
+  // The mean is about 16 seconds, and the longest about 40.
+  expect waits.sum() / waits.size <= 30 and waits.all(seconds => seconds < 180)
+}
