@@ -18,9 +18,9 @@ It needs a browser that has WebGPU.
 The proofs are of a whole step of the pond (`Pond.step` in pond.stet), and not only of its parts. In a step, all that a beetle does is to think if it's its turn, perhaps swallow, and swim, unless it's at the pike's snout and is taken. Dropping bread, slapping and resizing change no beetle, reserve or floating crumb's value by themselves. Like any claim, these say nothing of a call that panics.
 
 **A beetle estimates its place only from nearby bodies and ripples.**
-- Proved (pond.stet, place.stet): take away every body that's 5 cm or more from where the beetle truly is, and every ripple but the wakes that are passing under it, and a step gives it exactly the same estimate. So hunger, the pike, food and the faint ripples of other rafts have no part in it. A wake is felt no more than 17 cm from where it began, and a newcomer starts with a blank estimate.
-- Proved (senses.stet, ripple.stet): it sees every body that's nearer than 5 cm, where that body truly is, unless the two are at the very same point. It feels a ripple, from its true direction, just when it's between the ripple's front and its tail. At the front's very edge, rounding decides.
-- Only tested: that it's a good estimate, that each wake begins where a beetle is, and how wide each kind of ripple is.
+- Proved (pond.stet, place.stet): take away every body that's 5 cm or more from where the beetle truly is, and every ripple but the wakes of others that are passing under it, and a step gives it exactly the same estimate. So hunger, the pike, food and the faint ripples of other rafts have no part in it. A wake is felt no more than 17 cm from where it began, and a newcomer starts with a blank estimate.
+- Proved (senses.stet, ripple.stet): it sees every body that's nearer than 5 cm, where that body truly is, unless the two are at the very same point. It feels a ripple that isn't its own, from its true direction, just when it's between the ripple's front and its tail. At the front's very edge, rounding decides.
+- Only tested: that it's a good estimate, that each wake begins where a beetle is and is marked as that beetle's, and how wide each kind of ripple is.
 
 **Growing hungrier never makes a beetle prefer a more central place.**
 - Proved (appetite.stet): at any level of fear, more hunger never gives a deeper preferred place, or a stronger urge inward. Halfway in, a starving beetle's urge is always outward, and a full one's inward.
@@ -34,7 +34,7 @@ The proofs are of a whole step of the pond (`Pond.step` in pond.stet), and not o
 - Proved (larder.stet): a crumb that has been eaten or has sunk never comes back, and feeds nobody. All the food that ever came in is afloat, in a beetle, burned, or lost by sinking or to the pike.
 - Only tested: where crumbs land, how they drift and age from step to step, how often a beetle digests, and the count of meals.
 
-All that comes of these rules is only tested: that rafts hold together, swirl, sort themselves by hunger, regroup after a slap and stay apart, and that nearly all the meals and the pike's catches are at the rim. The least change sends the beetles down other paths, so where one raft's fate is luck, a test judges many ponds or beetles together. Its comments give the usual figures. If such a test fails, compare with those over more seeds before you move a limit.
+All that comes of these rules is only tested: that rafts hold together, swirl, sort themselves by hunger, regroup after a slap and stay apart, that strays come back, and that nearly all the meals and the pike's catches are at the rim. The least change sends the beetles down other paths, so where one raft's fate is luck, a test judges many ponds or beetles together. Its comments give the usual figures. If such a test fails, compare with those over more seeds before you move a limit.
 
 The picture is only tested too. Page tests look in it for the beetles, the bed, ripples, food, sparks, spray, the pike, the lilies, the marker and the moon, and read the page's figures. They use a GPU that's drawn in software, so the frame rate on a real one hasn't been measured.
 
@@ -44,7 +44,8 @@ The picture is only tested too. Page tests look in it for the beetles, the bed, 
 - A crumb that nobody finds sinks after 40 seconds. No more fall while 300 are afloat.
 - For each beetle that the pike takes, a starving newcomer sets out from the bank.
 - Fear makes a beetle prefer a deeper place for a while. That it never makes it prefer a shallower one is proved.
-- After a slap, a raft is often in two or three parts for half a minute, and now and then for over a minute. A beetle or two may stay lost for longer.
+- After a slap, a raft is often in two or three parts for half a minute, and now and then for over a minute.
+- A beetle pays no heed to its own ripples. One that's all alone swims faster and straighter until it meets others, which usually takes under half a minute.
 - Faint ripples carry from one raft to the next. They keep large rafts apart and bring small ones together, and have no part in a beetle's estimate of its place.
 - The pond takes the window's shape, and every visit begins with the same pond. Touching the water ends a pause.
 

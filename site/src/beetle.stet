@@ -111,9 +111,13 @@ pub fn Beetle.swim(edit self, seconds: F32, push: Vec2) {
 
 // This and `bolt` give how fast to turn, in radians a second, and how fast to swim.
 fn Beetle.cruise(self, push: Vec2) -> (F32, F32) {
-  // A whirligig never stops, so one that wishes for nothing keeps going.
-  goal = @wish + push + @heading * 1.2
-  turning = clamp(@angle_to(goal) * 7, -9, 9) + @whim(2.2) * 4.5
+  // A whirligig never stops, so one that wishes for nothing keeps going. One that's all alone goes
+  // faster and straighter, until it comes across a raft.
+  is_alone = @place.inward() == Vec2.zero()
+  onward: F32 = if is_alone { 6 } else { 1.2 }
+  wandering: F32 = if is_alone { 1 } else { 4.5 }
+  goal = @wish + push + @heading * onward
+  turning = clamp(@angle_to(goal) * 7, -9, 9) + @whim(2.2) * wandering
   (turning, clamp(goal.dot(@heading), 1.5, 13))
 }
 

@@ -12,8 +12,8 @@ test "no beetle in a busy pond would wish further in if it were hungrier" {
     if second == 20 { world.slap(world.beetles[0].at) }
     watching.run_for(edit world, 1)
     bodies = world.bodies()
-    for beetle in world.beetles {
-      felt = senses.sense(beetle.at, bodies, world.ripples)
+    for k, beetle in world.beetles {
+      felt = senses.sense(k, beetle.at, bodies, world.ripples)
       var fed = thought(beetle, felt, 0)
       expect fed.is_ordinary(felt)
       for hunger in 1..=100 {
@@ -34,10 +34,11 @@ fn thought(beetle: Beetle, felt: Senses, hunger: Hunger) -> Beetle {
 test "halfway into a raft, a starving beetle wishes to be well outward of a full one" {
   var world = Pond(1, 1.6, rafts: [80])
   watching.run_for(edit world, 5)
-  halfway = world.beetles.filter(beetle => 45 <= beetle.place.depth() <= 65)
+  halfway = List.filled_by(80, k => k).filter(k => 45 <= world.beetles[k].place.depth() <= 65)
   expect halfway.size >= 5
-  for beetle in halfway {
-    felt = senses.sense(beetle.at, world.bodies(), world.ripples)
+  for k in halfway {
+    beetle = world.beetles[k]
+    felt = senses.sense(k, beetle.at, world.bodies(), world.ripples)
     (full, starving) = (thought(beetle, felt, 0), thought(beetle, felt, 100))
     expect (starving.wish - full.wish).dot(full.place.inward()) < -3
   }
@@ -50,7 +51,7 @@ test "a beetle that circles against its raft falls in with the others" {
   for _ in 0..120 {
     for _ in 0..5 { world.step() }
     rebel.think(
-      senses.sense(watching.center(world) + vec2(8, 0), world.bodies(), world.ripples),
+      senses.sense(0, watching.center(world) + vec2(8, 0), world.bodies(), world.ripples),
       50,
     )
   }
@@ -61,13 +62,14 @@ test "a beetle that circles against its raft falls in with the others" {
 test "a beetle that has felt the pike wishes further in than one that hasn't" {
   var world = Pond(1, 1.6, rafts: [80], has_fish: false)
   watching.run_for(edit world, 5)
-  calm = world.beetles.first_where(beetle => 45 <= beetle.place.depth() <= 65)
+  k = world.beetles.find_where(beetle => 45 <= beetle.place.depth() <= 65)
     else panic("some beetle is halfway in")
+  calm = world.beetles[k]
 
   // A ripple from right underneath gives it no way to shy.
   var wary = copy calm
-  wary.nerves.notice(senses.sense(calm.at, [], [ripple.Ripple { cause: :fin, origin: calm.at }]))
-  felt = senses.sense(calm.at, world.bodies(), world.ripples)
+  wary.nerves.notice(senses.sense(k, calm.at, [], [ripple.Ripple { cause: :fin, origin: calm.at }]))
+  felt = senses.sense(k, calm.at, world.bodies(), world.ripples)
   change = thought(wary, felt, 60).wish - thought(calm, felt, 60).wish
   expect 1.4 < change.dot(thought(calm, felt, 60).place.inward()) < 1.6
 }

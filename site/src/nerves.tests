@@ -3,7 +3,7 @@ import ./ripple { Cause, Ripple }
 
 fn after_feeling(cause: Cause) -> Nerves {
   var nerves = Nerves()
-  nerves.notice(senses.sense(Vec2.zero(), [], [Ripple { cause, origin: vec2(1, 0), radius: 2 }]))
+  nerves.notice(senses.sense(0, Vec2.zero(), [], [Ripple { cause, origin: vec2(1, 0), radius: 2 }]))
   nerves
 }
 

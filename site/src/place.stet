@@ -56,25 +56,27 @@ pub spec fn Place.after(self, senses: Senses) -> Place {
   next
 }
 
-// Take away every body that's out of sight, and every ripple but the wakes that are passing under
-// the beetle, and its estimate is exactly the same. So murmurs, food and danger have no part in it.
+// Take away every body that's out of sight, and every ripple but others' wakes that are passing
+// under the beetle, and its estimate is exactly the same. So its own wake, murmurs, food and danger
+// have no part in it.
 pub proof fn only_near_bodies_and_wakes_tell_of_place(
   place: Place,
+  beetle: Size,
   at: Vec2,
   bodies: [Body],
   ripples: [Ripple],
 ) {
   spec near = bodies.filter(body => body.is_near(at))
-  spec wakes = senses.passing_wakes(at, ripples)
+  spec wakes = senses.passing_wakes(beetle, at, ripples)
   claim identical(
-    place.after(senses.sense(at, bodies, ripples)),
-    place.after(senses.sense(at, near, wakes)),
+    place.after(senses.sense(beetle, at, bodies, ripples)),
+    place.after(senses.sense(beetle, at, near, wakes)),
   )
 
-  senses.wakes_are_felt_alone(at, bodies, ripples)
-  senses.wakes_are_felt_alone(at, near, wakes)
-  prove identical(senses.passing_wakes(at, wakes), wakes)
-  (all, few) = (senses.sense(at, bodies, ripples), senses.sense(at, near, wakes))
+  senses.wakes_are_felt_alone(beetle, at, bodies, ripples)
+  senses.wakes_are_felt_alone(beetle, at, near, wakes)
+  prove identical(senses.passing_wakes(beetle, at, wakes), wakes)
+  (all, few) = (senses.sense(beetle, at, bodies, ripples), senses.sense(beetle, at, near, wakes))
   prove identical(all.neighbors, few.neighbors)
   prove identical(all.wakes(), few.wakes())
 }

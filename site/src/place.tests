@@ -17,7 +17,7 @@ fn estimate_in_raft(at: Vec2, strangers: [Body] = [], others: [Ripple] = []) -> 
       radius: shading.random(k + round * 1000) * 17,
     })
 
-    place.reckon(senses.sense(at, raft + strangers, wakes + others))
+    place.reckon(senses.sense(0, at, raft + strangers, wakes + others))
   }
 
   place

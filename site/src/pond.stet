@@ -119,9 +119,10 @@ pub fn Pond.step(edit self) {
   // Of the whole pond, only the bodies and wakes that are truly near it can change its estimate.
   claim every k, was in start.beetles {
     near = senses.sense(
+      k,
       was.at,
       seen.filter(body => body.is_near(was.at)),
-      senses.passing_wakes(was.at, felt),
+      senses.passing_wakes(k, was.at, felt),
     )
     @just_taken == k
       or identical(
@@ -129,7 +130,7 @@ pub fn Pond.step(edit self) {
         if has_turn(k, @steps, steps_between_thoughts) { was.place.after(near) } else { was.place },
       )
   } by {
-    place.only_near_bodies_and_wakes_tell_of_place(was.place, was.at, seen, felt)
+    place.only_near_bodies_and_wakes_tell_of_place(was.place, k, was.at, seen, felt)
   }
 
   // A beetle gains the whole of each crumb that it's first to. It loses food only by digesting
@@ -182,7 +183,7 @@ fn Pond.think(edit self, bodies: [Body]) {
     invariant every j in k..bodies.size { identical(@beetles[j], start.beetles[j]) }
 
     if @is_turn_of(k, steps_between_thoughts) {
-      @beetles[k].think(senses.sense(body.at, bodies, @ripples), @hunger(k))
+      @beetles[k].think(senses.sense(k, body.at, bodies, @ripples), @hunger(k))
     }
   }
 }
@@ -217,9 +218,9 @@ fn Pond.swim(edit self) {
 
     @beetles[k].swim(step_seconds, @shore.push(@beetles[k].at))
     if @is_turn_of(k, steps_between_digesting) { @larder.digest(k) }
-    origin = @beetles[k].at
-    if @is_turn_of(k, steps_between_wakes) { @ripples.push(Ripple { cause: :wake, origin }) }
-    if @is_turn_of(k, steps_between_murmurs) { @ripples.push(Ripple { cause: :murmur, origin }) }
+    wake = Ripple { cause: :wake, origin: @beetles[k].at, maker: k }
+    if @is_turn_of(k, steps_between_wakes) { @ripples.push(wake) }
+    if @is_turn_of(k, steps_between_murmurs) { @ripples.push(Ripple { ..wake, cause: :murmur }) }
   }
 }
 
@@ -374,7 +375,7 @@ spec fn Pond.after_turn(self, k: Size, step: Int, bodies: [Body], ripples: [Ripp
   beetle = @beetles[k]
   if not has_turn(k, step, steps_between_thoughts) { return beetle }
   beetle.after_thinking(
-    senses.sense(beetle.at, bodies, ripples),
+    senses.sense(k, beetle.at, bodies, ripples),
     appetite.hunger_of(@larder.reserves[k]),
   )
 }

@@ -213,6 +213,7 @@ test "each beetle leaves a wake every second and a half, just where it is" {
     world.step()
     for ring in world.ripples.filter(ring => ring.cause == :wake and ring.radius == 0) {
       maker = world.beetles.find_where(beetle => beetle.at == ring.origin)
+      expect ring.maker == maker
       wakes[maker else panic("a wake came from where no beetle is")] += 1
     }
   }

@@ -13,7 +13,8 @@ pub table Cause | speed: F32 | reach: F32 | train: F32 {
   splash        | 30         | 34         | 7
 }
 
-pub data Ripple { cause: Cause, origin: Vec2, power: F32 = 1, radius: F32 = 0 }
+// `maker` is the number of the beetle that made a wake or a murmur.
+pub data Ripple { cause: Cause, origin: Vec2, power: F32 = 1, radius: F32 = 0, maker: Size? = none }
 
 pub fn spread(edit ripples: List<Ripple>, seconds: F32) {
   claim every ripple in ripples { ripple.radius < ripple.cause.reach <= 50 }
@@ -47,6 +48,9 @@ pub fn Ripple.touches(self, at: Vec2) -> Bool {
   square = (@origin - at).length_squared()
   square <= @radius * @radius and square.sqrt() >= @radius - @cause.train
 }
+
+// A beetle pays no heed to its own ripples, which would pass for company.
+pub fn Ripple.is_felt_by(self, beetle: Size, at: Vec2) -> Bool { @touches(at) and @maker != beetle }
 
 // `spread` drops a ripple at its reach, so a wake only ever tells of a beetle that was close by.
 pub proof fn a_wake_is_felt_only_nearby(wake: Ripple, at: Vec2) {

@@ -31,9 +31,11 @@ fn feel(ripple: Ripple, at: Vec2) -> Tremor {
   Tremor { cause: ripple.cause, toward, strength: ripple.strength() }
 }
 
-pub fn sense(at: Vec2, bodies: [Body], ripples: [Ripple]) -> Senses {
+// `beetle` is the number of the one that's sensing, and `at` is where it is.
+pub fn sense(beetle: Size, at: Vec2, bodies: [Body], ripples: [Ripple]) -> Senses {
   claim result.neighbors.size == bodies.count(body => body.is_near(at))
-  claim result.tremors.size == ripples.count(ripple => ripple.touches(at))
+  claim result.tremors.size
+    == ripples.count(ripple => ripple.touches(at) and ripple.maker != beetle)
 
   // Each near body is seen where it truly is, and each passing ripple is felt as what it is.
   spec near = bodies.filter(body => body.is_near(at))
@@ -41,7 +43,7 @@ pub fn sense(at: Vec2, bodies: [Body], ripples: [Ripple]) -> Senses {
     identical(result.neighbors[k], Neighbor { offset: body.at - at, velocity: body.velocity })
   }
 
-  spec passing = ripples.filter(ripple => ripple.touches(at))
+  spec passing = ripples.filter(ripple => ripple.touches(at) and ripple.maker != beetle)
   claim every k, ripple in passing {
     toward = (ripple.origin - at).normalize_or_zero()
     identical(result.tremors[k], Tremor {
@@ -53,45 +55,57 @@ pub fn sense(at: Vec2, bodies: [Body], ripples: [Ripple]) -> Senses {
 
   Senses {
     neighbors: bodies.filter(body => body.is_near(at)).map(body => body.seen_from(at)),
-    tremors: ripples.filter(ripple => ripple.touches(at)).map(ripple => feel(ripple, at)),
+    tremors: ripples
+      .filter(ripple => ripple.is_felt_by(beetle, at))
+      .map(ripple => feel(ripple, at)),
   }
 }
 
-// Take away every body that's out of sight, and every ripple that isn't passing under the beetle,
-// and it senses exactly the same.
-pub proof fn only_what_is_near_is_sensed(at: Vec2, bodies: [Body], ripples: [Ripple]) {
+// Take away every body that's out of sight, and every ripple that's the beetle's own or isn't
+// passing under it, and it senses exactly the same.
+pub proof fn only_what_is_near_is_sensed(
+  beetle: Size,
+  at: Vec2,
+  bodies: [Body],
+  ripples: [Ripple],
+) {
   claim identical(
-    sense(at, bodies, ripples),
+    sense(beetle, at, bodies, ripples),
     sense(
+      beetle,
       at,
       bodies.filter(body => body.is_near(at)),
-      ripples.filter(ripple => ripple.touches(at)),
+      ripples.filter(ripple => ripple.is_felt_by(beetle, at)),
     ),
   )
 }
 
-pub spec fn passing_wakes(at: Vec2, ripples: [Ripple]) -> [Ripple] {
-  ripples.filter(ripple => ripple.cause == :wake and ripple.touches(at))
+// The wakes of others that are passing under a beetle.
+pub spec fn passing_wakes(beetle: Size, at: Vec2, ripples: [Ripple]) -> [Ripple] {
+  ripples.filter(ripple => ripple.cause == :wake and ripple.touches(at) and ripple.maker != beetle)
 }
 
 // The wakes that a beetle feels owe nothing to any other ripple.
-pub proof fn wakes_are_felt_alone(at: Vec2, bodies: [Body], ripples: [Ripple]) {
+pub proof fn wakes_are_felt_alone(beetle: Size, at: Vec2, bodies: [Body], ripples: [Ripple]) {
   claim identical(
-    sense(at, bodies, ripples).wakes(),
-    passing_wakes(at, ripples).map(ripple => feel(ripple, at)),
+    sense(beetle, at, bodies, ripples).wakes(),
+    passing_wakes(beetle, at, ripples).map(ripple => feel(ripple, at)),
   )
 
-  sifting_keeps_causes(at, ripples)
-  felt = ripples.filter(ripple => ripple.touches(at)).map(ripple => feel(ripple, at))
-  prove identical(sense(at, bodies, ripples).tremors, felt)
+  sifting_keeps_causes(beetle, at, ripples)
+  felt = ripples.filter(ripple => ripple.is_felt_by(beetle, at)).map(ripple => feel(ripple, at))
+  prove identical(sense(beetle, at, bodies, ripples).tremors, felt)
 }
 
-proof fn sifting_keeps_causes(at: Vec2, ripples: [Ripple]) {
-  spec felt = ripples.filter(ripple => ripple.touches(at)).map(ripple => feel(ripple, at))
+proof fn sifting_keeps_causes(beetle: Size, at: Vec2, ripples: [Ripple]) {
+  spec felt =
+    ripples.filter(ripple => ripple.is_felt_by(beetle, at)).map(ripple => feel(ripple, at))
   claim identical(
     felt.filter(tremor => tremor.cause == :wake),
-    passing_wakes(at, ripples).map(ripple => feel(ripple, at)),
+    passing_wakes(beetle, at, ripples).map(ripple => feel(ripple, at)),
   )
 
-  if ripples.size > 0 { sifting_keeps_causes(at, ripples[..ripples.size - 1]) }
+  if ripples.size > 0 {
+    sifting_keeps_causes(beetle, at, ripples[..ripples.size - 1])
+  }
 }

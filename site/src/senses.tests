@@ -4,7 +4,7 @@ fn resting(x: F32, y: F32) -> Body { Body { at: vec2(x, y), velocity: Vec2.zero(
 
 test "a beetle sees near bodies from where it is, but neither far ones nor its own" {
   bodies = [resting(10, 10), resting(13, 10), resting(10, 5.1), resting(15.1, 10)]
-  offsets = sense(vec2(10, 10), bodies, []).neighbors.map(neighbor => neighbor.offset)
+  offsets = sense(0, vec2(10, 10), bodies, []).neighbors.map(neighbor => neighbor.offset)
   expect offsets == [vec2(3, 0), vec2(0, 5.1 - F32(10))]
 }
 
@@ -12,7 +12,7 @@ test "a ripple is felt only while it passes, and points back to its source" {
   var ripples: List<Ripple> = [Ripple { cause: :food, origin: vec2(7, 0) }]
   var felt_at = List<F32>()
   while ripples.first() is some(ring) {
-    for tremor in sense(vec2(0, 0), [], ripples).tremors {
+    for tremor in sense(0, vec2(0, 0), [], ripples).tremors {
       expect tremor.cause == :food and tremor.toward == vec2(1, 0)
       felt_at.push(ring.radius)
     }
@@ -29,7 +29,7 @@ test "each kind of ripple is felt from its front to its tail, in every direction
   for turn in 0..16 {
     way = shading.direction(F32(turn) * 0.3927)
     distances = [F32(10.01), 9.99, 10.01 - F32(width), 9.99 - F32(width)]
-    felt = distances.map(distance => sense(ring.origin + way * distance, [], [ring]).tremors)
+    felt = distances.map(distance => sense(0, ring.origin + way * distance, [], [ring]).tremors)
     expect felt.map(tremors => tremors.size) == [0, 1, 1, 0]
     expect felt[1][0].toward.dot(way) < -0.999
   }

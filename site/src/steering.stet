@@ -47,7 +47,7 @@ fn seek_depth(place: Place, mood: Mood) -> Vec2 {
 fn inward_speed(urge: Int, depth: Depth) -> F32 {
   // Any beetle that has slipped off the edge hurries back.
   straying = smoothstep(24, 6, F32(depth))
-  F32(urge) * 0.06 + straying * 4 + 1.9
+  F32(urge) * 0.06 + straying * 4 + 2.35
 }
 
 // Any beetle leans toward food. Hunger adds a dash, but never the part of one that would lead

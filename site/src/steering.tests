@@ -17,7 +17,7 @@ test "a hungrier beetle never wishes to go inward faster" (
   })
 
   wakes = bodies.map(body => Ripple { cause: :wake, origin: body.at, radius: body.at.length() + 1 })
-  felt = senses.sense(Vec2.zero(), bodies, wakes)
+  felt = senses.sense(0, Vec2.zero(), bodies, wakes)
   var estimate = Place()
   for _ in 0..20 { estimate.reckon(felt) }
 
@@ -35,7 +35,7 @@ test "a hungry beetle chases food harder than a full one" {
 
 // The estimate of a beetle at the origin that has long had these bodies around it.
 fn settled(bodies: [Body]) -> (Senses, Place) {
-  felt = senses.sense(Vec2.zero(), bodies, [])
+  felt = senses.sense(0, Vec2.zero(), bodies, [])
   var estimate = Place()
   for _ in 0..40 { estimate.reckon(felt) }
   (felt, estimate)
@@ -45,6 +45,6 @@ test "a beetle with one companion keeps up with it, and hurries toward it even w
   (felt, estimate) = settled([Body { at: vec2(4, 0), velocity: vec2(0, 3) }])
   wished = wish(felt, estimate, Mood { hunger: 100, fear: 0, spin: 0, scent: Vec2.zero() })
 
-  // Its urge of 20 gives 1.2, straying gives 4, and any beetle leans in by 1.9.
-  expect (wished - vec2(7.1, 6)).length() < 0.01
+  // Its urge of 20 gives 1.2, straying gives 4, and any beetle leans in by 2.35.
+  expect (wished - vec2(7.55, 6)).length() < 0.01
 }

@@ -11,7 +11,7 @@ pub data Mark { from: Vec2, to: Vec2, radius: F32 = 0, opacity: F32 = 1 }
 pub fn marks(pond: Pond, number: Size) -> List<Mark> {
   beetle = pond.beetles[number]
   at = beetle.at
-  seen = senses.sense(at, pond.bodies(), []).neighbors
+  seen = senses.sense(number, at, pond.bodies(), []).neighbors
   var all = seen.map(neighbor => Mark {
     from: at + neighbor.offset.normalize_or_zero() * 1.4,
     to: at + neighbor.offset,
