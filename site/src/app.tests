@@ -329,3 +329,15 @@ test "a drag with the slap tool stirs up the beetles that it passes" {
   tab.pointer_up()
   expect becomes_true(1s, () => tab.is_visible("Bolting"))
 }
+
+test "a tap that slips a little still drops crumbs" {
+  set_time_limit(3m)
+  tab = open_pond()
+  tab.set_gpu_drawing(false)
+  tab.click("Pause")
+  tab.point_at(css("canvas"), 300.0, 100.0)
+  tab.pointer_down()
+  tab.point_at(css("canvas"), 308.0, 100.0)
+  tab.pointer_up()
+  expect tab.attribute("Pause", "aria-pressed") == "false"
+}
