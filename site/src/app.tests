@@ -5,7 +5,7 @@ import ./art/spray
 import ./senses
 import ./viewing {
   beetle_colors, brightness, changes, color_on, colors_along, contrast, is_blazing, is_ember,
-  is_golden, is_ice, levels_round, on_screen, open_pond, open_water, tap_at, twin,
+  is_golden, is_ice, levels_round, on_screen, open_pond, open_water, slide, tap_at, twin,
 }
 
 with test_tabs
@@ -335,9 +335,45 @@ test "a tap that slips a little still drops crumbs" {
   tab = open_pond()
   tab.set_gpu_drawing(false)
   tab.click("Pause")
-  tab.point_at(css("canvas"), 300.0, 100.0)
-  tab.pointer_down()
-  tab.point_at(css("canvas"), 308.0, 100.0)
-  tab.pointer_up()
+  slide(tab, 8)
   expect tab.attribute("Pause", "aria-pressed") == "false"
+}
+
+test "every press touches the water, however far it moves, unless it's canceled or a pinch" {
+  set_time_limit(5m)
+  (tab, canvas) = (open_pond(), css("canvas"))
+  tab.set_gpu_drawing(false)
+  for tool in ["Crumbs", "Slap"] {
+    tab.click(tool)
+    for by_finger in [false, true] {
+      for pixels in 0..=40 by 5 {
+        tab.press("p")
+        slide(tab, pixels, by_finger: by_finger)
+        expect tab.attribute("Pause", "aria-pressed") == "false"
+      }
+    }
+  }
+
+  tab.press("p")
+  tab.finger_down(canvas, 300.0, 100.0)
+  tab.cancel_touch()
+  for finger in 1..=2 {
+    tab.finger_down(canvas, 250.0 + F64(finger) * 50.0, 100.0, finger: finger)
+  }
+
+  for finger in 1..=2 { tab.finger_up(finger: finger) }
+  expect tab.attribute("Pause", "aria-pressed") == "true"
+}
+
+test "with the follow tool, any short press picks a beetle, and a long one only looks around" {
+  set_time_limit(5m)
+  tab = open_pond()
+  tab.set_gpu_drawing(false)
+  tab.click("Follow")
+  for pixels in 0..=40 by 5 {
+    tab.press("0")
+    slide(tab, pixels)
+    wait(500ms)
+    expect tab.is_visible("Stop following") == (pixels <= 25)
+  }
 }

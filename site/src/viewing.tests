@@ -70,6 +70,21 @@ pub fn tap_at(tab: BrowserTab, world: Pond, at: Vec2) {
   tab.pointer_up()
 }
 
+// Presses the water, moves this many pixels to the right, and lets go.
+pub fn slide(tab: BrowserTab, pixels: Int, by_finger: Bool = false) {
+  (canvas, end) = (css("canvas"), 300.0 + F64(pixels))
+  if by_finger {
+    tab.finger_down(canvas, 300.0, 100.0)
+    tab.finger_move(canvas, end, 100.0)
+    tab.finger_up()
+  } else {
+    tab.point_at(canvas, 300.0, 100.0)
+    tab.pointer_down()
+    tab.point_at(canvas, end, 100.0)
+    tab.pointer_up()
+  }
+}
+
 pub const open_water = shading.vec2(0, -36)
 
 pub fn is_golden(color: TestColor) -> Bool { color.r > 150 and color.r > color.b }
