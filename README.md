@@ -48,6 +48,7 @@ The picture is only tested too. Page tests look in it for the beetles, the bed, 
 - A beetle pays no heed to its own ripples. One that's all alone swims faster and straighter until it meets others, which usually takes under half a minute.
 - Faint ripples carry from one raft to the next. They keep large rafts apart and bring small ones together, and have no part in a beetle's estimate of its place.
 - The pond takes the window's shape, and every visit begins with the same pond. Touching the water ends a pause.
+- A press that moves less than 26 pixels is a tap.
 
 ## The code
 

@@ -10,7 +10,8 @@ pub table Tool | label: Str | hint: Str {
   follow       | "Follow"   | "Tap a beetle to follow it. Scroll or pinch to zoom, and drag to look around."
 }
 
-// A drag acts again each time that it has gone this many pixels.
+// A press is a tap until it has gone this many pixels. It's then a drag, which acts each time that
+// it goes that far.
 const drag_spacing = 26.0
 const fast_pace: F32 = 3
 
@@ -22,6 +23,7 @@ pub var is_fast = false
 var requests: List<Request> = []
 var pointers = gestures.Pointers.new()
 var dragged = 0.0
+var is_tap = false
 
 // This stays true until every finger is up, so that the last one to leave drops no crumbs.
 var is_pinching = false
@@ -44,13 +46,15 @@ pub fn press(event: PointerEvent) {
   if event.button == 2 { return touch_water(:slap(spot(event.x, event.y, event))) }
   @pointers.press(event)
   @is_pinching = @pointers.count() > 1
+  (@dragged, @is_tap) = (0.0, not @is_pinching)
 }
 
 pub fn move(event: PointerEvent) {
   motion = @pointers.move(event) else return
+  @dragged += motion.dx.hypot(motion.dy)
+  if @dragged >= drag_spacing { @is_tap = false }
   if @is_pinching or @tool == :follow { return look(motion, event) }
 
-  @dragged += motion.dx.hypot(motion.dy)
   if @dragged < drag_spacing { return }
   @dragged = 0.0
   at = spot(event.x, event.y, event)
@@ -58,10 +62,14 @@ pub fn move(event: PointerEvent) {
 }
 
 pub fn lift(event: PointerEvent) {
-  if @pointers.lift(event) { use_tool(spot(event.x, event.y, event)) }
+  @pointers.lift(event)
+  if replace(edit @is_tap, false) { use_tool(spot(event.x, event.y, event)) }
 }
 
-pub fn cancel(event: PointerEvent) { @pointers.cancel(event) }
+pub fn cancel(event: PointerEvent) {
+  @pointers.cancel(event)
+  @is_tap = false
+}
 
 pub fn wheel(event: PointerEvent) {
   event.prevent_default()
