@@ -377,3 +377,11 @@ test "with the follow tool, any short press picks a beetle, and a long one only 
     expect tab.is_visible("Stop following") == (pixels <= 25)
   }
 }
+
+test "in a short window, the help opens at its title" {
+  set_time_limit(3m)
+  tab = open_pond()
+  tab.set_gpu_drawing(false)
+  tab.press("?")
+  expect tab.bounding_box(css("dialog h2")).y >= 0.0
+}
