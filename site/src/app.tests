@@ -385,3 +385,20 @@ test "in a short window, the help opens at its title" {
   tab.press("?")
   expect tab.bounding_box(css("dialog h2")).y >= 0.0
 }
+
+test "the start of every panel is in sight, on a phone, a tablet or a laptop" {
+  set_time_limit(5m)
+  tab = open_pond()
+  tab.set_gpu_drawing(false)
+  for (width, height) in [(340, 640), (390, 660), (667, 320), (820, 1100), (1280, 600)] {
+    tab.resize(width, height)
+    for (keys, selector) in [("0", "h1"), ("3", ".toolbar"), ("x", "aside"), ("?", "dialog h2")] {
+      tab.press(keys)
+      wait(500ms)
+      box = tab.bounding_box(css(selector))
+      expect 0.0 <= box.x <= F64(width) - box.width and 0.0 <= box.y <= F64(height) - box.height
+    }
+
+    tab.press("escape")
+  }
+}
