@@ -12,6 +12,8 @@ canvas { position: fixed; inset: 0; width: 100%; height: 100%; touch-action: non
   backdrop-filter: blur(10px);
 }
 
+dialog h2:focus { outline: none; }
+
 .notice { position: fixed; inset: 40% 1rem auto; text-align: center; }
 
 /* The strip along the bottom lets touches through to the water, except on the toolbar itself. */

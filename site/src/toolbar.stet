@@ -96,7 +96,8 @@ view Switch(label: Str, is_on: Bool, on.flip, children: view()) {
 
 view Help() {
   <dialog.Dialog aria-label="About this pond" on.close={@shows_help = false}>
-    <h2>"About this pond"</h2>
+    // Otherwise the button would get the focus, and a short window would scroll down to it.
+    <h2 tabindex="-1" autofocus>"About this pond"</h2>
     <p>
       "Food drifts in at the edge of a raft, and that's where the pike strikes too. So a hungry "
       "whirligig works its way outward, and a full one slips back in."
