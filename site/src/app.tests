@@ -5,7 +5,8 @@ import ./art/spray
 import ./senses
 import ./viewing {
   beetle_colors, brightness, changes, color_on, colors_along, contrast, is_blazing, is_ember,
-  is_golden, is_ice, levels_round, on_screen, open_pond, open_water, slide, tap_at, twin,
+  is_golden, is_ice, is_reddish, levels_round, on_screen, open_pond, open_water, slide,
+  starving_trails, tap_at, twin,
 }
 
 with test_tabs
@@ -401,4 +402,15 @@ test "the start of every panel is in sight, on a phone, a tablet or a laptop" {
 
     tab.press("escape")
   }
+}
+
+test "turning the colors off in a pause takes them out of the trails too" {
+  set_time_limit(5m)
+  (tab, earlier, world) = (open_pond(), twin(2), twin(5))
+  wait(300ms)
+  tab.press("p")
+  expect starving_trails(tab, earlier, world).count(is_reddish) >= 5
+  tab.press("h")
+  wait(100ms)
+  expect starving_trails(tab, earlier, world).count(is_reddish) == 0
 }

@@ -47,6 +47,20 @@ pub fn beetle_colors(tab: BrowserTab, world: Pond, least: Int, most: Int) -> Lis
   colors
 }
 
+// The colors at the places that ten starving beetles have left since `earlier`.
+pub fn starving_trails(tab: BrowserTab, earlier: Pond, world: Pond) -> List<TestColor> {
+  var colors = List<TestColor>()
+  for k, beetle in earlier.beetles {
+    is_clear = world.beetles.all(other => (other.at - beetle.at).length() > 1.2)
+    if world.hunger(k) >= 85 and is_clear and colors.size < 10 {
+      colors.push(color_on(tab, world, beetle.at))
+    }
+  }
+
+  colors
+}
+
+pub fn is_reddish(color: TestColor) -> Bool { color.r > color.g }
 pub fn is_ember(color: TestColor) -> Bool { color.r > 150 and color.r > color.b + 40 }
 pub fn is_ice(color: TestColor) -> Bool { color.b > 150 and color.b > color.r + 30 }
 
