@@ -414,3 +414,15 @@ test "turning the colors off in a pause takes them out of the trails too" {
   wait(100ms)
   expect starving_trails(tab, earlier, world).count(is_reddish) == 0
 }
+
+test "once the colors are off, paused or not, nothing across a raft shows hunger" {
+  set_time_limit(10m)
+  (tab, world) = (open_pond(), twin(0))
+  places = List.filled_by(30, k => world.beetles[k * 4].at)
+  wait(300ms)
+  if each(true, false) { tab.press("p") }
+  expect places.count(at => is_reddish(color_on(tab, world, at))) >= 5
+  tab.press("h")
+  wait(100ms)
+  expect places.count(at => is_reddish(color_on(tab, world, at))) == 0
+}
