@@ -60,7 +60,9 @@ pub fn starving_trails(tab: BrowserTab, earlier: Pond, world: Pond) -> List<Test
   colors
 }
 
-pub fn is_reddish(color: TestColor) -> Bool { color.r > color.g }
+// The sun's glint is a warm white, which doesn't count.
+pub fn is_reddish(color: TestColor) -> Bool { color.r > color.g + 15 }
+
 pub fn is_ember(color: TestColor) -> Bool { color.r > 150 and color.r > color.b + 40 }
 pub fn is_ice(color: TestColor) -> Bool { color.b > 150 and color.b > color.r + 30 }
 

@@ -25,7 +25,7 @@ pub fn draw(canvas: HTMLCanvasElement, pond: Pond, shot: Shot, edit trails: Trai
   scene = Scene(pond, shot.camera, frame.height)
   figures = beetles.figures(pond, shot.shows_hunger)
   swimmers = gpu.Buffer.of(figures)
-  streaks = trails.draw(edit frame, scene, figures)
+  streaks = trails.draw(edit frame, scene, figures, shot.shows_hunger)
   surface = waves.draw(edit frame, scene, pond.ripples, swimmers)
 
   // What's under the water is drawn at half size, which is quicker, and blurs it as water would.

@@ -12,13 +12,16 @@ const spark = rgb(1.5, 1, 0.45)
 data Stroke { from: Vec2, to: Vec2, color: Rgb }
 
 // This is what was last drawn. Each frame adds strokes from there to where the beetles are now.
-pub type Trails { ends: List<Vec2> = [], scene: Scene? = none }
+pub type Trails { ends: List<Vec2> = [], scene: Scene? = none, showed_hunger: Bool = true }
 
 pub fn Trails.new() -> Trails { Trails {} }
 
-pub fn Trails.draw(edit self, edit frame: Frame, scene: Scene, figures: [Figure]) -> Texture {
+pub fn Trails.draw(edit self, edit frame: Frame, scene: Scene, figures: [Figure], shows_hunger: Bool) -> Texture {
   last = replace(edit @scene, scene) else scene
-  fading = exp((last.time - scene.time) / fading_seconds)
+
+  // Trails in the old colors are wiped, since in a pause they would never fade.
+  is_recolored = replace(edit @showed_hunger, shows_hunger) != shows_hunger
+  fading: F32 = if is_recolored { 0 } else { exp((last.time - scene.time) / fading_seconds) }
   strokes = gpu.Buffer.of(@extend_to(figures))
   width = 0.13 + scene.pixel * 0.8
   frame.render_to_persistent_texture(0, frame.width, frame.height, (edit pass, before) => {
