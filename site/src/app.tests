@@ -4,9 +4,9 @@ import ./art/daylight { Daylight }
 import ./art/spray
 import ./senses
 import ./viewing {
-  beetle_colors, brightness, changes, color_on, colors_along, contrast, is_blazing, is_ember,
-  is_golden, is_ice, is_reddish, levels_round, on_screen, open_pond, open_water, slide,
-  starving_trails, tap_at, twin,
+  beetle_colors, brightness, changes, color_on, colors_along, contrast, followed_place, is_blazing,
+  is_ember, is_golden, is_ice, is_reddish, levels_round, on_screen, open_pond, open_water,
+  press_arrows, slide, starving_trails, tap_at, twin,
 }
 
 with test_tabs
@@ -425,4 +425,15 @@ test "once the colors are off, paused or not, nothing across a raft shows hunger
   tab.press("h")
   wait(100ms)
   expect places.count(at => is_reddish(color_on(tab, world, at))) == 0
+}
+
+test "the keys alone can follow a beetle of the raft at the bottom left" {
+  set_time_limit(5m)
+  (tab, world) = (open_pond(), twin(2))
+  tab.set_gpu_drawing(false)
+  for letter in ["p", "3"] { tab.press(letter) }
+  press_arrows(tab, -15, 12)
+  tab.press("x")
+  wait(500ms)
+  expect followed_place(tab, world) is some(at) and (at - world.beetles[130].at).length() < 15
 }

@@ -101,6 +101,20 @@ pub fn slide(tab: BrowserTab, pixels: Int, by_finger: Bool = false) {
   }
 }
 
+// Presses the arrows so many times to the right and down, or the other way if that's negative.
+pub fn press_arrows(tab: BrowserTab, across: Int, down: Int) {
+  for _ in 0..across.abs() { tab.press(if across < 0 { "left" } else { "right" }) }
+  for _ in 0..down.abs() { tab.press(if down < 0 { "up" } else { "down" }) }
+}
+
+// The place of the beetle that the card is about.
+pub fn followed_place(tab: BrowserTab, world: Pond) -> Vec2? {
+  titles = tab.texts(css("aside h2"))
+  title = try titles.first()
+  number = try (try title.strip_prefix("Beetle ")).to_int()
+  world.beetles[number - 1].at
+}
+
 pub const open_water = shading.vec2(0, -36)
 
 pub fn is_golden(color: TestColor) -> Bool { color.r > 150 and color.r > color.b }
