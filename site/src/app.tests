@@ -437,3 +437,50 @@ test "the keys alone can follow a beetle of the raft at the bottom left" {
   wait(500ms)
   expect followed_place(tab, world) is some(at) and (at - world.beetles[130].at).length() < 15
 }
+
+test "the keys alone can follow, feed and slap at each of the rafts" {
+  set_time_limit(10m)
+  (tab, world) = (open_pond(), twin(2))
+  tab.set_gpu_drawing(false)
+  home = world.beetles[each(0, 130, 230, 340, 420)].at
+  presses = home / world.shore.half_size * 25
+  for letter in ["p", "3"] { tab.press(letter) }
+  press_arrows(tab, presses.x.to_int_clamped(-25, 25), presses.y.to_int_clamped(-25, 25))
+  tab.press("x")
+  wait(3s)
+  expect followed_place(tab, world) is some(at) and (at - home).length() < 6
+
+  // That beetle is now in the middle of the picture, and the keys are aimed at it.
+  for letter in ["1", "x"] { tab.press(letter) }
+  expect becomes_true(1s, () => tab.is_visible("Swallowing a meal"))
+  for letter in ["2", "x"] { tab.press(letter) }
+  expect becomes_true(1s, () => tab.is_visible("Bolting"))
+}
+
+test "zoomed in, the arrows move the picture in every direction" {
+  set_time_limit(10m)
+  (tab, world) = (open_pond(), twin(2))
+  tab.set_gpu_drawing(false)
+  (first, across, down) = each((130, -45, 45), (230, 45, -45))
+  for letter in ["p", "3", "i", "i", "i"] { tab.press(letter) }
+  press_arrows(tab, across, down)
+  tab.press("x")
+  wait(500ms)
+  expect followed_place(tab, world) is some(at) and (at - world.beetles[first].at).length() < 11
+}
+
+test "the arrows repeat when held, and show where they aim until the pointer takes over" {
+  set_time_limit(5m)
+  tab = open_pond()
+  tab.set_gpu_drawing(false)
+  expect tab.count(css(".aim")) == 0
+  press_arrows(tab, 0, -10)
+  tab.key_down("right")
+  for _ in 0..4 { tab.key_repeat("right") }
+  tab.key_up("right")
+  expect tab.count(css(".aim")) == 1
+  box = tab.bounding_box(css(".aim"))
+  expect (box.x + box.width / 2.0 - 384.0).hypot(box.y + box.height / 2.0 - 120.0) < 1.0
+  slide(tab, 0)
+  expect tab.count(css(".aim")) == 0
+}
