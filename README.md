@@ -5,7 +5,8 @@ Five rafts of whirligig beetles swirl on a lily pond, through day and night. Mid
 - **Crumbs:** tap or drag to feed them, and watch the hungry ones dash out.
 - **Slap:** tap to scatter a raft into looping sparks, or to drive off the pike. A right click always slaps.
 - **Follow:** tap a beetle to see which bodies it senses, where it thinks that the middle is, and a chart of its hunger against its place.
-- Scroll or pinch to zoom. You can also pause, fast forward, or turn off the colors to see the rafts as they'd look in life. `?` lists the keys.
+- Scroll or pinch to zoom. You can also pause, fast forward, or turn off the colors to see the rafts as they'd look in life.
+- With a keyboard, the arrows aim, and move the picture when they reach its edge. `X` uses the tool, and `?` lists the other keys.
 
 It needs a browser that has WebGPU.
 

@@ -12,6 +12,17 @@ canvas { position: fixed; inset: 0; width: 100%; height: 100%; touch-action: non
   backdrop-filter: blur(10px);
 }
 
+.aim {
+  position: fixed;
+  width: 1.5rem;
+  height: 1.5rem;
+  border: 2px solid white;
+  border-radius: 50%;
+  box-shadow: 0 0 0 2px rgb(0 0 0 / 0.7);
+  translate: -50% -50%;
+  pointer-events: none;
+}
+
 dialog h2:focus { outline: none; }
 
 .notice { position: fixed; inset: 40% 1rem auto; text-align: center; }

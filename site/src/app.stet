@@ -82,6 +82,9 @@ view Page() {
       <Heading zones={@zones} shows_hunger={controls.shows_hunger}/>
       if @story is some(story) { <Card diary={story} on.close={controls.let_go()}/> }
       <Toolbar/>
+      if controls.aim is some(aim) {
+        <div class="aim" style.left="{aim.x * 100}%" style.top="{aim.y * 100}%"></div>
+      }
     }
   </main>
 }

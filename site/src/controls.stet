@@ -15,10 +15,17 @@ pub table Tool | label: Str | hint: Str {
 const drag_spacing = 26.0
 const fast_pace: F32 = 3
 
+// An arrow key moves the aim by this share of the window.
+const aim_step: F32 = 0.02
+const middle = vec2(0.5, 0.5)
+
 pub var tool = Tool.crumbs
 pub var shows_hunger = true
 pub var is_paused = false
 pub var is_fast = false
+
+// The spot where the keys act, once the arrows have moved it from the middle.
+pub var aim: Vec2? = none
 
 var requests: List<Request> = []
 var pointers = gestures.Pointers.new()
@@ -43,6 +50,7 @@ pub fn toggle_fast() { @is_fast = not @is_fast }
 // ## The pointer
 
 pub fn press(event: PointerEvent) {
+  @aim = none
   if event.button == 2 { return touch_water(:slap(spot(event.x, event.y, event))) }
   @pointers.press(event)
   @is_pinching = @pointers.count() > 1
@@ -76,7 +84,7 @@ pub fn wheel(event: PointerEvent) {
   look(gestures.wheel(event, always_zooms: true), event)
 }
 
-pub fn use_tool(at: Vec2) {
+fn use_tool(at: Vec2) {
   match @tool {
     :crumbs => touch_water(:feed(at))
     :slap => touch_water(:slap(at))
@@ -85,8 +93,6 @@ pub fn use_tool(at: Vec2) {
 }
 
 pub fn let_go() { @requests.push(:let_go) }
-
-pub fn zoom(scale: F32) { @requests.push(:look(vec2(0.5, 0.5), vec2(0.5, 0.5), scale)) }
 
 // Nothing would come of touching a paused pond, so that starts it again.
 fn touch_water(request: Request) {
@@ -101,4 +107,26 @@ fn look(motion: Motion, event: PointerEvent) {
 
 fn spot(x: F64, y: F64, event: PointerEvent) -> Vec2 {
   vec2(F32(x / max(event.width, 1.0)), F32(y / max(event.height, 1.0)))
+}
+
+// ## The keys
+
+// At the window's edge the aim stops, and the picture moves instead.
+pub fn move_aim(way: Vec2) {
+  wanted = (@aim else middle) + way * aim_step
+  reached = wanted.map(share => share.clamp(aim_step, 1 - aim_step))
+  @aim = reached
+  if reached != wanted { @requests.push(:look(wanted, reached, 1)) }
+}
+
+pub fn use_tool_at_aim() {
+  use_tool(@aim else middle)
+
+  // A beetle that's followed comes to the middle, and the aim goes with it.
+  if @tool == :follow { @aim = none }
+}
+
+pub fn zoom(scale: F32) {
+  at = @aim else middle
+  @requests.push(:look(at, at, scale))
 }

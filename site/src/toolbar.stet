@@ -1,19 +1,23 @@
 // The buttons along the bottom, and the keys that do the same.
 import icons { Icon }
-import shading { vec2 }
+import shading { Vec2, vec2 }
 import widgets/dialog
 import widgets/shortcuts { Command }
 import widgets/tooltips
 import ./controls { Tool }
 
-type Action = choose(Tool) | use_tool | let_go | hunger | pause | fast | zoom_in | zoom_out | help
+type Action = choose(Tool) | aim(Vec2) | use_tool | let_go | hunger | pause | fast | zoom_in | zoom_out | help
 
 const commands: List<Command<Action>> = [
   Command { id: :choose(:crumbs), label: "Crumbs", keys: "1" },
   Command { id: :choose(:slap), label: "Slap", keys: "2" },
   Command { id: :choose(:follow), label: "Follow", keys: "3" },
   Command { id: :let_go, label: "Stop following, and show the whole pond", keys: "0" },
-  Command { id: :use_tool, label: "Use the tool in the middle of the picture", keys: "x" },
+  Command { id: :aim(vec2(-1, 0)), label: "Aim left", keys: "left" },
+  Command { id: :aim(vec2(1, 0)), label: "Aim right", keys: "right" },
+  Command { id: :aim(vec2(0, -1)), label: "Aim up", keys: "up" },
+  Command { id: :aim(vec2(0, 1)), label: "Aim down", keys: "down" },
+  Command { id: :use_tool, label: "Use the tool where you aim, or in the middle", keys: "x" },
   Command { id: :hunger, label: "Color by hunger", keys: "h" },
   Command { id: :pause, label: "Pause", keys: "p" },
   Command { id: :fast, label: "Fast forward", keys: "f" },
@@ -28,7 +32,8 @@ var shows_help = false
 pub fn press_key(event: KeyEvent) {
   match @listener.press(event, commands) else return {
     :choose(tool) => controls.choose(tool)
-    :use_tool => controls.use_tool(vec2(0.5, 0.5))
+    :aim(way) => controls.move_aim(way)
+    :use_tool => controls.use_tool_at_aim()
     :let_go => controls.let_go()
     :hunger => controls.toggle_hunger()
     :pause => controls.toggle_pause()
