@@ -6,7 +6,17 @@ import widgets/shortcuts { Command }
 import widgets/tooltips
 import ./controls { Tool }
 
-type Action = choose(Tool) | aim(Vec2) | use_tool | let_go | hunger | pause | fast | zoom_in | zoom_out | help
+type Action =
+  | choose(Tool)
+  | aim(Vec2)
+  | use_tool
+  | let_go
+  | hunger
+  | pause
+  | fast
+  | zoom_in
+  | zoom_out
+  | help
 
 const commands: List<Command<Action>> = [
   Command { id: :choose(:crumbs), label: "Crumbs", keys: "1" },

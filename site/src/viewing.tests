@@ -103,8 +103,13 @@ pub fn slide(tab: BrowserTab, pixels: Int, by_finger: Bool = false) {
 
 // Presses the arrows so many times to the right and down, or the other way if that's negative.
 pub fn press_arrows(tab: BrowserTab, across: Int, down: Int) {
-  for _ in 0..across.abs() { tab.press(if across < 0 { "left" } else { "right" }) }
-  for _ in 0..down.abs() { tab.press(if down < 0 { "up" } else { "down" }) }
+  for _ in 0..across.abs() {
+    tab.press(if across < 0 { "left" } else { "right" })
+  }
+
+  for _ in 0..down.abs() {
+    tab.press(if down < 0 { "up" } else { "down" })
+  }
 }
 
 // The place of the beetle that the card is about.

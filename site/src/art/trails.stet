@@ -16,7 +16,13 @@ pub type Trails { ends: List<Vec2> = [], scene: Scene? = none, showed_hunger: Bo
 
 pub fn Trails.new() -> Trails { Trails {} }
 
-pub fn Trails.draw(edit self, edit frame: Frame, scene: Scene, figures: [Figure], shows_hunger: Bool) -> Texture {
+pub fn Trails.draw(
+  edit self,
+  edit frame: Frame,
+  scene: Scene,
+  figures: [Figure],
+  shows_hunger: Bool,
+) -> Texture {
   last = replace(edit @scene, scene) else scene
 
   // Trails in the old colors are wiped, since in a pause they would never fade.
