@@ -16,7 +16,7 @@ It needs a browser that has WebGPU.
 
 ## Its rules
 
-The proofs are of a whole step of the pond (`Pond.step` in pond.stet), and not only of its parts. In a step, all that a beetle does is to think if it's its turn, perhaps swallow, and swim, unless it's at the pike's snout and is taken. Dropping bread, slapping and resizing change no beetle, reserve or floating crumb's value by themselves. Like any claim, these say nothing of a call that panics.
+The proofs are of a whole step of the pond (`Pond.step` in pond.stet), and not only of its parts. In a step, all that a beetle does is to think if it's its turn, perhaps swallow, and swim, unless it's at the pike's snout and is taken. Dropping bread, slapping and resizing change no beetle, reserve or floating crumb by themselves. Like any claim, these say nothing of a call that panics.
 
 **A beetle estimates its place only from nearby bodies and ripples.**
 - Proved (pond.stet, place.stet): take away every body that's 5 cm or more from where the beetle truly is, and every ripple but the wakes of others that are passing under it, and a step gives it exactly the same estimate. So hunger, the pike, food and the faint ripples of other rafts have no part in it. A wake is felt no more than 17 cm from where it began, and a newcomer starts with a blank estimate.
@@ -31,9 +31,9 @@ The proofs are of a whole step of the pond (`Pond.step` in pond.stet), and not o
 
 **Each crumb is eaten once, and its whole value goes to the beetle that reached it.**
 - Proved (pond.stet, food.stet): in each step, a crumb that has drifted to within 1.3 cm of any beetle is eaten. Its whole value goes to the nearest, or in a dead heat to the first of them. A reserve changes in no other way, except by digesting in its turn, or by being lost to the pike.
-- Proved (pond.stet): a crumb that nobody reaches keeps its whole value until it sinks, at 40 seconds. The crumbs on the water are just those in the larder's account, each of them once, and there are never over 300.
+- Proved (pond.stet): a crumb that nobody reaches keeps its whole value until it sinks, at 40 seconds. Each step only drifts it, and makes it one step older. The crumbs on the water are just those in the larder's account, each of them once, and there are never over 300.
 - Proved (larder.stet): a crumb that has been eaten or has sunk never comes back, and feeds nobody. All the food that ever came in is afloat, in a beetle, burned, or lost by sinking or to the pike.
-- Only tested: where crumbs land, how they drift and age from step to step, how often a beetle digests, and the count of meals.
+- Only tested: where crumbs land, which way and how fast they drift, how often a beetle digests, and the count of meals.
 
 All that comes of these rules is only tested: that rafts hold together, swirl, sort themselves by hunger, regroup after a slap and stay apart, that strays come back, and that nearly all the meals and the pike's catches are at the rim. The least change sends the beetles down other paths, so where one raft's fate is luck, a test judges many ponds or beetles together. Its comments give the usual figures. If such a test fails, compare with those over more seeds before you move a limit.
 

@@ -60,6 +60,7 @@ pub type Pond {
     identical(@beetles, old @beetles)
       and @larder.reserves == old @larder.reserves
       and @larder.only_adds_to(old @larder)
+      and begins_with(@crumbs, old @crumbs)
   }
 
 pub fn Pond.new(
@@ -144,6 +145,13 @@ pub fn Pond.step(edit self) {
   // A crumb stays whole until it's reached or sinks.
   claim every crumb in start.crumbs {
     @larder.afloat.get(crumb.id) == left_of(crumb, start.larder, @seconds(), seen)
+  }
+
+  // All that happens to a crumb that's left is that it drifts, and is one step older.
+  claim every crumb in start.crumbs {
+    every now in @crumbs {
+      now.id != crumb.id or identical(now, crumb.drifted(@seconds(), step_seconds))
+    }
   }
 
   // Only a beetle at the pike's snout is taken, and its newcomer knows nothing of the pond.
@@ -282,7 +290,7 @@ pub fn Pond.drop_bread(edit self, at: Vec2, count: Size) {
 // A midge lands on open water upstream of some beetle, so food always drifts in from outside.
 fn Pond.drop_midges(edit self, bodies: [Body]) {
   claim @larder.reserves == old @larder.reserves
-  claim @larder.only_adds_to(old @larder)
+  claim @larder.only_adds_to(old @larder) and begins_with(@crumbs, old @crumbs)
 
   if not @rng.chance(midges_a_second * F64(bodies.size) / F64(steps_a_second)) { return }
   downstream = (@rng.choice(bodies) else return).at
@@ -317,6 +325,12 @@ fn Pond.feed(edit self, bodies: [Body]) {
 
   claim every crumb in start.crumbs {
     @larder.afloat.get(crumb.id) == left_of(crumb, start.larder, start.seconds(), bodies)
+  }
+
+  claim every crumb in start.crumbs {
+    every now in @crumbs {
+      now.id != crumb.id or identical(now, crumb.drifted(start.seconds(), step_seconds))
+    }
   }
 
   time = @seconds()
@@ -398,6 +412,10 @@ spec fn are_afloat(crumbs: [Crumb], store: Larder) -> Bool {
     and every later in 0..crumbs.size {
       every k in 0..later { crumbs[k].id != crumbs[later].id }
     }
+}
+
+spec fn begins_with(crumbs: [Crumb], earlier: [Crumb]) -> Bool {
+  earlier.size <= crumbs.size and every k, crumb in earlier { identical(crumbs[k], crumb) }
 }
 
 // What a beetle gets of a crumb: all of it, if it's the first to where the crumb drifts, or else
