@@ -21,7 +21,7 @@ The proofs are of a whole step of the pond (`Pond.step` in pond.stet), and not o
 **A beetle estimates its place only from nearby bodies and ripples.**
 - Proved (pond.stet, place.stet): take away every body that's 5 cm or more from where the beetle truly is, and every ripple but the wakes of others that are passing under it, and a step gives it exactly the same estimate. So hunger, the pike, food and the faint ripples of other rafts have no part in it. A wake is felt no more than 17 cm from where it began, and a newcomer starts with a blank estimate.
 - Proved (senses.stet, ripple.stet): it sees every body that's nearer than 5 cm, where that body truly is, unless the two are at the very same point. It feels a ripple that isn't its own, from its true direction, just when it's between the ripple's front and its tail. At the front's very edge, rounding decides.
-- Only tested: that it's a good estimate, that each wake begins where a beetle is and is marked as that beetle's, and how wide each kind of ripple is.
+- Only tested: that it's a good estimate, that each wake begins where a beetle is and is marked as that beetle's, how wide each kind of ripple is and how it spreads, and that the rest of a thought owes nothing to where the beetle truly is.
 
 **Growing hungrier never makes a beetle prefer a more central place.**
 - Proved (appetite.stet): at any level of fear, more hunger never gives a deeper preferred place, or a stronger urge inward. Halfway in, a starving beetle's urge is always outward, and a full one's inward.

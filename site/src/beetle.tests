@@ -73,3 +73,14 @@ test "a beetle that has felt the pike wishes further in than one that hasn't" {
   change = thought(wary, felt, 60).wish - thought(calm, felt, 60).wish
   expect 1.4 < change.dot(thought(calm, felt, 60).place.inward()) < 1.6
 }
+
+test "a beetle doesn't know where it is, so the same senses give it the same thought anywhere" {
+  var world = Pond(1, 1.6, rafts: [80, 3, 1])
+  world.drop_bread(vec2(15, 0), 8)
+  watching.run_for(edit world, 2)
+  for k, beetle in world.beetles {
+    felt = senses.sense(k, beetle.at, world.bodies(), world.ripples)
+    at = direction(F32(k)) * F32(k)
+    expect thought(Beetle { ..beetle, at }, felt, 70) == Beetle { ..thought(beetle, felt, 70), at }
+  }
+}

@@ -34,3 +34,15 @@ test "each kind of ripple is felt from its front to its tail, in every direction
     expect felt[1][0].toward.dot(way) < -0.999
   }
 }
+
+test "each kind of ripple carries as far as it should, however many there are" {
+  (cause, reach) = each((Cause.wake, 17), (:murmur, 50), (:food, 14), (:fin, 24), (:splash, 34))
+  var ripples = List.filled(3000, Ripple { cause, origin: vec2(3, -2) }), furthest: F32 = 0
+  while ripples.last() is some(ring) {
+    expect ripples.size == 3000 and ring.origin == vec2(3, -2)
+    furthest = ring.radius
+    ripple.spread(edit ripples, 1.0 / 60.0)
+  }
+
+  expect F32(reach) - 0.6 < furthest < F32(reach)
+}
