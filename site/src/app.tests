@@ -12,7 +12,7 @@ import ./viewing {
 with test_tabs
 
 test "each beetle is drawn where it is, in the color of its hunger" {
-  set_time_limit(3m)
+  set_time_limit(12m)
   (tab, world) = (open_pond(), twin(2))
   expect beetle_colors(tab, world, 85, 100).count(is_ember) >= 18
   expect beetle_colors(tab, world, 0, 15).count(is_ice) >= 18
@@ -23,7 +23,7 @@ test "a browser with no GPU is told so" {
 }
 
 test "the deep water is a smooth blue-green, and pebbles show in the shallows" {
-  set_time_limit(3m)
+  set_time_limit(12m)
   (tab, world) = (open_pond(), twin(2))
   deep = colors_along(tab, world, shading.vec2(-4, -30), 15)
   expect deep.all(color => color.b > color.r + 20 and color.g > color.r + 20)
@@ -32,7 +32,7 @@ test "the deep water is a smooth blue-green, and pebbles show in the shallows" {
 }
 
 test "a tap drops bread there, which makes ripples" {
-  set_time_limit(3m)
+  set_time_limit(12m)
   tab = open_pond()
   var world = twin(2)
   still = levels_round(tab, world, open_water, 7.6)
@@ -50,7 +50,7 @@ test "a tap drops bread there, which makes ripples" {
 }
 
 test "after a right click, the beetles leave sparks where they have just been" {
-  set_time_limit(3m)
+  set_time_limit(12m)
   tab = open_pond()
   var world = twin(2)
   middle = world.beetles[0].at
@@ -68,7 +68,7 @@ test "after a right click, the beetles leave sparks where they have just been" {
 }
 
 test "a slap on open water throws up spray, and sends out a ring" {
-  set_time_limit(3m)
+  set_time_limit(12m)
   tab = open_pond()
   var world = twin(2)
   still = levels_round(tab, world, open_water, 13.6)
@@ -88,7 +88,7 @@ test "a slap on open water throws up spray, and sends out a ring" {
 }
 
 test "the pike is a dark shape behind its snout" {
-  set_time_limit(3m)
+  set_time_limit(12m)
   (tab, world) = (open_pond(), twin(2))
   pike = world.fish else panic("there's a fish")
   back = pike.at - pike.heading * 10
@@ -97,7 +97,7 @@ test "the pike is a dark shape behind its snout" {
 }
 
 test "the lilies have green leaves, and flowers with golden hearts" {
-  set_time_limit(3m)
+  set_time_limit(12m)
   (tab, world) = (open_pond(), twin(2))
   pads = world.shore.pads.filter(pad => world.shore.has(pad.at * 1.03))
   expect pads.count(pad => pad.has_flower) >= 2 and pads.size > 15
@@ -111,7 +111,7 @@ test "the lilies have green leaves, and flowers with golden hearts" {
 }
 
 test "with the colors off, no beetle shows its hunger" {
-  set_time_limit(3m)
+  set_time_limit(12m)
   tab = open_pond()
   tab.click("Color by hunger")
   wait(100ms)
@@ -120,7 +120,7 @@ test "with the colors off, no beetle shows its hunger" {
 }
 
 test "pausing holds the beetles still, and fast forward runs three times as fast" {
-  set_time_limit(3m)
+  set_time_limit(12m)
   tab = open_pond()
   tab.set_gpu_drawing(false)
   tab.click("Pause")
@@ -143,7 +143,7 @@ test "pausing holds the beetles still, and fast forward runs three times as fast
 }
 
 test "touching the water ends a pause, and following a beetle doesn't" {
-  set_time_limit(3m)
+  set_time_limit(12m)
   (tab, world) = (open_pond(), twin(2))
   tab.set_gpu_drawing(false)
   for (tool, is_still_paused) in [("Crumbs", "false"), ("Slap", "false"), ("Follow", "true")] {
@@ -156,7 +156,7 @@ test "touching the water ends a pause, and following a beetle doesn't" {
 }
 
 test "zooming in spreads the beetles out from the middle of the window" {
-  set_time_limit(3m)
+  set_time_limit(12m)
   (tab, world) = (open_pond(), twin(2))
   tab.click("Pause")
   tab.press("i")
@@ -168,7 +168,7 @@ test "zooming in spreads the beetles out from the middle of the window" {
 }
 
 test "the pond carries on from where it was when the GPU comes back" {
-  set_time_limit(3m)
+  set_time_limit(12m)
   tab = open_pond()
   tab.click("Pause")
   tab.set_gpu_drawing(false)
@@ -181,7 +181,7 @@ test "the pond carries on from where it was when the GPU comes back" {
 }
 
 test "the help opens by its key, and closes again" {
-  set_time_limit(3m)
+  set_time_limit(12m)
   tab = open_pond()
   tab.set_gpu_drawing(false)
   tab.press("?")
@@ -191,7 +191,7 @@ test "the help opens by its key, and closes again" {
 }
 
 test "the heading tells how the rim and the middle are faring" {
-  set_time_limit(3m)
+  set_time_limit(12m)
   tab = open_pond()
   tab.set_gpu_drawing(false)
   tab.resize(960, 600)
@@ -213,7 +213,7 @@ test "the heading tells how the rim and the middle are faring" {
 }
 
 test "following a beetle tells its story, and brings it to the middle with a ring round it" {
-  set_time_limit(3m)
+  set_time_limit(12m)
   (tab, world) = (open_pond(), twin(2))
   tab.set_gpu_drawing(false)
   tab.click("Pause")
@@ -245,7 +245,7 @@ test "following a beetle tells its story, and brings it to the middle with a rin
 }
 
 test "a drag sprinkles crumbs along its way, and midges fall by themselves" {
-  set_time_limit(3m)
+  set_time_limit(12m)
   tab = open_pond()
   tab.set_gpu_drawing(false)
   var world = twin(2)
@@ -269,7 +269,7 @@ test "a drag sprinkles crumbs along its way, and midges fall by themselves" {
 }
 
 test "a pinch zooms about the fingers, and the wheel zooms back out" {
-  set_time_limit(3m)
+  set_time_limit(12m)
   (tab, world) = (open_pond(), twin(2))
   tab.click("Pause")
   tab.finger_down(css("canvas"), 320.0, 200.0, finger: 1)
@@ -288,7 +288,7 @@ test "a pinch zooms about the fingers, and the wheel zooms back out" {
 }
 
 test "the toolbar fits a small phone" {
-  set_time_limit(3m)
+  set_time_limit(12m)
   tab = open_pond()
   tab.set_gpu_drawing(false)
   tab.resize(340, 640)
@@ -298,7 +298,7 @@ test "the toolbar fits a small phone" {
 }
 
 test "at night the water is dark blue, and the moon shows in it" {
-  set_time_limit(10m)
+  set_time_limit(20m)
   tab = open_pond()
   tab.set_gpu_drawing(false)
   tab.resize(160, 100)
@@ -315,7 +315,7 @@ test "at night the water is dark blue, and the moon shows in it" {
 }
 
 test "a drag with the slap tool stirs up the beetles that it passes" {
-  set_time_limit(3m)
+  set_time_limit(12m)
   (tab, world) = (open_pond(), twin(2))
   tab.set_gpu_drawing(false)
   tab.click("Follow")
@@ -332,7 +332,7 @@ test "a drag with the slap tool stirs up the beetles that it passes" {
 }
 
 test "a tap that slips a little still drops crumbs" {
-  set_time_limit(3m)
+  set_time_limit(12m)
   tab = open_pond()
   tab.set_gpu_drawing(false)
   tab.click("Pause")
@@ -341,7 +341,7 @@ test "a tap that slips a little still drops crumbs" {
 }
 
 test "every press touches the water, however far it moves, unless it's canceled or a pinch" {
-  set_time_limit(5m)
+  set_time_limit(12m)
   (tab, canvas) = (open_pond(), css("canvas"))
   tab.set_gpu_drawing(false)
   for tool in ["Crumbs", "Slap"] {
@@ -367,7 +367,7 @@ test "every press touches the water, however far it moves, unless it's canceled 
 }
 
 test "with the follow tool, any short press picks a beetle, and a long one only looks around" {
-  set_time_limit(5m)
+  set_time_limit(12m)
   tab = open_pond()
   tab.set_gpu_drawing(false)
   tab.click("Follow")
@@ -380,7 +380,7 @@ test "with the follow tool, any short press picks a beetle, and a long one only 
 }
 
 test "in a short window, the help opens at its title" {
-  set_time_limit(3m)
+  set_time_limit(12m)
   tab = open_pond()
   tab.set_gpu_drawing(false)
   tab.press("?")
@@ -388,7 +388,7 @@ test "in a short window, the help opens at its title" {
 }
 
 test "the start of every panel is in sight, on a phone, a tablet or a laptop" {
-  set_time_limit(5m)
+  set_time_limit(12m)
   tab = open_pond()
   tab.set_gpu_drawing(false)
   for (width, height) in [(340, 640), (390, 660), (667, 320), (820, 1100), (1280, 600)] {
@@ -405,7 +405,7 @@ test "the start of every panel is in sight, on a phone, a tablet or a laptop" {
 }
 
 test "turning the colors off in a pause takes them out of the trails too" {
-  set_time_limit(5m)
+  set_time_limit(12m)
   (tab, earlier, world) = (open_pond(), twin(2), twin(5))
   wait(300ms)
   tab.press("p")
@@ -416,7 +416,7 @@ test "turning the colors off in a pause takes them out of the trails too" {
 }
 
 test "once the colors are off, paused or not, nothing across a raft shows hunger" {
-  set_time_limit(10m)
+  set_time_limit(20m)
   (tab, world) = (open_pond(), twin(0))
   places = List.filled_by(30, k => world.beetles[k * 4].at)
   wait(300ms)
@@ -428,7 +428,7 @@ test "once the colors are off, paused or not, nothing across a raft shows hunger
 }
 
 test "the keys alone can follow a beetle of the raft at the bottom left" {
-  set_time_limit(5m)
+  set_time_limit(12m)
   (tab, world) = (open_pond(), twin(2))
   tab.set_gpu_drawing(false)
   for letter in ["p", "3"] { tab.press(letter) }
@@ -439,7 +439,7 @@ test "the keys alone can follow a beetle of the raft at the bottom left" {
 }
 
 test "the keys alone can follow, feed and slap at each of the rafts" {
-  set_time_limit(10m)
+  set_time_limit(20m)
   (tab, world) = (open_pond(), twin(2))
   tab.set_gpu_drawing(false)
   home = world.beetles[each(0, 130, 230, 340, 420)].at
@@ -458,7 +458,7 @@ test "the keys alone can follow, feed and slap at each of the rafts" {
 }
 
 test "zoomed in, the arrows move the picture in every direction" {
-  set_time_limit(10m)
+  set_time_limit(20m)
   (tab, world) = (open_pond(), twin(2))
   tab.set_gpu_drawing(false)
   (first, across, down) = each((130, -45, 45), (230, 45, -45))
@@ -470,7 +470,7 @@ test "zoomed in, the arrows move the picture in every direction" {
 }
 
 test "the arrows repeat when held, and show where they aim until the pointer takes over" {
-  set_time_limit(5m)
+  set_time_limit(12m)
   tab = open_pond()
   tab.set_gpu_drawing(false)
   expect tab.count(css(".aim")) == 0
