@@ -14,6 +14,12 @@ It needs a browser that has WebGPU.
     stet prove
     stet test     # the page's tests need Chromium, and take a few minutes
 
+## Questions for the owner
+
+- **Should the pike keep to the pond?** Nothing turns it at the bank, so it can swim nearly 50 cm beyond it, out of the picture, before it comes back. It could be turned as the beetles are.
+- **Does "prefer" cover how a beetle moves?** It's taken to mean what a beetle wishes for, by its own estimate. That can be wrong, and a beetle can't turn at once, so nothing rules out a hungry dash that passes nearer the true middle. Ruling that out would take knowledge that the beetle mustn't have.
+- **Should the heading's figures go by true places?** "At the rim" and "In the middle" go by each beetle's own estimate, so a stray counts as at the rim. They could be measured from outside.
+
 ## Its rules
 
 The proofs are of a whole step of the pond (`Pond.step` in pond.stet), and not only of its parts. In a step, all that a beetle does is to think if it's its turn, perhaps swallow, and swim, unless it's at the pike's snout and is taken. Dropping bread, slapping and resizing change no beetle, reserve or floating crumb by themselves. Like any claim, these say nothing of a call that panics.
