@@ -14,15 +14,25 @@ It needs a browser that has WebGPU.
     stet prove
     stet test     # the page's tests need Chromium, and take a few minutes
 
-## Questions for the owner
+## Experiments
 
-- **Should the pike keep to the pond?** Nothing turns it at the bank, so it can swim nearly 50 cm beyond it, out of the picture, before it comes back. It could be turned as the beetles are.
-- **Does "prefer" cover how a beetle moves?** It's taken to mean what a beetle wishes for, by its own estimate. That can be wrong, and a beetle can't turn at once, so nothing rules out a hungry dash that passes nearer the true middle. Ruling that out would take knowledge that the beetle mustn't have.
-- **Should the heading's figures go by true places?** "At the rim" and "In the middle" go by each beetle's own estimate, so a stray counts as at the rim. They could be measured from outside.
+The Experiment panel opens from the toolbar, or by `E`. The pond and the tools keep working while it's open. All times are pond time.
+
+**Conditions** take effect at once, and beetles learn of them only by their senses.
+- Midges are None, Few, Usual or Swarm, and fall at 0, ½, 1 or 3 times the usual rate. Food that's afloat stays.
+- No midge falls while 200 or more crumbs of any kind are afloat. When the limit of 300 refuses any of your crumbs, the page says so briefly.
+- There are 0 to 3 pike. An added one swims in from outside the picture. A removed one stops hunting at once, and swims away. Each hunts, and is driven off by a slap, by itself. A beetle that two strike together is taken once.
+- A visit begins with Usual and one pike. "Start again" keeps the conditions and any pause, and brings back the opening pond at time zero, with that many pike. It clears the food, ripples, trails, dye, figures and record, and stops following.
+
+**Dye** marks every beetle that's nearer than 5 cm to a tap or a drag, and adds them to the one dyed group. It works in a pause, and doesn't end it. It lasts until "Wash off", which empties the group and its figures, or until the beetle is taken. Its newcomer is undyed.
+
+**The record** is kept from the start, even with the panel closed.
+- Its chart has a point a second for the last five minutes: mean hunger at the rim, mean hunger in the middle, and the share of living dyed beetles that are at the rim. A line has a gap where there's nobody to measure. Each change of conditions is marked with its new setting.
+- Its figures give the meals and the beetles taken in the last minute, for the rim and for the middle, and how many dyed beetles are alive, at the rim, and taken.
 
 ## Its rules
 
-The proofs are of a whole step of the pond (`Pond.step` in pond.stet), and not only of its parts. In a step, all that a beetle does is to think if it's its turn, perhaps swallow, and swim, unless it's at the pike's snout and is taken. Dropping bread, slapping and resizing change no beetle, reserve or floating crumb by themselves. Like any claim, these say nothing of a call that panics.
+The brief's three rules hold under all conditions, and while they change. The proofs are of a whole step of the pond (`Pond.step` in pond.stet), and not only of its parts. In a step, all that a beetle does is to think if it's its turn, perhaps swallow, and swim, unless it's at the pike's snout and is taken. Dropping bread, slapping and resizing change no beetle, reserve or floating crumb by themselves. Like any claim, these say nothing of a call that panics.
 
 **A beetle estimates its place only from nearby bodies and ripples.**
 - Proved (pond.stet, place.stet): take away every body that's 5 cm or more from where the beetle truly is, and every ripple but the wakes of others that are passing under it, and a step gives it exactly the same estimate. So hunger, the pike, food and the faint ripples of other rafts have no part in it. A wake is felt no more than 17 cm from where it began, and a newcomer starts with a blank estimate.
@@ -41,20 +51,29 @@ The proofs are of a whole step of the pond (`Pond.step` in pond.stet), and not o
 - Proved (larder.stet): a crumb that has been eaten or has sunk never comes back, and feeds nobody. All the food that ever came in is afloat, in a beetle, burned, or lost by sinking or to the pike.
 - Only tested: where crumbs land, which way and how fast they drift, how often a beetle digests, and the count of meals.
 
+**Dye and the record only watch.** Given the same window, conditions, crumbs and slaps at the same moments, the pond runs exactly the same with or without them.
+
+**The record counts each meal and each beetle taken exactly once.**
+
 All that comes of these rules is only tested: that rafts hold together, swirl, sort themselves by hunger, regroup after a slap and stay apart, that strays come back, and that nearly all the meals and the pike's catches are at the rim. The least change sends the beetles down other paths, so where one raft's fate is luck, a test judges many ponds or beetles together. Its comments give the usual figures. If such a test fails, compare with those over more seeds before you move a limit.
 
 The picture is only tested too. Page tests look in it for the beetles, the bed, ripples, food, sparks, spray, the pike, the lilies, the marker and the moon, and read the page's figures. They use a GPU that's drawn in software, so the frame rate on a real one hasn't been measured.
 
 ## Where the brief was silent
 
+- A pike may leave the picture.
+- "Prefer" means what a beetle wishes for, and not the path that it then swims.
+- Rim and middle go by each beetle's own estimate, in the heading and in the record, so a stray counts as at the rim.
+- A small party that's far from every raft may wander for minutes.
 - A full beetle that bumps into a crumb still gets all of it, and burns the excess faster. Nobody starves to death.
-- A crumb that nobody finds sinks after 40 seconds. No more fall while 300 are afloat.
+- A crumb that nobody finds sinks after 40 seconds.
 - For each beetle that the pike takes, a starving newcomer sets out from the bank.
 - Fear makes a beetle prefer a deeper place for a while. That it never makes it prefer a shallower one is proved.
 - After a slap, a raft is often in two or three parts for half a minute, and now and then for over a minute.
 - A beetle pays no heed to its own ripples. One that's all alone swims faster and straighter until it meets others, which usually takes under half a minute.
 - Faint ripples carry from one raft to the next. They keep large rafts apart and bring small ones together, and have no part in a beetle's estimate of its place.
-- The pond takes the window's shape, and every visit begins with the same pond. Touching the water ends a pause.
+- The pond takes the window's shape, and every visit begins with the same pond. Crumbs or a slap end a pause.
+- The heading can be folded down to its title. A tool's hint goes once that tool has been used.
 - A press that moves less than 26 pixels is a tap.
 
 ## The code
