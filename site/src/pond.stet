@@ -4,6 +4,7 @@ import random { Rng }
 import shading { Vec2, direction, vec2 }
 import ./appetite { Hunger }
 import ./beetle { Beetle }
+import ./conditions { Midges }
 import ./fish { Fish }
 import ./food { Crumb }
 import ./larder { Larder, Value }
@@ -22,11 +23,14 @@ const steps_between_wakes = 90
 const steps_between_murmurs = 720
 const steps_between_digesting = 80
 
-// Each beetle's share of the midges. It's a little more than a beetle burns, since some sink.
+// Each beetle's usual share of the midges. It's a little more than a beetle burns, since some sink.
 const midges_a_second = 0.0102
 
 // This keeps a viewer who never stops sprinkling from slowing the page.
 const most_crumbs = 300
+
+// Midges stop falling at this many crumbs, which leaves room for bread.
+const most_crumbs_for_midges = 200
 
 // Where the rafts begin, as shares of the way from the middle to the bank.
 const homes: List<Vec2> = [
@@ -43,6 +47,7 @@ pub type Pond {
   pub readonly shore: Shore,
   pub readonly beetles: List<Beetle>,
   pub readonly larder: Larder,
+  pub readonly midges: Midges,
   pub readonly fish: Fish?,
   pub readonly tally: Tally = Tally {},
   pub readonly crumbs: List<Crumb> = [],
@@ -67,6 +72,7 @@ pub fn Pond.new(
   seed: Int,
   aspect: F32,
   rafts: [Size] = [130, 100, 110, 80, 70],
+  midges: Midges = :usual,
   has_fish: Bool = true,
 ) -> Pond {
   shore = Shore(aspect)
@@ -86,6 +92,7 @@ pub fn Pond.new(
     shore,
     beetles,
     larder: Larder(reserves),
+    midges,
     fish: if has_fish { Fish(shore) } else { none },
     rng,
   }
@@ -141,6 +148,9 @@ pub fn Pond.step(edit self) {
     kept = if has_turn(k, @steps, steps_between_digesting) { larder.digested(fed) } else { fed }
     @larder.reserves[k] == if @just_taken == k { 0 } else { kept }
   }
+
+  // No midge falls with None, or takes the count of crumbs over 200.
+  claim @crumbs.size <= if @midges == :absent { start.crumbs.size } else { max(start.crumbs.size, 200) }
 
   // A crumb stays whole until it's reached or sinks.
   claim every crumb in start.crumbs {
@@ -279,12 +289,20 @@ fn Pond.lose(edit self, victim: Size) {
 
 // ## Food
 
-// Scatters a pinch of bread around a place.
-pub fn Pond.drop_bread(edit self, at: Vec2, count: Size) {
+pub fn Pond.set_midges(edit self, midges: Midges) { @midges = midges }
+
+// Scatters a pinch of bread around a place. Returns false if there wasn't room for all of it.
+pub fn Pond.drop_bread(edit self, at: Vec2, count: Size) -> ignorable Bool {
+  claim @crumbs.size == min(old @crumbs.size + count, 300)
+  claim result == (@crumbs.size == old @crumbs.size + count)
+
+  has_room = count <= most_crumbs - @crumbs.size
   for _ in 0..count {
     toss = @random_direction() * F32(@rng.float().sqrt() * 26.0)
     @drop(:bread, Value(@rng.between(40, 70)), at, toss)
   }
+
+  has_room
 }
 
 // A midge lands on open water upstream of some beetle, so food always drifts in from outside.
@@ -292,7 +310,9 @@ fn Pond.drop_midges(edit self, bodies: [Body]) {
   claim @larder.reserves == old @larder.reserves
   claim @larder.only_adds_to(old @larder) and begins_with(@crumbs, old @crumbs)
 
-  if not @rng.chance(midges_a_second * F64(bodies.size) / F64(steps_a_second)) { return }
+  if @midges == :absent or @crumbs.size >= most_crumbs_for_midges { return }
+  usual_chance = midges_a_second * F64(bodies.size) / F64(steps_a_second)
+  if not @rng.chance(usual_chance * @midges.rate) { return }
   downstream = (@rng.choice(bodies) else return).at
   for _ in 0..8 {
     upstream = food.current(downstream, @seconds()) * F32(@rng.float() * -12.0)

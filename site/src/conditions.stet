@@ -1,0 +1,9 @@
+// What the viewer can change about the pond.
+
+// `rate` is how fast they fall, as a multiple of the usual.
+pub table Midges | label: Str | rate: F64 {
+  absent         | "None"     | 0
+  few            | "Few"      | 0.5
+  usual          | "Usual"    | 1
+  swarm          | "Swarm"    | 3
+}
