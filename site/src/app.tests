@@ -90,7 +90,7 @@ test "a slap on open water throws up spray, and sends out a ring" {
 test "the pike is a dark shape behind its snout" {
   set_time_limit(12m)
   (tab, world) = (open_pond(), twin(2))
-  pike = world.fish else panic("there's a fish")
+  pike = world.fish[0]
   back = pike.at - pike.heading * 10
   beside = back + pike.heading.perpendicular() * 9
   expect brightness(color_on(tab, world, back)) < brightness(color_on(tab, world, beside)) - 25

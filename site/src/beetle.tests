@@ -45,7 +45,7 @@ test "halfway into a raft, a starving beetle wishes to be well outward of a full
 }
 
 test "a beetle that circles against its raft falls in with the others" {
-  var world = Pond(1, 1.6, rafts: [80], has_fish: false)
+  var world = Pond(1, 1.6, rafts: [80], pike: 0)
   watching.run_for(edit world, 5)
   var rebel = Beetle { ..world.beetles[0], spin: -1 }
   for _ in 0..120 {
@@ -60,7 +60,7 @@ test "a beetle that circles against its raft falls in with the others" {
 }
 
 test "a beetle that has felt the pike wishes further in than one that hasn't" {
-  var world = Pond(1, 1.6, rafts: [80], has_fish: false)
+  var world = Pond(1, 1.6, rafts: [80], pike: 0)
   watching.run_for(edit world, 5)
   k = world.beetles.find_where(beetle => 45 <= beetle.place.depth() <= 65)
     else panic("some beetle is halfway in")

@@ -7,3 +7,5 @@ pub table Midges | label: Str | rate: F64 {
   usual          | "Usual"    | 1
   swarm          | "Swarm"    | 3
 }
+
+pub type PikeCount = Int where 0 <= it <= 3

@@ -1,5 +1,7 @@
 import shading { Vec2 }
 import ./census
+import ./fish { Fish, Mode }
+import ./lens { Lens }
 import ./pond { Pond, steps_a_second }
 import ./watching { run_for }
 
@@ -27,7 +29,7 @@ test "midges fall at none, half, once or three times the usual rate" {
     (Midges.usual, 156, 236),
     (Midges.swarm, 518, 658),
   )
-  var world = Pond(1, 1.6, rafts: [80], has_fish: false)
+  var world = Pond(1, 1.6, rafts: [80], pike: 0)
   world.set_midges(midges)
   expect least <= count_midges(edit world, 240) <= most
 }
@@ -70,4 +72,90 @@ test "bread is dropped as far as there's room, and any that's refused is reporte
   (afloat, has_room) = each((292, true), (293, false), (296, false), (300, false))
   expect world.drop_bread(Vec2.zero(), afloat)
   expect world.drop_bread(Vec2.zero(), 8) == has_room and world.crumbs.size == 300
+}
+
+fn taken(world: Pond) -> Int { world.tally.rim.taken + world.tally.middle.taken }
+
+// Whether any of its spine is in the window, as the lens has it when it shows the whole pond.
+fn shows(world: Pond, aspect: F32, pike: Fish) -> Bool {
+  half = Lens(world.shore.half_size, aspect).camera().size / 2
+  List
+    .filled_by(31, k => pike.at - pike.heading * F32(k))
+    .any(at => (at / half).max_abs_component() < 1)
+}
+
+test "a pike that's removed as it lunges takes nobody, and three that are added take more than one did" {
+  set_time_limit(10m)
+  var world = Pond(1, 1.6)
+  while world.fish[0].mode != :lunging { world.step() }
+  world.set_pike(0)
+  expect world.fish.is_empty() and shows(world, 1.6, world.leaving[0])
+  run_for(edit world, 300)
+  expect taken(world) == 0 and world.leaving.is_empty()
+
+  // One pike takes about 20 in ten minutes, and three about 60.
+  world.set_pike(3)
+  run_for(edit world, 600)
+  expect taken(world) > 40 and world.tally.rim.taken > world.tally.middle.taken * 4
+  expect world.beetles.size == 490
+}
+
+test "in a window of any shape, pike swim in from outside the picture, and go only once they're out of it" {
+  aspect: F32 = each(0.2, 0.49, 1, 1.6, 2.05, 6)
+  var world = Pond(1, aspect, rafts: [20], pike: 0)
+  world.set_pike(3)
+  expect world.fish.size == 3 and world.fish.all(pike => not shows(world, aspect, pike))
+  run_for(edit world, 1)
+  expect world.fish.all(pike => shows(world, aspect, pike))
+
+  run_for(edit world, each(0, 12, 40))
+  world.set_pike(0)
+  for _ in 0..20 * steps_a_second {
+    before = copy world.leaving
+    world.step()
+    expect before.count(pike => shows(world, aspect, pike)) <= world.leaving.size
+  }
+
+  expect world.leaving.is_empty()
+}
+
+test "a slap doesn't turn a pike that's leaving back into a hunter" {
+  var world = Pond(1, 1.6, rafts: [80])
+  world.set_pike(0)
+  world.slap(world.leaving[0].at)
+  run_for(edit world, 15)
+  expect world.leaving.is_empty() and world.fish.is_empty() and taken(world) == 0
+}
+
+test "a slap drives off only the pike that it's near" {
+  var world = Pond(1, 1.6, rafts: [20], pike: 3)
+  near = each(0..3)
+  world.slap(world.fish[near].at)
+  for k, pike in world.fish {
+    expect pike.mode == if k == near { Mode.diving } else { Mode.prowling }
+  }
+}
+
+test "three pike go their own ways, and each of them hunts" {
+  set_time_limit(5m)
+  var world = Pond(1, 1.6, pike: 3), has_lunged = [false; 3], together = 0
+  for _ in 0..120 * steps_a_second {
+    world.step()
+    for k, pike in world.fish {
+      if pike.mode == :lunging { has_lunged[k] = true }
+      if (pike.at - world.fish[(k + 1) % 3].at).length() < 15 { together += 1 }
+    }
+  }
+
+  expect has_lunged.all(has => has) and together < 3 * 120 * steps_a_second / 10
+}
+
+test "pike that are added and removed in a pause are never seen" {
+  var world = Pond(1, each(0.2, 1.6, 6), rafts: [])
+  for _ in 0..10 {
+    world.set_pike(3)
+    world.set_pike(1)
+  }
+
+  expect world.leaving.is_empty() and world.fish == [Fish(world.shore, 0)]
 }

@@ -34,7 +34,7 @@ pub fn Diary.new(pond: Pond, beetle: Size) -> Diary {
 // Call this after each of the pond's steps. The diary ends if its beetle is taken, since the same
 // number then belongs to a newcomer.
 pub fn Diary.observe(edit self, pond: Pond) {
-  if pond.just_taken == @beetle { @doing = :taken }
+  if pond.just_taken.has(@beetle) { @doing = :taken }
   if @doing == :taken { return }
 
   (@now, @doing) = (entry_for(pond, @beetle), doing_of(pond, @beetle))

@@ -2,7 +2,7 @@ import ./watching
 
 test "a diary records a whole trip, out to the rim hungry and back in fed" {
   set_time_limit(2m)
-  var world = Pond(1, 1.6, rafts: [80], has_fish: false)
+  var world = Pond(1, 1.6, rafts: [80], pike: 0)
   var diaries = List.filled_by(80, k => Diary(world, k)), doings = List.filled(80, Set<Doing>())
   for _ in 0..250 * 60 {
     world.step()
@@ -29,13 +29,13 @@ test "a diary ends with its beetle, and doesn't go on with the newcomer" {
   set_time_limit(2m)
   var world = Pond(1, 1.6, rafts: [80])
   var diaries = List.filled_by(80, k => Diary(world, k))
-  while world.just_taken is none {
+  while world.just_taken.is_empty() {
     world.step()
     for edit diary in diaries { diary.observe(world) }
   }
 
   ended = diaries.filter(diary => diary.doing == :taken)
-  expect ended.size == 1 and world.just_taken == ended[0].beetle
+  expect ended.size == 1 and world.just_taken == [ended[0].beetle]
 
   var last = copy ended[0]
   watching.run_for(edit world, 1)

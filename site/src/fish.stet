@@ -10,6 +10,7 @@ import ./shore { Shore }
 const rest_seconds: F32 = 20
 const stalking_distance: F32 = 10
 const lunging_distance: F32 = 7
+pub const length: F32 = 30
 pub const bite_radius: F32 = 1.7
 const seconds_between_ripples: F32 = 0.45
 
@@ -19,7 +20,19 @@ pub table Mode | speed: F32 | depth: F32 | agility: F32 {
   stalking     | 6          | 0.2        | 0.9
   lunging      | 55         | 0          | 4
   diving       | 22         | 1          | 1.3
+  leaving      | 18         | 1          | 1.3
 }
+
+// Each pike has habits of its own, so that they don't go about as a pack. `start` is a share of the
+// way from the middle to the bank, `lead` is how many seconds further along the round it prowls, and
+// `rested` is how much of its first rest it has had.
+data Habits { start: Vec2, angle: F32, lead: F32, rested: F32 }
+
+const habits: List<Habits> = [
+  Habits { start: vec2(-0.42, 0.02), angle: 0.3, lead: 0, rested: 10 },
+  Habits { start: vec2(0.5, 0.06), angle: 3.3, lead: 22, rested: 5 },
+  Habits { start: vec2(0, 0.55), angle: -1.3, lead: 41, rested: 0 },
+]
 
 // `at` is the tip of its snout, and `stroke` is the angle that its tail has reached in its beat.
 pub type Fish {
@@ -30,15 +43,34 @@ pub type Fish {
   pub readonly speed: F32 = 7,
   pub readonly turning: F32 = 0,
   pub readonly stroke: F32 = 0,
-  in_mode: F32 = rest_seconds / 2,
+  lead: F32,
+  in_mode: F32,
   since_ripple: F32 = 0,
 }
 
 // `victim` is none if the beetles got away.
 pub data Strike { at: Vec2, victim: Size? }
 
-pub fn Fish.new(shore: Shore) -> Fish {
-  Fish { at: shore.half_size * vec2(-0.42, 0.02), heading: direction(0.3) }
+// The first, second or third pike of the opening pond. `number` counts from 0.
+pub fn Fish.new(shore: Shore, number: Size) -> Fish {
+  own = habits[number]
+  Fish { at: shore.half_size * own.start, heading: direction(own.angle), lead: own.lead, in_mode: own.rested }
+}
+
+// One that's added later comes in from just outside the picture.
+pub fn Fish.arriving(shore: Shore, number: Size) -> Fish {
+  outward = habits[number].start.normalize_or_zero()
+  edge = outward / outward.max_abs_component() * shore.half_view
+  Fish { ..Fish(shore, number), at: edge + outward * 2, heading: outward * -1 }
+}
+
+pub fn Fish.leave(edit self) { @begin(:leaving) }
+
+// Whether all of it is beyond one edge of the picture. Its tail is given room to swing.
+pub fn Fish.is_out_of_sight(self, shore: Shore) -> Bool {
+  (snout, tail) = (@at.abs() - 1, (@at - @heading * length).abs() - length / 2)
+  beyond = snout.min(tail) - shore.half_view
+  max(beyond.x, beyond.y) > 0
 }
 
 // A fish that's slapped at gives up its hunt.
@@ -73,7 +105,9 @@ pub fn Fish.hunt(edit self, seconds: F32, bodies: [Body]) -> Strike? {
 }
 
 pub fn Fish.swim(edit self, seconds: F32, time: F32, shore: Shore, bodies: [Body]) {
-  var goal = shore.half_size * vec2((time * 0.11).sin(), (time * 0.17 + 1).sin()) * 0.8
+  round = time + @lead
+  var goal = shore.half_size * vec2((round * 0.11).sin(), (round * 0.17 + 1).sin()) * 0.8
+  if @mode == :leaving { goal = @at * 2 }
   if @mode is :stalking | :lunging and search.nearest(@at, bodies) is some(prey) {
     goal = bodies[prey].at
   }

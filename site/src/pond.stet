@@ -4,7 +4,7 @@ import random { Rng }
 import shading { Vec2, direction, vec2 }
 import ./appetite { Hunger }
 import ./beetle { Beetle }
-import ./conditions { Midges }
+import ./conditions { Midges, PikeCount }
 import ./fish { Fish }
 import ./food { Crumb }
 import ./larder { Larder, Value }
@@ -41,18 +41,20 @@ const homes: List<Vec2> = [
   vec2(-0.52, -0.48),
 ]
 
-// A beetle has the same number in `beetles` as in the larder. `just_taken` is the one, if any, that
-// the fish took in the last step.
+// A beetle has the same number in `beetles` as in the larder. `fish` are the pike that hunt, and
+// `leaving` are those that have been removed but may still be in sight. `just_taken` has the
+// beetles that were taken in the last step.
 pub type Pond {
   pub readonly shore: Shore,
   pub readonly beetles: List<Beetle>,
   pub readonly larder: Larder,
   pub readonly midges: Midges,
-  pub readonly fish: Fish?,
+  pub readonly fish: List<Fish>,
+  pub readonly leaving: List<Fish> = [],
   pub readonly tally: Tally = Tally {},
   pub readonly crumbs: List<Crumb> = [],
   pub readonly ripples: List<Ripple> = [],
-  pub readonly just_taken: Size? = none,
+  pub readonly just_taken: List<Size> = [],
   pub readonly steps: Size = 0,
   rng: Rng,
 }
@@ -73,7 +75,7 @@ pub fn Pond.new(
   aspect: F32,
   rafts: [Size] = [130, 100, 110, 80, 70],
   midges: Midges = :usual,
-  has_fish: Bool = true,
+  pike: PikeCount = 1,
 ) -> Pond {
   shore = Shore(aspect)
   var rng = random.new(seed), beetles = List<Beetle>()
@@ -93,7 +95,7 @@ pub fn Pond.new(
     beetles,
     larder: Larder(reserves),
     midges,
-    fish: if has_fish { Fish(shore) } else { none },
+    fish: List.filled_by(pike, number => Fish(shore, number)),
     rng,
   }
 }
@@ -121,7 +123,7 @@ pub fn Pond.step(edit self) {
 
   // Unless it's taken, all that a beetle does is to think, perhaps swallow, and swim.
   claim every k in 0..@beetles.size {
-    @just_taken == k or is_moved_on(@beetles[k], start.after_turn(k, @steps, seen, felt), @shore)
+    @just_taken.has(k) or is_moved_on(@beetles[k], start.after_turn(k, @steps, seen, felt), @shore)
   }
 
   // Of the whole pond, only the bodies and wakes that are truly near it can change its estimate.
@@ -132,7 +134,7 @@ pub fn Pond.step(edit self) {
       seen.filter(body => body.is_near(was.at)),
       senses.passing_wakes(k, was.at, felt),
     )
-    @just_taken == k
+    @just_taken.has(k)
       or identical(
         @beetles[k].place,
         if has_turn(k, @steps, steps_between_thoughts) { was.place.after(near) } else { was.place },
@@ -146,11 +148,12 @@ pub fn Pond.step(edit self) {
   claim every k, reserve in start.larder.reserves {
     fed = reserve + start.crumbs.sum(crumb => share(crumb, start.larder, @seconds(), seen, k))
     kept = if has_turn(k, @steps, steps_between_digesting) { larder.digested(fed) } else { fed }
-    @larder.reserves[k] == if @just_taken == k { 0 } else { kept }
+    @larder.reserves[k] == if @just_taken.has(k) { 0 } else { kept }
   }
 
   // No midge falls with None, or takes the count of crumbs over 200.
-  claim @crumbs.size <= if @midges == :absent { start.crumbs.size } else { max(start.crumbs.size, 200) }
+  claim @crumbs.size
+    <= if @midges == :absent { start.crumbs.size } else { max(start.crumbs.size, 200) }
 
   // A crumb stays whole until it's reached or sinks.
   claim every crumb in start.crumbs {
@@ -164,19 +167,20 @@ pub fn Pond.step(edit self) {
     }
   }
 
-  // Only a beetle at the pike's snout is taken, and its newcomer knows nothing of the pond.
-  claim if @just_taken is some(k) {
+  // Only a beetle at a hunting pike's snout is taken, and its newcomer knows nothing of the pond.
+  claim every k in @just_taken {
     start.is_at_snout(k) and identical(@beetles[k].place, place.Place())
   }
 
   @steps += 1
-  @just_taken = none
+  @just_taken.clear()
   ripple.spread(edit @ripples, step_seconds)
   bodies = @bodies()
   @think(bodies)
   @feed(bodies)
   @drop_midges(bodies)
   @move_fish(bodies)
+  @see_fish_off()
   @swim()
 }
 
@@ -246,42 +250,65 @@ fn Pond.swim(edit self) {
 
 pub fn Pond.slap(edit self, at: Vec2, power: F32 = 1) {
   @ripples.push(Ripple { cause: :splash, origin: at, power })
-  if edit @fish is some(pike) { pike.startle(at) }
+  for edit pike in @fish { pike.startle(at) }
+}
+
+// The last pike to come is the first to go.
+pub fn Pond.set_pike(edit self, count: PikeCount) {
+  claim @fish.size == count
+  claim every k in 0..min(count, old @fish.size) { identical(@fish[k], (old @fish)[k]) }
+
+  while @fish.size < count { @fish.push(Fish.arriving(@shore, @fish.size)) }
+  while @fish.size > count {
+    var pike = @fish.remove(@fish.size - 1)
+    pike.leave()
+    if not pike.is_out_of_sight(@shore) { @leaving.push(pike) }
+  }
 }
 
 fn Pond.move_fish(edit self, bodies: [Body]) {
-  proved require @just_taken is none and bodies.size == @beetles.size
-  claim if @just_taken is some(k) {
+  proved require @just_taken.is_empty() and bodies.size == @beetles.size
+  claim every k in @just_taken {
     k < bodies.size
       and identical(@beetles[k].place, place.Place())
-      and (old @fish) is some(pike)
-      and (bodies[k].at - pike.at).length() < fish.bite_radius
+      and (old @fish).any(pike => (bodies[k].at - pike.at).length() < fish.bite_radius)
   }
 
   claim @beetles.size == old @beetles.size
-  claim every k, was in old @beetles { @just_taken == k or identical(@beetles[k], was) }
+  claim every k, was in old @beetles { @just_taken.has(k) or identical(@beetles[k], was) }
   claim identical(@larder.afloat, old @larder.afloat)
   claim every k, reserve in old @larder.reserves {
-    @larder.reserves[k] == if @just_taken == k { 0 } else { reserve }
+    @larder.reserves[k] == if @just_taken.has(k) { 0 } else { reserve }
   }
 
-  var pike = @fish else return
-  strike = pike.hunt(step_seconds, bodies)
-  pike.swim(step_seconds, @seconds(), @shore, bodies)
-  pike.stir(step_seconds, edit @ripples)
-  @fish = pike
+  for number in 0..@fish.size {
+    strike = @fish[number].hunt(step_seconds, bodies)
+    @fish[number].swim(step_seconds, @seconds(), @shore, bodies)
+    @fish[number].stir(step_seconds, edit @ripples)
 
-  if strike is some(bite) {
+    bite = strike else continue
     @ripples.push(Ripple { cause: :splash, origin: bite.at, power: 0.7 })
-    if bite.victim is some(victim) { @lose(victim) }
+
+    // `bodies` still has a beetle that another pike took in this step.
+    if bite.victim is some(victim) and not @just_taken.has(victim) { @lose(victim) }
   }
+}
+
+fn Pond.see_fish_off(edit self) {
+  time = @seconds()
+  for edit pike in @leaving {
+    pike.swim(step_seconds, time, @shore, [])
+    pike.stir(step_seconds, edit @ripples)
+  }
+
+  @leaving.retain(pike => not pike.is_out_of_sight(@shore))
 }
 
 // For each beetle that's taken, a starving newcomer sets out from the bank.
 fn Pond.lose(edit self, victim: Size) {
   @tally.in_zone(@zone(victim)).taken += 1
   @larder.forfeit(victim)
-  @just_taken = victim
+  @just_taken.push(victim)
   outward = @random_direction()
   bank = outward / outward.max_abs_component() * @shore.half_size * 0.99
   @beetles[victim] = Beetle(bank, outward * -1, 1, F32(@rng.float()))
@@ -421,9 +448,7 @@ spec fn is_moved_on(now: Beetle, was: Beetle, shore: Shore) -> Bool {
 }
 
 spec fn Pond.is_at_snout(self, k: Size) -> Bool {
-  k < @beetles.size
-    and @fish is some(pike)
-    and (@beetles[k].at - pike.at).length() < fish.bite_radius
+  k < @beetles.size and @fish.any(pike => (@beetles[k].at - pike.at).length() < fish.bite_radius)
 }
 
 spec fn are_afloat(crumbs: [Crumb], store: Larder) -> Bool {

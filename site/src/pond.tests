@@ -23,14 +23,14 @@ test "a raft holds together, and keeps swirling" {
 }
 
 test "hungry beetles work outward, and full ones slip inward" {
-  var world = Pond(each(1, 2), 1.6, rafts: [80], has_fish: false)
+  var world = Pond(each(1, 2), 1.6, rafts: [80], pike: 0)
   run_for(edit world, 20)
   expect distance_of(world, 75, 100) > distance_of(world, 0, 40) * 1.5
 }
 
 test "each beetle goes out to the rim to feed, and back in to digest" {
   set_time_limit(120s)
-  var world = Pond(1, 1.6, rafts: [80], has_fish: false)
+  var world = Pond(1, 1.6, rafts: [80], pike: 0)
   var has_been_out = List.filled(80, false), has_come_back = List.filled(80, false)
   var meals = List<F32>(), everyone = List<F32>()
   for _ in 0..240 {
@@ -49,7 +49,7 @@ test "each beetle goes out to the rim to feed, and back in to digest" {
 }
 
 test "bread beside a raft is all found and eaten" {
-  var world = Pond(1, 1.6, rafts: [80], has_fish: false)
+  var world = Pond(1, 1.6, rafts: [80], pike: 0)
   run_for(edit world, 5)
   world.drop_bread(watching.center(world) + vec2(-20, 0), 6)
   run_for(edit world, 15)
@@ -101,7 +101,7 @@ test "a slap scatters a raft, which then calms down and regroups" {
 }
 
 test "a slap across the pond goes unnoticed" {
-  var world = Pond(1, 1.6, rafts: [80], has_fish: false)
+  var world = Pond(1, 1.6, rafts: [80], pike: 0)
   world.slap(vec2(70, 0))
   for _ in 0..3 {
     run_for(edit world, 1)
@@ -120,7 +120,7 @@ test "however much the water is slapped, the beetles stay on the pond" {
 
 test "the fish takes beetles from the rim, and newcomers keep up the numbers" {
   set_time_limit(5m)
-  var worlds = lone_rafts(6, has_fish: true)
+  var worlds = lone_rafts(6, pike: 1)
   run_all_for(edit worlds, 240)
   for world in worlds {
     expect world.tally.rim.taken >= 3
@@ -134,17 +134,17 @@ test "the fish takes beetles from the rim, and newcomers keep up the numbers" {
 }
 
 fn run_until_stalked(edit world: Pond) {
-  while world.fish?.mode != :stalking { world.step() }
+  while world.fish[0].mode != :stalking { world.step() }
 }
 
 test "beetles feel the fish coming before it strikes" {
   set_time_limit(2m)
-  var worlds = lone_rafts(8, has_fish: true)
+  var worlds = lone_rafts(8, pike: 1)
   for edit world in worlds {
     run_until_stalked(edit world)
     expect world.beetles.all(beetle => beetle.nerves.fear() == 0)
-    while world.fish?.mode == :stalking { world.step() }
-    expect world.fish?.mode == :lunging and bolting(world) == 0
+    while world.fish[0].mode == :stalking { world.step() }
+    expect world.fish[0].mode == :lunging and bolting(world) == 0
   }
 
   // About twelve in each raft are wary by now.
@@ -154,11 +154,11 @@ test "beetles feel the fish coming before it strikes" {
 test "a slap near the fish calls off its hunt, and a far one doesn't" {
   var world = Pond(1, 1.6, rafts: [80])
   run_until_stalked(edit world)
-  snout = world.fish?.at else panic("there's a fish")
+  snout = world.fish[0].at
   world.slap(snout + vec2(40, 0))
-  expect world.fish?.mode == :stalking
+  expect world.fish[0].mode == :stalking
   world.slap(snout + vec2(10, 0))
-  expect world.fish?.mode == :diving
+  expect world.fish[0].mode == :diving
 }
 
 test "the rafts stay apart, and are neither all starving nor all full, some minutes on" {
@@ -190,7 +190,7 @@ test "a newcomer starts at the bank, with none of the food of the beetle that wa
 
 // A pond with nothing in it but beetles at these places.
 fn placed(places: [Vec2]) -> Pond {
-  var world = Pond(1, 1.6, rafts: [places.size], has_fish: false)
+  var world = Pond(1, 1.6, rafts: [places.size], pike: 0)
   for k, at in places { world.beetles[k] = Beetle(at, vec2(1, 0), 1, 0.5) }
   world
 }
@@ -248,18 +248,23 @@ test "a beetle that eats nothing burns 3 in four seconds, and a stuffed one twic
   expect world.larder.reserves == [47, 144, 0]
 }
 
-test "a beetle that's taken as it eats takes the whole crumb with it" {
+// A lone raft, in which the pike will take this beetle in the next step.
+fn about_to_lose() -> (Pond, Size) {
   var world = Pond(1, 1.6, rafts: [80]), before = copy world
-  while world.just_taken is none {
+  while world.just_taken.is_empty() {
     before = copy world
     world.step()
   }
 
-  victim = world.just_taken else panic("one was taken")
+  (before, world.just_taken[0])
+}
+
+test "a beetle that's taken as it eats takes the whole crumb with it" {
+  var (before, victim) = about_to_lose()
   (reserve, lost) = (before.larder.reserves[victim], before.larder.lost)
   before.drop(:bread, 55, before.beetles[victim].at, Vec2.zero())
   before.step()
-  expect before.just_taken == victim and before.larder.reserves[victim] == 0
+  expect before.just_taken == [victim] and before.larder.reserves[victim] == 0
   expect before.larder.lost == lost + reserve + 55
 }
 
@@ -310,7 +315,7 @@ test "with no other beetle on the pond, nothing gives one a place in a raft" (
 
 // How long a beetle that's set down here takes to join a raft in the middle, up to five minutes.
 fn seconds_to_rejoin(seed: Int, at: Vec2) -> Int {
-  var world = Pond(seed, 1.6, rafts: [60], has_fish: false), seconds = 0
+  var world = Pond(seed, 1.6, rafts: [60], pike: 0), seconds = 0
   world.beetles[0] = Beetle(at, direction(F32(seed)), 1, shading.random(seed))
   while seconds < 300 and (world.beetles[0].at - watching.center(world)).length() > 15 {
     run_for(edit world, 1)
@@ -326,4 +331,31 @@ test "a stray finds its way back to a raft from anywhere on the pond" {
 
   // The mean is about 16 seconds, and the longest about 40.
   expect waits.sum() / waits.size <= 30 and waits.all(seconds => seconds < 180)
+}
+
+test "a beetle that two pike strike together is taken once" {
+  var (world, victim) = about_to_lose()
+  world.fish.push(world.fish[0])
+  world.step()
+  expect world.fish.all(pike => pike.mode == :diving) and world.just_taken == [victim]
+  expect world.tally.rim.taken + world.tally.middle.taken == 1
+}
+
+test "two pike can each take a beetle in the same step" {
+  var (world, victim) = about_to_lose()
+  other = (victim + 1) % 80
+
+  // A second pike lunges at a beetle that's on its own, far from the first.
+  var lone = placed([vec2(60, 40)]), pike = Fish(lone.shore, 1)
+  while pike.mode != :lunging {
+    _ = pike.hunt(step_seconds, lone.bodies())
+    pike.swim(step_seconds, 0, lone.shore, lone.bodies())
+  }
+
+  world.beetles[other] = Beetle(pike.at, vec2(1, 0), 1, 0.5)
+  world.fish.push(pike)
+  world.step()
+  expect world.just_taken == [victim, other]
+  expect world.hunger(victim) == 100 and world.hunger(other) == 100
+  expect world.tally.rim.taken + world.tally.middle.taken == 2
 }

@@ -22,13 +22,15 @@ const beds: List<(Vec2, Int)> = [
   (vec2(1.05, 0.05), 2),
 ]
 
-pub type Shore { pub readonly half_size: Vec2, pub readonly pads: List<Pad> }
+// `half_view` is half the size of the whole picture, which goes beyond the bank in a very long window.
+pub type Shore { pub readonly half_size: Vec2, pub readonly half_view: Vec2, pub readonly pads: List<Pad> }
 
 // The pond takes the window's shape, within reason, and always has the same area.
 pub fn Shore.new(aspect: F32) -> Shore {
   stretch = aspect.clamp(0.4, 2.5).sqrt()
   half_size = vec2(stretch, 1 / stretch) * (area.sqrt() / 2)
-  Shore { half_size, pads: grow_lilies(half_size) }
+  half_view = vec2(aspect, 1) * max(half_size.y, half_size.x / aspect)
+  Shore { half_size, half_view, pads: grow_lilies(half_size) }
 }
 
 // Each pad takes the first free place on a spiral out from the middle of its bed.

@@ -1,11 +1,12 @@
 // Helpers that measure a pond from outside, as no beetle can.
 import shading { Vec2 }
+import ./conditions { PikeCount }
 import ./pond { Pond }
 
 // The least change sends every beetle down another path, so one raft's fate is partly luck. A test
 // of such a fate judges several ponds together, and leaves room for the spread between them.
-pub fn lone_rafts(count: Size, has_fish: Bool = false) -> List<Pond> {
-  List.filled_by(count, k => Pond(k + 1, 1.6, rafts: [80], has_fish: has_fish))
+pub fn lone_rafts(count: Size, pike: PikeCount = 0) -> List<Pond> {
+  List.filled_by(count, k => Pond(k + 1, 1.6, rafts: [80], pike: pike))
 }
 
 pub fn run_all_for(edit worlds: List<Pond>, seconds: Int) {

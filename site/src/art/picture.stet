@@ -63,7 +63,7 @@ fn draw_depths(edit pass: RenderPass, scene: Scene, pond: Pond, swimmers: gpu.Bu
     (pixel, _) => lilies.shadow_tint(pixel.uv).opaque(),
   )
   pass.draw_quads(
-    gpu.Buffer.of([Pike.of(pond.fish else return)]),
+    gpu.Buffer.of((pond.leaving + pond.fish).map(Pike.of)),
     :alpha,
     hunter => hunter.quad(),
     (pixel, hunter) => hunter.color_at(pixel.position_2d(), scene),

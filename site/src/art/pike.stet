@@ -3,10 +3,9 @@ import shading {
   Quad, Rgb, Rgba, Vec2, abs, black, direction, mix, noise, rgb, saturate, sin, smoothstep, sqrt,
   vec2,
 }
-import ../fish { Fish }
+import ../fish { Fish, length }
 import ./scene { Scene }
 
-const length: F32 = 30
 const back = rgb(0.035, 0.07, 0.02)
 const flank = rgb(0.2, 0.27, 0.06)
 const spots = rgb(0.5, 0.5, 0.16)
