@@ -46,12 +46,13 @@ main > footer {
   font-size: 0.85rem;
   text-align: center;
 }
-.toolbar { display: flex; gap: 0.25rem; align-items: center; padding: 0.35rem; pointer-events: auto; }
+.toolbar { display: flex; flex-wrap: wrap; justify-content: center; gap: 0.25rem; align-items: center; padding: 0.35rem; pointer-events: auto; }
 .toolbar [aria-pressed="true"] { color: var(--primary-text); }
 
-@media (max-width: 480px) {
+@media (max-width: 600px) {
   .toolbar { gap: 0; }
   .toolbar .segmented svg { display: none; }
+  .toolbar .segmented button { padding-inline: 0.45rem; }
 }
 
 .heading { position: fixed; inset: 0.75rem auto auto 0.75rem; width: 15rem; padding: 0.7rem 0.9rem; font-size: 0.8rem; pointer-events: none; }

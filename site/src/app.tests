@@ -1,12 +1,14 @@
 import shading
-import test_tabs { becomes_true, css, open_tab, wait }
+import test_tabs { BrowserTab, becomes_true, css, open_tab, wait }
 import ./art/daylight { Daylight }
 import ./art/spray
+import ./dye { Dye }
+import ./pond { Pond }
 import ./senses
 import ./viewing {
   beetle_colors, brightness, changes, color_on, colors_along, contrast, followed_place, is_blazing,
-  is_ember, is_golden, is_ice, is_reddish, levels_round, on_screen, open_pond, open_water,
-  press_arrows, slide, starving_trails, tap_at, twin,
+  is_ember, is_golden, is_ice, is_magenta, is_reddish, levels_round, on_screen, open_pond,
+  open_water, press_arrows, slide, starving_trails, tap_at, twin,
 }
 
 with test_tabs
@@ -483,4 +485,57 @@ test "the arrows repeat when held, and show where they aim until the pointer tak
   expect (box.x + box.width / 2.0 - 384.0).hypot(box.y + box.height / 2.0 - 120.0) < 1.0
   slide(tab, 0)
   expect tab.count(css(".aim")) == 0
+}
+
+// How many of these beetles have dye on the water beside them. A neighbor may hide part of a ring.
+fn halos(tab: BrowserTab, world: Pond, beetles: [Int]) -> Int {
+  beetles.count(k => {
+    [0, 1, 2, 3, 4, 5].any(angle => {
+      is_magenta(color_on(tab, world, world.beetles[k].at + shading.direction(F32(angle)) * 1.4))
+    })
+  })
+}
+
+test "dye shows at once in a pause, with the colors on or off, and leaves hunger showing" {
+  set_time_limit(20m)
+  (tab, world) = (open_pond(), twin(2))
+  var dye = Dye()
+  dye.dab(world, world.beetles[0].at)
+  (dyed, others) = (dye.beetles.map(k => Int(k)), List.filled_by(10, k => 120 + k))
+  for letter in ["p", "4"] { tab.press(letter) }
+  expect halos(tab, world, dyed) == 0
+
+  tap_at(tab, world, world.beetles[0].at)
+  wait(100ms)
+  expect tab.attribute("Pause", "aria-pressed") == "true"
+  expect halos(tab, world, dyed) == dyed.size and halos(tab, world, others) == 0
+  (starving, full) =
+    (dyed.filter(k => world.hunger(k) >= 68), dyed.filter(k => world.hunger(k) <= 20))
+  expect starving.size >= 2
+    and starving.all(k => is_ember(color_on(tab, world, world.beetles[k].at)))
+  expect full.size >= 2 and full.all(k => is_ice(color_on(tab, world, world.beetles[k].at)))
+
+  tab.press("h")
+  wait(100ms)
+  expect halos(tab, world, dyed) == dyed.size and halos(tab, world, others) == 0
+}
+
+test "a quick drag paints dye along all of its way, and doesn't end a pause" {
+  set_time_limit(20m)
+  (tab, world) = (open_pond(), twin(2))
+  tab.click("Pause")
+  tab.click("Dye")
+
+  // The pointer jumps right over the middle raft.
+  tab.point_at(css("canvas"), 240.0, 200.0)
+  tab.pointer_down()
+  tab.point_at(css("canvas"), 420.0, 200.0)
+  tab.pointer_up()
+  wait(100ms)
+
+  raft = List.filled_by(130, k => k)
+  under = raft.filter(k => world.beetles[k].at.y.abs() < 4)[..20]
+  expect halos(tab, world, under) == 20
+  expect halos(tab, world, raft.filter(k => world.beetles[k].at.y.abs() > 9)[..10]) == 0
+  expect tab.attribute("Pause", "aria-pressed") == "true"
 }

@@ -8,10 +8,11 @@ pub table Tool | label: Str | hint: Str {
   crumbs       | "Crumbs"   | "Tap the water to drop crumbs, or drag to sprinkle them."
   slap         | "Slap"     | "Tap to slap the water, or drag to stir it."
   follow       | "Follow"   | "Tap a beetle to follow it. Scroll or pinch to zoom, and drag to look around."
+  dye          | "Dye"      | "Tap to dye some beetles, or drag to paint them."
 }
 
-// A press is a tap until it has gone this many pixels. It's then a drag, which acts each time that
-// it goes that far.
+// A press is a tap until it has gone this many pixels. It's then a drag, which drops a crumb or
+// stirs each time that it goes that far.
 const drag_spacing = 26.0
 const fast_pace: F32 = 3
 
@@ -31,6 +32,9 @@ var requests: List<Request> = []
 var pointers = gestures.Pointers.new()
 var dragged = 0.0
 var is_tap = false
+
+// Where a drag has got to. Until a press becomes a drag, it's where that began.
+var stroke_end = middle
 
 // This stays true until every finger is up, so that the last one to leave drops no crumbs.
 var is_pinching = false
@@ -55,18 +59,27 @@ pub fn press(event: PointerEvent) {
   @pointers.press(event)
   @is_pinching = @pointers.count() > 1
   (@dragged, @is_tap) = (0.0, not @is_pinching)
+  @stroke_end = spot(event.x, event.y, event)
 }
 
 pub fn move(event: PointerEvent) {
   motion = @pointers.move(event) else return
   @dragged += motion.dx.hypot(motion.dy)
   if @dragged >= drag_spacing { @is_tap = false }
-  if @is_pinching or @tool == :follow { return look(motion, event) }
+  if @is_pinching or @tool == :follow { look(motion, event) }
+  if @is_pinching or @is_tap { return }
 
-  if @dragged < drag_spacing { return }
-  @dragged = 0.0
   at = spot(event.x, event.y, event)
-  touch_water(if @tool == :crumbs { :sprinkle(at) } else { :stir(at) })
+  from = replace(edit @stroke_end, at)
+  match @tool {
+    :crumbs | :slap if @dragged < drag_spacing => return
+    :crumbs => touch_water(:sprinkle(at))
+    :slap => touch_water(:stir(at))
+    :follow => {}
+    :dye => @requests.push(:paint(from, at))
+  }
+
+  @dragged = 0.0
 }
 
 pub fn lift(event: PointerEvent) {
@@ -89,6 +102,7 @@ fn use_tool(at: Vec2) {
     :crumbs => touch_water(:feed(at))
     :slap => touch_water(:slap(at))
     :follow => @requests.push(:follow(at))
+    :dye => @requests.push(:dab(at))
   }
 }
 

@@ -24,8 +24,8 @@ pub table Mode | speed: F32 | depth: F32 | agility: F32 {
 }
 
 // Each pike has habits of its own, so that they don't go about as a pack. `start` is a share of the
-// way from the middle to the bank, `lead` is how many seconds further along the round it prowls, and
-// `rested` is how much of its first rest it has had.
+// way from the middle to the bank, `lead` is how many seconds further along the round it prowls,
+// and `rested` is how much of its first rest it has had.
 data Habits { start: Vec2, angle: F32, lead: F32, rested: F32 }
 
 const habits: List<Habits> = [
@@ -54,7 +54,12 @@ pub data Strike { at: Vec2, victim: Size? }
 // The first, second or third pike of the opening pond. `number` counts from 0.
 pub fn Fish.new(shore: Shore, number: Size) -> Fish {
   own = habits[number]
-  Fish { at: shore.half_size * own.start, heading: direction(own.angle), lead: own.lead, in_mode: own.rested }
+  Fish {
+    at: shore.half_size * own.start,
+    heading: direction(own.angle),
+    lead: own.lead,
+    in_mode: own.rested,
+  }
 }
 
 // One that's added later comes in from just outside the picture.

@@ -22,8 +22,13 @@ const beds: List<(Vec2, Int)> = [
   (vec2(1.05, 0.05), 2),
 ]
 
-// `half_view` is half the size of the whole picture, which goes beyond the bank in a very long window.
-pub type Shore { pub readonly half_size: Vec2, pub readonly half_view: Vec2, pub readonly pads: List<Pad> }
+// `half_view` is half the size of the whole picture, which goes beyond the bank in a very long
+// window.
+pub type Shore {
+  pub readonly half_size: Vec2,
+  pub readonly half_view: Vec2,
+  pub readonly pads: List<Pad>,
+}
 
 // The pond takes the window's shape, within reason, and always has the same area.
 pub fn Shore.new(aspect: F32) -> Shore {

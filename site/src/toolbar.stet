@@ -22,6 +22,7 @@ const commands: List<Command<Action>> = [
   Command { id: :choose(:crumbs), label: "Crumbs", keys: "1" },
   Command { id: :choose(:slap), label: "Slap", keys: "2" },
   Command { id: :choose(:follow), label: "Follow", keys: "3" },
+  Command { id: :choose(:dye), label: "Dye", keys: "4" },
   Command { id: :let_go, label: "Stop following, and show the whole pond", keys: "0" },
   Command { id: :aim(vec2(-1, 0)), label: "Aim left", keys: "left" },
   Command { id: :aim(vec2(1, 0)), label: "Aim right", keys: "right" },
@@ -62,6 +63,7 @@ pub view Toolbar() {
         <ToolButton tool={:crumbs}><Icon name={icons.cookie}/></ToolButton>
         <ToolButton tool={:slap}><Icon name={icons.hand}/></ToolButton>
         <ToolButton tool={:follow}><Icon name={icons.locate_fixed}/></ToolButton>
+        <ToolButton tool={:dye}><Icon name={icons.pipette}/></ToolButton>
       </div>
       <Switch
         label="Color by hunger"

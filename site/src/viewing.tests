@@ -66,6 +66,8 @@ pub fn is_reddish(color: TestColor) -> Bool { color.r > color.g + 15 }
 pub fn is_ember(color: TestColor) -> Bool { color.r > 150 and color.r > color.b + 40 }
 pub fn is_ice(color: TestColor) -> Bool { color.b > 150 and color.b > color.r + 30 }
 
+pub fn is_magenta(color: TestColor) -> Bool { color.r > color.g + 60 and color.b > color.g + 40 }
+
 pub fn brightness(color: TestColor) -> Int { color.r + color.g + color.b }
 
 // The colors at every other pixel along a row, starting from this place.

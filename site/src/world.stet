@@ -4,6 +4,7 @@ import shading { Vec2 }
 import ./art/picture
 import ./art/trails { Trails }
 import ./diary { Diary }
+import ./dye { Dye }
 import ./lens { Lens }
 import ./pond { Pond, step_seconds }
 import ./search
@@ -18,6 +19,9 @@ pub type Request =
   | look(from: Vec2, to: Vec2, scale: F32)
   | follow(Vec2)
   | let_go
+  | dab(Vec2)
+  | paint(from: Vec2, to: Vec2)
+  | wash_off
 
 const following_zoom: F32 = 2.8
 
@@ -26,6 +30,7 @@ const following_zoom: F32 = 2.8
 pub type World {
   pub readonly pond: Pond,
   pub readonly diary: Diary? = none,
+  pub readonly dye: Dye = Dye(),
   lens: Lens,
   wanted_zoom: F32? = none,
   aspect: F32,
@@ -55,6 +60,9 @@ pub fn World.obey(edit self, request: Request) {
     :look(from, to, scale) => @look(from, to, scale)
     :follow(spot) => @follow(@lens.place_of(spot))
     :let_go => (@diary, @wanted_zoom) = (none, 1)
+    :dab(spot) => @dye.dab(@pond, @lens.place_of(spot))
+    :paint(from, to) => @dye.paint(@pond, @lens.place_of(from), @lens.place_of(to))
+    :wash_off => @dye.wash_off()
   }
 }
 
@@ -85,6 +93,7 @@ pub fn World.advance(edit self, seconds: F32, pace: F32) {
   @unspent += min(seconds * pace, 0.1)
   while @unspent >= step_seconds {
     @pond.step()
+    @dye.observe(@pond)
     if edit @diary is some(story) { story.observe(@pond) }
     @unspent -= step_seconds
   }
@@ -94,5 +103,5 @@ pub fn World.advance(edit self, seconds: F32, pace: F32) {
 
 pub fn World.draw(edit self, canvas: HTMLCanvasElement, shows_hunger: Bool) {
   shot = picture.Shot { camera: @lens.camera(), shows_hunger, followed: @followed() }
-  picture.draw(canvas, @pond, shot, edit @trails)
+  picture.draw(canvas, @pond, @dye, shot, edit @trails)
 }

@@ -3,11 +3,13 @@ import browser
 import gpu
 import graphics { Frame, RenderPass, Texture }
 import shading { Camera2d, transparent }
+import ../dye { Dye }
 import ../pond { Pond }
 import ./bed
 import ./beetles { Figure }
 import ./crumbs
 import ./glow
+import ./halos
 import ./lilies
 import ./marker
 import ./pike { Pike }
@@ -20,7 +22,7 @@ import ./waves
 // What the viewer has chosen to see.
 pub data Shot { camera: Camera2d, shows_hunger: Bool, followed: Size? }
 
-pub fn draw(canvas: HTMLCanvasElement, pond: Pond, shot: Shot, edit trails: Trails) {
+pub fn draw(canvas: HTMLCanvasElement, pond: Pond, dye: Dye, shot: Shot, edit trails: Trails) {
   var frame = Frame.new(canvas)
   scene = Scene(pond, shot.camera, frame.height)
   figures = beetles.figures(pond, shot.shows_hunger)
@@ -40,6 +42,7 @@ pub fn draw(canvas: HTMLCanvasElement, pond: Pond, shot: Shot, edit trails: Trai
     pass.fill(
       pixel => water.color_at(pixel, scene, depths, surface) + streaks.sample(pixel.uv).rgb()
     )
+    draw_dye(edit pass, scene, pond, dye)
     draw_afloat(edit pass, scene, pond, swimmers)
     draw_above(edit pass, scene, pond, surface)
     if shot.followed is some(beetle) { draw_marker(edit pass, scene, pond, beetle) }
@@ -67,6 +70,15 @@ fn draw_depths(edit pass: RenderPass, scene: Scene, pond: Pond, swimmers: gpu.Bu
     :alpha,
     hunter => hunter.quad(),
     (pixel, hunter) => hunter.color_at(pixel.position_2d(), scene),
+  )
+}
+
+fn draw_dye(edit pass: RenderPass, scene: Scene, pond: Pond, dye: Dye) {
+  pass.draw_quads(
+    gpu.Buffer.of(halos.discs(dye.beetles.map(k => pond.beetles[k].at), scene)),
+    :alpha,
+    disc => disc.quad(scene),
+    (pixel, disc) => disc.color_at(pixel.position_2d(), scene),
   )
 }
 
