@@ -9,3 +9,13 @@ pub table Midges | label: Str | rate: F64 {
 }
 
 pub type PikeCount = Int where 0 <= it <= 3
+
+// One choice of the viewer's.
+pub type Setting = midges(Midges) | pike(PikeCount)
+
+pub fn Setting.label(self) -> Text {
+  match self {
+    :midges(midges) => midges.label
+    :pike(count) => "{count} pike"
+  }
+}

@@ -18,3 +18,12 @@ pub fn Tally.in_zone(self, zone: Zone) -> edit Score {
     :middle => @middle
   }
 }
+
+// What has been added since an earlier count.
+pub fn Tally.since(self, earlier: Tally) -> Tally {
+  Tally { rim: @rim.since(earlier.rim), middle: @middle.since(earlier.middle) }
+}
+
+fn Score.since(self, earlier: Score) -> Score {
+  Score { meals: @meals - earlier.meals, taken: @taken - earlier.taken }
+}

@@ -3,10 +3,12 @@ import browser
 import shading { Vec2 }
 import ./art/picture
 import ./art/trails { Trails }
+import ./conditions { Setting }
 import ./diary { Diary }
 import ./dye { Dye }
 import ./lens { Lens }
 import ./pond { Pond, step_seconds }
+import ./record { Record }
 import ./search
 
 // A Vec2 here is a spot in the window, from (0, 0) to (1, 1). `sprinkle` and `stir` are the gentler
@@ -22,6 +24,7 @@ pub type Request =
   | dab(Vec2)
   | paint(from: Vec2, to: Vec2)
   | wash_off
+  | set(Setting)
 
 const following_zoom: F32 = 2.8
 
@@ -31,6 +34,7 @@ pub type World {
   pub readonly pond: Pond,
   pub readonly diary: Diary? = none,
   pub readonly dye: Dye = Dye(),
+  pub readonly record: Record,
   lens: Lens,
   wanted_zoom: F32? = none,
   aspect: F32,
@@ -41,7 +45,7 @@ pub type World {
 // `aspect` is the window's width over its height.
 pub fn World.new(seed: Int, aspect: F32) -> World {
   pond = Pond(seed, aspect)
-  World { pond, lens: Lens(pond.shore.half_size, aspect), aspect }
+  World { pond, record: Record(pond), lens: Lens(pond.shore.half_size, aspect), aspect }
 }
 
 pub fn World.resize(edit self, aspect: F32) {
@@ -63,7 +67,19 @@ pub fn World.obey(edit self, request: Request) {
     :dab(spot) => @dye.dab(@pond, @lens.place_of(spot))
     :paint(from, to) => @dye.paint(@pond, @lens.place_of(from), @lens.place_of(to))
     :wash_off => @dye.wash_off()
+    :set(setting) => @set(setting)
   }
+}
+
+// Choosing what's already so is no change, and isn't marked.
+fn World.set(edit self, setting: Setting) {
+  match setting {
+    :midges(midges) if midges != @pond.midges => @pond.set_midges(midges)
+    :pike(count) if count != @pond.fish.size => @pond.set_pike(count)
+    else => return
+  }
+
+  @record.mark(@pond, setting)
 }
 
 fn World.look(edit self, from: Vec2, to: Vec2, scale: F32) {
@@ -88,13 +104,18 @@ fn World.move_lens(edit self, seconds: F32) {
   if @followed() is some(beetle) { @lens.glide(@pond.beetles[beetle].at, zoom, seconds) }
 }
 
+fn World.step(edit self) {
+  @pond.step()
+  @dye.observe(@pond)
+  @record.observe(@pond, @dye)
+  if edit @diary is some(story) { story.observe(@pond) }
+}
+
 // Steps are all the same length. After a long gap, or on a slow machine, time is let slip.
 pub fn World.advance(edit self, seconds: F32, pace: F32) {
   @unspent += min(seconds * pace, 0.1)
   while @unspent >= step_seconds {
-    @pond.step()
-    @dye.observe(@pond)
-    if edit @diary is some(story) { story.observe(@pond) }
+    @step()
     @unspent -= step_seconds
   }
 
