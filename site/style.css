@@ -23,14 +23,17 @@ canvas { position: fixed; inset: 0; width: 100%; height: 100%; touch-action: non
   pointer-events: none;
 }
 
-dialog h2:focus { outline: none; }
+dialog h2:focus, .experiment h2:focus { outline: none; }
 
 .notice { position: fixed; inset: 40% 1rem auto; text-align: center; }
 
+/* The Experiment panel has the room that the toolbar and its hint leave. */
+main { display: grid; grid-template: minmax(0, 1fr) auto / minmax(0, 1fr); gap: 0.4rem; height: 100%; padding-block: 0.75rem; }
+
 /* The strip along the bottom lets touches through to the water, except on the toolbar itself. */
 main > footer {
-  position: fixed;
-  inset: auto 0 0.75rem;
+  position: relative;
+  grid-row: 2;
   display: grid;
   gap: 0.4rem;
   justify-items: center;
@@ -88,4 +91,39 @@ main > footer {
 @media (max-width: 700px), (max-height: 560px) {
   .beetle { width: 12.5rem; }
   main:has(.beetle) .heading { display: none; }
+}
+
+/* The panel keeps clear of the middle of the window, which is where a followed beetle is. */
+.experiment {
+  position: relative;
+  grid-row: 1;
+  place-self: start end;
+  display: grid;
+  gap: 0.4rem;
+  width: min(21rem, 48vw - 0.75rem);
+  max-height: 100%;
+  margin-inline: 0.75rem;
+  padding: 0.5rem 0.75rem 0.7rem;
+  overflow-y: auto;
+  scrollbar-width: thin;
+  font-size: 0.8rem;
+}
+.experiment header { display: flex; gap: 0.25rem; align-items: center; }
+.experiment h2 { margin: 0 auto 0 0; font-family: var(--font-heading); font-size: 1.1rem; font-weight: 500; }
+.experiment [aria-pressed="true"] { color: var(--primary-text); }
+.condition { display: grid; grid-template-columns: 3.2rem 1fr; align-items: center; font-weight: 600; }
+.condition .segmented { display: flex; }
+.condition button { flex: 1; padding-inline: 0; }
+
+/* It takes the card's corner, so the card goes under the heading, or in its place. */
+main:has(.experiment) .beetle { inset: 13rem auto auto 0.75rem; width: 15rem; }
+
+@media (max-width: 700px), (max-height: 560px) {
+  main:has(.experiment) .beetle { top: 0.75rem; width: 12.5rem; }
+}
+
+/* On a phone that's upright, it's a sheet above the toolbar. */
+@media (max-width: 700px) and (orientation: portrait) {
+  .experiment { place-self: end center; width: min(26rem, 100vw - 1.5rem); max-height: min(max(100% - 51dvh, 13rem), 45dvh); }
+  main:has(.experiment) .beetle { inset: 0.75rem 0.75rem auto auto; }
 }

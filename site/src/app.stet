@@ -6,6 +6,7 @@ import ./card { Card }
 import ./census { ZoneCensus }
 import ./controls
 import ./diary { Diary }
+import ./experiment { Experiment }
 import ./heading { Heading }
 import ./toolbar { Toolbar }
 import ./world { World }
@@ -46,16 +47,19 @@ task play {
   loop {
     now = await Window.next_frame()
     seconds = F32(now - replace(edit last_frame, now)) / 1000
-    requests = controls.take_requests()
-    if @has_gpu != true { continue }
+    if @has_gpu != true {
+      controls.drop_unseen_requests()
+      continue
+    }
 
     world.resize(fit(canvas))
+    requests = controls.take_requests()
     for request in requests { world.obey(request) }
     world.advance(seconds, controls.pace())
     world.draw(canvas, controls.shows_hunger)
 
-    // Figures that changed on every frame couldn't be read.
-    if now >= next_count {
+    // Figures that changed on every frame couldn't be read, but the panel's buttons show at once.
+    if now >= next_count or requests.any(request => request.is_from_panel()) {
       next_count = now + milliseconds_between_counts
       @zones = census.take_census(world.pond)
       @story = world.diary
@@ -81,6 +85,7 @@ view Page() {
     } else {
       <Heading zones={@zones} shows_hunger={controls.shows_hunger}/>
       if @story is some(story) { <Card diary={story} on.close={controls.let_go()}/> }
+      if experiment.is_open { <Experiment/> }
       <Toolbar/>
       if controls.aim is some(aim) {
         <div class="aim" style.left="{aim.x * 100}%" style.top="{aim.y * 100}%"></div>

@@ -2,6 +2,7 @@
 // take.
 import shading { Vec2, vec2 }
 import extra/gestures { Motion }
+import ./conditions { Midges, PikeCount, Setting }
 import ./world { Request }
 
 pub table Tool | label: Str | hint: Str {
@@ -24,6 +25,8 @@ pub var tool = Tool.crumbs
 pub var shows_hunger = true
 pub var is_paused = false
 pub var is_fast = false
+pub var midges = Midges.usual
+pub var pike: PikeCount = 1
 
 // The spot where the keys act, once the arrows have moved it from the middle.
 pub var aim: Vec2? = none
@@ -46,10 +49,28 @@ pub fn pace() -> F32 {
 
 pub fn take_requests() -> List<Request> { replace(edit @requests, []) }
 
+// What's asked of a picture that isn't being drawn is dropped. The panel's requests wait instead,
+// or it would show conditions that the pond doesn't have.
+pub fn drop_unseen_requests() { @requests.retain(request => request.is_from_panel()) }
+
 pub fn choose(chosen: Tool) { @tool = chosen }
 pub fn toggle_hunger() { @shows_hunger = not @shows_hunger }
 pub fn toggle_pause() { @is_paused = not @is_paused }
 pub fn toggle_fast() { @is_fast = not @is_fast }
+
+// ## The panel
+
+pub fn set(setting: Setting) {
+  match setting {
+    :midges(chosen) => @midges = chosen
+    :pike(count) => @pike = count
+  }
+
+  @requests.push(:set(setting))
+}
+
+pub fn start_again() { @requests.push(:start_again) }
+pub fn wash_off() { @requests.push(:wash_off) }
 
 // ## The pointer
 

@@ -5,6 +5,7 @@ import widgets/dialog
 import widgets/shortcuts { Command }
 import widgets/tooltips
 import ./controls { Tool }
+import ./experiment
 
 type Action =
   | choose(Tool)
@@ -14,6 +15,7 @@ type Action =
   | hunger
   | pause
   | fast
+  | experiment
   | zoom_in
   | zoom_out
   | help
@@ -32,6 +34,7 @@ const commands: List<Command<Action>> = [
   Command { id: :hunger, label: "Color by hunger", keys: "h" },
   Command { id: :pause, label: "Pause", keys: "p" },
   Command { id: :fast, label: "Fast forward", keys: "f" },
+  Command { id: :experiment, label: "Open or close the Experiment panel", keys: "e" },
   Command { id: :zoom_in, label: "Zoom in", keys: "i" },
   Command { id: :zoom_out, label: "Zoom out", keys: "o" },
   Command { id: :help, label: "About this pond", keys: "?" },
@@ -49,6 +52,7 @@ pub fn press_key(event: KeyEvent) {
     :hunger => controls.toggle_hunger()
     :pause => controls.toggle_pause()
     :fast => controls.toggle_fast()
+    :experiment => experiment.toggle()
     :zoom_in => controls.zoom(1.5)
     :zoom_out => controls.zoom(1 / 1.5)
     :help => @shows_help = true
@@ -78,6 +82,14 @@ pub view Toolbar() {
       <Switch label="Fast forward" is_on={controls.is_fast} on.flip={controls.toggle_fast()}>
         <Icon name={icons.fast_forward}/>
       </Switch>
+      <Switch
+        id="experiment-switch"
+        label="Experiment"
+        is_on={experiment.is_open}
+        on.flip={experiment.toggle()}
+      >
+        <Icon name={icons.flask_conical}/>
+      </Switch>
       <button
         class="ghost icon"
         aria-label="About this pond"
@@ -99,13 +111,14 @@ view ToolButton(tool: Tool, children: view()) {
   </button>
 }
 
-view Switch(label: Str, is_on: Bool, on.flip, children: view()) {
+view Switch(label: Str, is_on: Bool, on.flip, children: view(), ...button) {
   <button
     class="ghost icon"
     aria-label={label}
     data-tip={label}
     aria-pressed={is_on}
     on.click={on.flip()}
+    ...
   >
     children()
   </button>

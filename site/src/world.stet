@@ -3,7 +3,7 @@ import browser
 import shading { Vec2 }
 import ./art/picture
 import ./art/trails { Trails }
-import ./conditions { Setting }
+import ./conditions { Midges, PikeCount, Setting }
 import ./diary { Diary }
 import ./dye { Dye }
 import ./lens { Lens }
@@ -25,6 +25,10 @@ pub type Request =
   | paint(from: Vec2, to: Vec2)
   | wash_off
   | set(Setting)
+  | start_again
+
+// The others are all about what's in the picture.
+pub fn Request.is_from_panel(self) -> Bool { self is :wash_off | :set(_) | :start_again }
 
 const following_zoom: F32 = 2.8
 
@@ -35,6 +39,7 @@ pub type World {
   pub readonly diary: Diary? = none,
   pub readonly dye: Dye = Dye(),
   pub readonly record: Record,
+  seed: Int,
   lens: Lens,
   wanted_zoom: F32? = none,
   aspect: F32,
@@ -43,9 +48,9 @@ pub type World {
 }
 
 // `aspect` is the window's width over its height.
-pub fn World.new(seed: Int, aspect: F32) -> World {
-  pond = Pond(seed, aspect)
-  World { pond, record: Record(pond), lens: Lens(pond.shore.half_size, aspect), aspect }
+pub fn World.new(seed: Int, aspect: F32, midges: Midges = :usual, pike: PikeCount = 1) -> World {
+  pond = Pond(seed, aspect, midges: midges, pike: pike)
+  World { pond, record: Record(pond), seed, lens: Lens(pond.shore.half_size, aspect), aspect }
 }
 
 pub fn World.resize(edit self, aspect: F32) {
@@ -68,6 +73,8 @@ pub fn World.obey(edit self, request: Request) {
     :paint(from, to) => @dye.paint(@pond, @lens.place_of(from), @lens.place_of(to))
     :wash_off => @dye.wash_off()
     :set(setting) => @set(setting)
+    :start_again =>
+      self = World(@seed, @aspect, midges: @pond.midges, pike: PikeCount(@pond.fish.size))
   }
 }
 

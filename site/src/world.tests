@@ -1,4 +1,6 @@
+import shading { vec2 }
 import ./record { Change }
+import ./tally
 
 // Moves the world on to this second of the pond's time, at 60 frames a second.
 fn play_until(edit world: World, second: Int, pace: F32 = 1) {
@@ -57,4 +59,43 @@ test "each change of conditions is marked at its moment, and choosing the same a
     Change { step: 120, setting: :pike(3) },
     Change { step: 120, setting: :midges(:usual) },
   ]
+}
+
+test "after starting again, a pond that's dyed and watched runs just as an untouched one does" {
+  set_time_limit(10m)
+  var untouched = World(1, 1.6), world = World(1, 1.6)
+  play_until(edit untouched, 120)
+
+  middle = vec2(0.5, 0.5)
+  for request in [Request.feed(middle), :slap(middle), :follow(middle), :dab(middle)] {
+    world.obey(request)
+  }
+
+  play_until(edit world, 20)
+  world.obey(:start_again)
+  expect world.pond.steps == 0 and world.pond.crumbs.is_empty() and world.pond.ripples.is_empty()
+  expect world.pond.tally == tally.Tally {} and world.record == World(1, 1.6).record
+  expect world.dye == Dye() and world.diary is none
+
+  play_until(edit world, 10)
+  world.obey(:paint(vec2(0.4, 0.5), vec2(0.6, 0.5)))
+  play_until(edit world, 50, pace: 3)
+  world.obey(:wash_off)
+  world.obey(:dab(central_raft(world)))
+  play_until(edit world, 120)
+  expect not world.dye.beetles.is_empty()
+  expect world.pond.beetles == untouched.pond.beetles and world.pond.larder == untouched.pond.larder
+}
+
+test "starting again keeps the conditions, with every pike already on the pond" {
+  var world = World(1, 1.6)
+  count = PikeCount(each(0..=3))
+  for request in [Request.set(:midges(:swarm)), :set(:pike(count)), :start_again] {
+    world.obey(request)
+  }
+
+  expect world.pond.midges == :swarm and world.pond.fish.size == count
+  expect world.pond.leaving.is_empty()
+    and world.pond.fish.all(pike => world.pond.shore.has(pike.at))
+  expect world.pond.beetles == World(1, 1.6).pond.beetles and world.record.changes.is_empty()
 }

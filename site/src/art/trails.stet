@@ -23,11 +23,18 @@ pub fn Trails.draw(
   figures: [Figure],
   shows_hunger: Bool,
 ) -> Texture {
+  is_new_pond = @scene is none
   last = replace(edit @scene, scene) else scene
 
-  // Trails in the old colors are wiped, since in a pause they would never fade.
+  // Trails of an earlier pond or in the old colors are wiped, since in a pause they would never
+  // fade.
   is_recolored = replace(edit @showed_hunger, shows_hunger) != shows_hunger
-  fading: F32 = if is_recolored { 0 } else { exp((last.time - scene.time) / fading_seconds) }
+  fading: F32 = if is_new_pond or is_recolored {
+    0
+  } else {
+    exp((last.time - scene.time) / fading_seconds)
+  }
+
   strokes = gpu.Buffer.of(@extend_to(figures))
   width = 0.13 + scene.pixel * 0.8
   frame.render_to_persistent_texture(0, frame.width, frame.height, (edit pass, before) => {
