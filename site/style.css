@@ -53,9 +53,10 @@ main > footer {
 .toolbar [aria-pressed="true"] { color: var(--primary-text); }
 
 @media (max-width: 600px) {
-  .toolbar { gap: 0; }
+  .toolbar { gap: 0; width: min(26rem, 100vw - 0.5rem); padding: 0.25rem; }
+  .toolbar .icon { flex: 1 0 1.6rem; width: auto; min-width: 0; padding-inline: 0; }
   .toolbar .segmented svg { display: none; }
-  .toolbar .segmented button { padding-inline: 0.45rem; }
+  .toolbar .segmented button { min-width: 0; padding-inline: 0.35rem; font-size: 0.8rem; }
 }
 
 .heading { position: fixed; inset: 0.75rem auto auto 0.75rem; width: 15rem; padding: 0.7rem 0.9rem; font-size: 0.8rem; pointer-events: none; }
@@ -114,6 +115,25 @@ main > footer {
 .condition { display: grid; grid-template-columns: 3.2rem 1fr; align-items: center; font-weight: 600; }
 .condition .segmented { display: flex; }
 .condition button { flex: 1; padding-inline: 0; }
+
+.chart { margin: 0; }
+.chart svg { display: block; width: 100%; }
+.chart rect { fill: rgb(255 255 255 / 0.05); }
+.chart text { fill: var(--muted-foreground); font-size: 12.5px; }
+.chart .rule { stroke: rgb(255 255 255 / 0.13); }
+.chart line.change { stroke: rgb(255 255 255 / 0.7); stroke-dasharray: 3 2; }
+.chart text.change { fill: var(--foreground); stroke: #051216; stroke-width: 4; paint-order: stroke; }
+.chart path { fill: none; stroke: var(--line); stroke-width: 1.7; stroke-linecap: round; stroke-linejoin: round; }
+.chart figcaption { display: flex; flex-wrap: wrap; gap: 0 0.8rem; margin: 0; color: var(--foreground); font-size: inherit; }
+.chart figcaption span::before { content: ""; display: inline-block; width: 0.9rem; margin-right: 0.3rem; border-top: 3px solid var(--line); vertical-align: middle; }
+.line-rim { --line: #ffa040; }
+.line-middle { --line: #22c8f0; }
+.line-dyed { --line: #f04ce8; }
+
+.figures h3 { margin: 0; font: inherit; font-weight: 600; }
+.figures dl { display: grid; grid-template-columns: 1fr 1fr; margin: 0; }
+.figures dt, .figures dd, .figures p { margin: 0; font-size: inherit; font-variant-numeric: tabular-nums; }
+.figures.dyed { display: flex; gap: 0.5rem; align-items: center; justify-content: space-between; }
 
 /* It takes the card's corner, so the card goes under the heading, or in its place. */
 main:has(.experiment) .beetle { inset: 13rem auto auto 0.75rem; width: 15rem; }

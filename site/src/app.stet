@@ -8,6 +8,7 @@ import ./controls
 import ./diary { Diary }
 import ./experiment { Experiment }
 import ./heading { Heading }
+import ./record { Reading }
 import ./toolbar { Toolbar }
 import ./world { World }
 
@@ -18,6 +19,7 @@ var screen: HTMLCanvasElement? = none
 var has_gpu: Bool? = none
 var zones: List<ZoneCensus> = []
 var story: Diary? = none
+var reading: Reading? = none
 
 // A browser may take its GPU away, as after a long sleep, and then have none for a while.
 task find_gpu {
@@ -63,6 +65,7 @@ task play {
       next_count = now + milliseconds_between_counts
       @zones = census.take_census(world.pond)
       @story = world.diary
+      @reading = world.record.reading(world.pond, world.dye)
     }
   }
 }
@@ -85,7 +88,7 @@ view Page() {
     } else {
       <Heading zones={@zones} shows_hunger={controls.shows_hunger}/>
       if @story is some(story) { <Card diary={story} on.close={controls.let_go()}/> }
-      if experiment.is_open { <Experiment/> }
+      if experiment.is_open { <Experiment reading={@reading}/> }
       <Toolbar/>
       if controls.aim is some(aim) {
         <div class="aim" style.left="{aim.x * 100}%" style.top="{aim.y * 100}%"></div>

@@ -1,8 +1,12 @@
 // The Experiment panel, where the viewer changes the conditions and reads what came of it. It isn't
 // a dialog, since the pond and the tools have to keep working behind it.
 import icons { Icon }
+import ./chart { Chart }
 import ./conditions { Midges, PikeCount }
 import ./controls
+import ./heading
+import ./record { Reading }
+import ./tally { Zone }
 
 pub var is_open = false
 
@@ -13,7 +17,7 @@ fn close() {
   Window.focus("experiment-switch")
 }
 
-pub view Experiment() {
+pub view Experiment(reading: Reading?) {
   <section class="panel experiment" aria-label="Experiment panel" on.keydown.escape={close()}>
     <header>
       <h2 tabindex="-1" autofocus>"Experiment"</h2>
@@ -51,6 +55,33 @@ pub view Experiment() {
         }
       </div>
     </div>
-    <button class="small" on.click={controls.wash_off()}>"Wash off"</button>
+    if reading is some(latest) {
+      <Chart points={latest.points} changes={latest.changes}/>
+      <Figures reading={latest}/>
+    }
   </section>
+}
+
+view Figures(reading: Reading) {
+  <div class="figures">
+    <h3>"In the last minute"</h3>
+    <dl>
+      for zone in Zone.all {
+        score = reading.last_minute.in_zone(zone)
+        <div>
+          <dt>{heading.title(zone)}</dt>
+          <dd>"{score.meals.with_noun("meal", "meals")}, {score.taken} taken"</dd>
+        </div>
+      }
+    </dl>
+  </div>
+  <div class="figures dyed">
+    <div>
+      <h3>"Dyed beetles"</h3>
+      <p>
+        "{reading.dyed_alive} alive, {reading.dyed_at_rim} at the rim, {reading.dyed_taken} taken"
+      </p>
+    </div>
+    <button class="small" on.click={controls.wash_off()}>"Wash off"</button>
+  </div>
 }

@@ -1,10 +1,12 @@
 import shading
-import test_tabs { BrowserTab, becomes_true, css, role, wait }
+import test_tabs { BoundingBox, BrowserTab, becomes_true, css, open_blank_tab, role, wait }
+import ./plot { Line }
 import ./pond
 import ./viewing {
   beetle_colors, brightness, color_on, is_ember, is_golden, is_magenta, open_pond, open_water,
   tap_at, twin,
 }
+import ./world { World }
 
 with test_tabs
 
@@ -92,10 +94,128 @@ test "three pike are drawn, and go on being drawn as they leave" {
   tab.press("e")
   wait(100ms)
 
-  var world = pond.Pond(1, 1.6, pike: 3)
+  world = pond.Pond(1, 1.6, pike: 3)
   for pike in world.fish {
     back = pike.at - pike.heading * 9
     beside = back + pike.heading.perpendicular() * 7
     expect brightness(color_on(tab, world, back)) < brightness(color_on(tab, world, beside)) - 20
   }
+}
+
+// Lets the page run for so many frames, and a twin of its world with it.
+fn play(edit world: World, frames: Int) {
+  wait(100ms * frames)
+  for _ in 0..frames { world.advance(0.1, 1) }
+}
+
+fn path_of(tab: BrowserTab, line: Line) -> Text? {
+  tab.attribute(css("path.line-{line.name}"), "d")
+}
+
+test "the panel shows the record that was kept while it was closed, and starting again clears it" {
+  set_time_limit(20m)
+  tab = open_pond()
+  tab.set_gpu_drawing(false)
+  var world = World(1, 1.6)
+  for _ in 0..2 { world.advance(0.1, 1) }
+  play(edit world, 98)
+  at_ten = copy world.pond.tally
+
+  // One stroke dyes the raft that the pike is about to strike.
+  tab.press("4")
+  for y in [60.0, 80.0, 100.0, 120.0, 140.0, 160.0, 180.0, 200.0, 220.0] {
+    tab.point_at(css("canvas"), 20.0, y)
+    tab.pointer_down()
+    tab.point_at(css("canvas"), 620.0, y)
+    tab.pointer_up()
+    world.obey(
+      :paint(shading.vec2(20.0 / 640, F32(y) / 400), shading.vec2(620.0 / 640, F32(y) / 400))
+    )
+  }
+
+  play(edit world, 600)
+  for letter in ["p", "e"] { tab.press(letter) }
+  wait(500ms)
+  (rim, middle) = (world.pond.tally.since(at_ten).rim, world.pond.tally.since(at_ten).middle)
+  (alive, at_rim, taken) = (world.dye.beetles.size, world.dye.at_rim(world.pond), world.dye.taken)
+  expect at_ten.rim.meals > 0 and rim.taken > 0 and alive > at_rim > taken > 0
+  expect tab.texts(css(".figures dt")) == ["At the rim", "In the middle"]
+  expect tab.texts(css(".figures dd")) == [
+    "{rim.meals} meals, {rim.taken} taken",
+    "{middle.meals.with_noun("meal", "meals")}, {middle.taken} taken",
+  ]
+  expect tab.texts(css(".dyed p")) == ["{alive} alive, {at_rim} at the rim, {taken} taken"]
+  expect world.record.points.size == 71
+  for line in Line.all { expect path_of(tab, line) == line.path(world.record.points) }
+  expect tab.texts(css(".chart .minute")) == ["0:00", "1:00", "2:00", "3:00", "4:00", "5:00"]
+
+  for control in ["Usual", "None", "2 pike", "Wash off"] { tab.click(control) }
+  wait(100ms)
+  expect tab.texts(css("text.change")) == ["None", "2 pike"]
+  expect tab.attribute(css("line.change:nth-last-of-type(1)"), "x1") == "70"
+  expect tab.texts(css(".dyed p")) == ["0 alive, 0 at the rim, 0 taken"]
+
+  tab.click("Start again")
+  wait(100ms)
+  expect chosen(tab) == ["None", "2"] and tab.count(css(".change")) == 0
+  expect tab.texts(css(".figures dd")) == ["0 meals, 0 taken", "0 meals, 0 taken"]
+  expect path_of(tab, :middle) == "" and path_of(tab, :dyed) == ""
+}
+
+test "a condition that's chosen just as the GPU goes still reaches the pond" {
+  set_time_limit(12m)
+  tab = open_pond()
+  tab.set_gpu_drawing(false)
+  tab.press("e")
+  tab.lose_gpu(missing_for: 3s)
+  tab.click("Swarm")
+  expect becomes_true(10s, () => tab.texts(css("text.change")) == ["Swarm"])
+}
+
+fn is_inside(inner: BoundingBox, outer: BoundingBox) -> Bool {
+  outer.x <= inner.x
+    and inner.x + inner.width <= outer.x + outer.width + 1.0
+    and outer.y <= inner.y + 1.0
+    and inner.y + inner.height <= outer.y + outer.height + 1.0
+}
+
+test "on a phone, every button is in sight, and all of the panel can be reached while following" {
+  set_time_limit(20m)
+  (width, height) = each((390, 800), (800, 390), (360, 640))
+  window = BoundingBox { x: 0.0, y: 0.0, width: F64(width), height: F64(height) }
+  tab = open_blank_tab()
+  tab.add_gpu()
+  tab.add_touch_screen()
+  tab.resize(width, height)
+  tab.set_frame_rate(10)
+  tab.visit("/")
+  tab.set_gpu_drawing(false)
+  wait(200ms)
+  for letter in ["p", "3", "x", "1", "e"] { tab.press(letter) }
+  wait(500ms)
+
+  (box, card, buttons) = (
+    tab.bounding_box(panel),
+    tab.bounding_box(css("aside")),
+    tab.bounding_boxes(css(".toolbar button")),
+  )
+  expect buttons.size == 9
+    and buttons.all(button => is_inside(button, window) and not button.overlaps(box))
+  expect is_inside(box, window) and box.width * box.height < window.width * window.height / 2.0
+  expect is_inside(card, window)
+    and not card.overlaps(box)
+    and not tab.overflows_horizontally(panel)
+
+  for part in [css(".chart"), "Wash off", "3 pike", "Swarm", "Start again"] {
+    tab.focus(part)
+    expect is_inside(tab.bounding_box(part), box)
+    if part == "Wash off" {
+      expect tab.bounding_boxes(css(".figures")).all(figures => is_inside(figures, box))
+    }
+  }
+
+  expect tab.bounding_boxes(css(".chart text")).all(text => text.height >= 11.0)
+  tab.finger_down(css("canvas"), window.width * 0.35, window.height * 0.4)
+  tab.finger_up()
+  expect tab.attribute("Pause", "aria-pressed") == "false"
 }

@@ -2,7 +2,7 @@
 import ./census { ZoneCensus }
 import ./tally { Zone }
 
-table title(zone: Zone) -> Str {
+pub table title(zone: Zone) -> Str {
   :rim    => "At the rim"
   :middle => "In the middle"
 }

@@ -45,6 +45,27 @@ pub fn Record.mark(edit self, pond: Pond, setting: Setting) {
 
 pub fn Record.last_minute(self) -> Tally { @totals[@totals.size - 1].since(@totals[0]) }
 
+// All that the Experiment panel shows of the pond.
+pub data Reading {
+  points: List<Point>,
+  changes: List<Change>,
+  last_minute: Tally,
+  dyed_alive: Size,
+  dyed_at_rim: Size,
+  dyed_taken: Size,
+}
+
+pub fn Record.reading(self, pond: Pond, dye: Dye) -> Reading {
+  Reading {
+    points: @points,
+    changes: @changes,
+    last_minute: @last_minute(),
+    dyed_alive: dye.beetles.size,
+    dyed_at_rim: dye.at_rim(pond),
+    dyed_taken: dye.taken,
+  }
+}
+
 fn point_for(pond: Pond, dye: Dye) -> Point {
   [rim, middle] = census.take_census(pond)[..] else panic("there are two zones")
   alive = dye.beetles.size

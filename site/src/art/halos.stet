@@ -8,11 +8,11 @@ const magenta = srgb(0xd812d0)
 
 pub data Disc { at: Vec2, radius: F32, color: Rgba }
 
-// The dark discs come last, so that no ring crosses a neighbor's. A ring is never under a pixel and
-// a half wide, however small the beetles are drawn.
+// The dark discs come last, so that no ring crosses a neighbor's. A ring is as bold on the screen
+// at any zoom, and never under a pixel and a half wide.
 pub fn discs(beetles: [Vec2], scene: Scene) -> List<Disc> {
   inner = 1 + scene.pixel * 0.3
-  outer = inner + max(0.75, scene.pixel * 1.5)
+  outer = inner + max(scene.camera.size.length() * 0.0033, scene.pixel * 1.5)
   beetles.map(at => Disc { at, radius: outer, color: magenta.opaque() })
     + beetles.map(at => Disc { at, radius: inner, color: black.with_alpha(0.95) })
 }
