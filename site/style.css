@@ -25,6 +25,11 @@ canvas { position: fixed; inset: 0; width: 100%; height: 100%; touch-action: non
 
 dialog h2:focus, .experiment h2:focus { outline: none; }
 
+/* Its usual corner would cover the toolbar on a phone. It lets touches through to the water. */
+.toasts { --toasts-inset: 0.75rem 0 auto; margin-inline: auto; }
+.toasts, .toast { pointer-events: none; }
+.toast button { pointer-events: auto; }
+
 .notice { position: fixed; inset: 40% 1rem auto; text-align: center; }
 
 /* The Experiment panel has the room that the toolbar and its hint leave. */

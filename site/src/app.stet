@@ -2,6 +2,7 @@
 import browser
 import gpu
 import graphics
+import widgets/toasts
 import ./card { Card }
 import ./census { ZoneCensus }
 import ./controls
@@ -14,6 +15,7 @@ import ./world { World }
 
 pub const seed = 1
 const milliseconds_between_counts = 400.0
+const notice_time = 3s
 
 var screen: HTMLCanvasElement? = none
 var has_gpu: Bool? = none
@@ -40,6 +42,14 @@ fn fit(canvas: HTMLCanvasElement) -> F32 {
   F32(max(canvas.width, 1)) / F32(max(canvas.height, 1))
 }
 
+// A drag is refused many times a second, and one notice does for them all.
+action say_pond_is_full() {
+  skip if running
+
+  toasts.show("The pond has no room for more crumbs.", duration: notice_time)
+  await sleep(notice_time)
+}
+
 // The world keeps nothing that matters on the GPU, so it just waits while there is none.
 task play {
   run while @screen is some(canvas)
@@ -56,7 +66,10 @@ task play {
 
     world.resize(fit(canvas))
     requests = controls.take_requests()
-    for request in requests { world.obey(request) }
+    for request in requests {
+      if not world.obey(request) { say_pond_is_full() }
+    }
+
     world.advance(seconds, controls.pace())
     world.draw(canvas, controls.shows_hunger)
 
@@ -90,6 +103,7 @@ view Page() {
       if @story is some(story) { <Card diary={story} on.close={controls.let_go()}/> }
       if experiment.is_open { <Experiment reading={@reading}/> }
       <Toolbar/>
+      <toasts.ToastList/>
       if controls.aim is some(aim) {
         <div class="aim" style.left="{aim.x * 100}%" style.top="{aim.y * 100}%"></div>
       }

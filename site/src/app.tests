@@ -539,3 +539,28 @@ test "a quick drag paints dye along all of its way, and doesn't end a pause" {
   expect halos(tab, world, raft.filter(k => world.beetles[k].at.y.abs() > 9)[..10]) == 0
   expect tab.attribute("Pause", "aria-pressed") == "true"
 }
+
+test "when there's no room for some of its crumbs, a tap or a drag is told so, once and briefly" {
+  set_time_limit(12m)
+  tab = open_pond()
+  tab.set_gpu_drawing(false)
+
+  // No midge has fallen in the opening pond, so these make just 296.
+  for letter in ["p", "e"] { tab.press(letter) }
+  for control in ["None", "Start again", "Close the panel"] { tab.click(control) }
+  press_arrows(tab, 0, -16)
+  for _ in 0..37 { tab.press("x") }
+  wait(100ms)
+  expect tab.count(css(".toast")) == 0
+
+  tab.press("x")
+  wait(100ms)
+  expect tab.is_visible("The pond has no room for more crumbs.")
+  tab.press("p")
+  wait(4s)
+  expect tab.count(css(".toast")) == 0
+
+  for _ in 0..3 { slide(tab, 30) }
+  wait(100ms)
+  expect tab.count(css(".toast")) == 1
+}

@@ -60,10 +60,11 @@ pub fn World.resize(edit self, aspect: F32) {
   @lens.refit(@pond.shore.half_size, aspect)
 }
 
-pub fn World.obey(edit self, request: Request) {
+// Returns false if it asked for crumbs, and there wasn't room for them all.
+pub fn World.obey(edit self, request: Request) -> ignorable Bool {
   match request {
-    :feed(spot) => @pond.drop_bread(@lens.place_of(spot), 8)
-    :sprinkle(spot) => @pond.drop_bread(@lens.place_of(spot), 1)
+    :feed(spot) => return @pond.drop_bread(@lens.place_of(spot), 8)
+    :sprinkle(spot) => return @pond.drop_bread(@lens.place_of(spot), 1)
     :slap(spot) => @pond.slap(@lens.place_of(spot))
     :stir(spot) => @pond.slap(@lens.place_of(spot), power: 0.35)
     :look(from, to, scale) => @look(from, to, scale)
@@ -76,6 +77,8 @@ pub fn World.obey(edit self, request: Request) {
     :start_again =>
       self = World(@seed, @aspect, midges: @pond.midges, pike: PikeCount(@pond.fish.size))
   }
+
+  true
 }
 
 // Choosing what's already so is no change, and isn't marked.
