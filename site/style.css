@@ -65,6 +65,10 @@ main > footer {
 }
 
 .heading { position: fixed; inset: 0.75rem auto auto 0.75rem; width: 15rem; padding: 0.7rem 0.9rem; font-size: 0.8rem; pointer-events: none; }
+.heading.folded { width: auto; padding-block: 0.4rem; }
+.heading.folded > :not(.title) { display: none; }
+.heading .title { display: flex; align-items: center; justify-content: space-between; }
+.heading button { margin: -0.4rem -0.5rem -0.4rem 0; pointer-events: auto; }
 .heading h1 { margin: 0; font-size: 1.35rem; font-weight: 500; }
 .heading p { margin: 0.1rem 0 0; }
 .heading .key { display: flex; gap: 0.5rem; align-items: center; margin-top: 0.5rem; }

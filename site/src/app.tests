@@ -188,6 +188,7 @@ test "the help opens by its key, and closes again" {
   tab.set_gpu_drawing(false)
   tab.press("?")
   expect tab.has_text(css("dialog"), "a full one slips back in")
+  expect tab.has_text(css("dialog"), "rim and middle go by each beetle's own estimate")
   tab.click("Back to the pond")
   expect tab.count(css("dialog")) == 0
 }
@@ -563,4 +564,39 @@ test "when there's no room for some of its crumbs, a tap or a drag is told so, o
   for _ in 0..3 { slide(tab, 30) }
   wait(100ms)
   expect tab.count(css(".toast")) == 1
+}
+
+test "the heading folds down to its title, and unfolds again" {
+  set_time_limit(12m)
+  tab = open_pond()
+  tab.set_gpu_drawing(false)
+  (width, height) = each((960, 600), (390, 800))
+  tab.resize(width, height)
+  whole = tab.bounding_box(css(".heading"))
+  tab.click("Fold the heading")
+  folded = tab.bounding_box(css(".heading"))
+  expect tab.texts(css(".heading")) == ["The Hungry Edge"]
+  expect folded.height < 45.0 and folded.width <= whole.width
+  tab.click("Unfold the heading")
+  expect tab.is_visible("Starving") and tab.bounding_box(css(".heading")) == whole
+}
+
+test "each tool's hint goes once that tool has been used, by a tap, a drag or a key" {
+  set_time_limit(12m)
+  tab = open_pond()
+  tab.set_gpu_drawing(false)
+  pixels = each(some(0), some(40), none)
+  for tool in controls.Tool.all {
+    tab.click(tool.label)
+
+    // These work whichever tool is chosen, so they aren't a use of it.
+    tab.right_click(css("canvas"))
+    tab.scroll_by(css("canvas"), 0.0, 100.0)
+    expect tab.texts(css(".hint")) == [tool.hint]
+    if pixels is some(far) { slide(tab, far) } else { tab.press("x") }
+    expect tab.count(css(".hint")) == 0
+  }
+
+  tab.click("Crumbs")
+  expect tab.count(css(".hint")) == 0
 }

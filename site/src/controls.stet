@@ -31,6 +31,7 @@ pub var pike: PikeCount = 1
 // The spot where the keys act, once the arrows have moved it from the middle.
 pub var aim: Vec2? = none
 
+var used_tools = Set<Tool>()
 var requests: List<Request> = []
 var pointers = gestures.Pointers.new()
 var dragged = 0.0
@@ -41,6 +42,9 @@ var stroke_end = middle
 
 // This stays true until every finger is up, so that the last one to leave drops no crumbs.
 var is_pinching = false
+
+// A tool's hint shows until that tool has been used.
+pub live hint: Text? = if @used_tools.has(@tool) { none } else { @tool.hint }
 
 // How many of the pond's seconds pass in one of ours.
 pub fn pace() -> F32 {
@@ -90,6 +94,7 @@ pub fn move(event: PointerEvent) {
   if @is_pinching or @tool == :follow { look(motion, event) }
   if @is_pinching or @is_tap { return }
 
+  @used_tools.add(@tool)
   at = spot(event.x, event.y, event)
   from = replace(edit @stroke_end, at)
   match @tool {
@@ -119,6 +124,7 @@ pub fn wheel(event: PointerEvent) {
 }
 
 fn use_tool(at: Vec2) {
+  @used_tools.add(@tool)
   match @tool {
     :crumbs => touch_water(:feed(at))
     :slap => touch_water(:slap(at))

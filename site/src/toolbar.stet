@@ -61,7 +61,7 @@ pub fn press_key(event: KeyEvent) {
 
 pub view Toolbar() {
   <footer>
-    <p class="hint">{controls.tool.hint}</p>
+    if controls.hint is some(hint) { <p class="hint">{hint}</p> }
     <div class="panel toolbar">
       <div class="segmented" role="group" aria-label="Tool">
         <ToolButton tool={:crumbs}><Icon name={icons.cookie}/></ToolButton>
@@ -135,6 +135,14 @@ view Help() {
     <p>
       "None of them can see the raft. Each guesses its place from the bodies beside it and the "
       "ripples under it, which also tell it of food and danger."
+    </p>
+    <p>
+      "So in the heading and in the Experiment panel, rim and middle go by each beetle's own "
+      "estimate, and a stray counts as at the rim."
+    </p>
+    <p>
+      "In that panel you can change the midges and the pike. Dye some beetles in the middle of a "
+      "raft, and its chart shows them coming out to feed."
     </p>
     <p>"Scroll or pinch to zoom. A right click always slaps, and a slap can drive off the pike."</p>
     <shortcuts.Sheet commands={commands}/>
