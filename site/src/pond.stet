@@ -68,6 +68,8 @@ pub type Pond {
       and @larder.reserves == old @larder.reserves
       and @larder.only_adds_to(old @larder)
       and begins_with(@crumbs, old @crumbs)
+      and @tally == old @tally
+      and @steps == old @steps
   }
 
 pub fn Pond.new(
@@ -172,6 +174,15 @@ pub fn Pond.step(edit self) {
     start.is_at_snout(k) and identical(@beetles[k].place, place.Place())
   }
 
+  // The tally gains one for each crumb that's reached, and one for each beetle that's taken,
+  // however many pike strike it.
+  claim @tally.meals()
+    == start.tally.meals() + start.crumbs.count(crumb => is_reached(crumb, @seconds(), seen))
+  claim @tally.taken() == start.tally.taken() + @just_taken.size and are_distinct(@just_taken)
+
+  // Only the viewer changes the conditions.
+  claim @midges == start.midges and @fish.size == start.fish.size
+
   @steps += 1
   @just_taken.clear()
   ripple.spread(edit @ripples, step_seconds)
@@ -274,6 +285,8 @@ fn Pond.move_fish(edit self, bodies: [Body]) {
       and (old @fish).any(pike => (bodies[k].at - pike.at).length() < fish.bite_radius)
   }
 
+  claim @tally.taken() == old @tally.taken() + @just_taken.size and are_distinct(@just_taken)
+  claim @tally.meals() == old @tally.meals() and @fish.size == old @fish.size
   claim @beetles.size == old @beetles.size
   claim every k, was in old @beetles { @just_taken.has(k) or identical(@beetles[k], was) }
   claim identical(@larder.afloat, old @larder.afloat)
@@ -334,6 +347,7 @@ pub fn Pond.drop_bread(edit self, at: Vec2, count: Size) -> ignorable Bool {
 
 // A midge lands on open water upstream of some beetle, so food always drifts in from outside.
 fn Pond.drop_midges(edit self, bodies: [Body]) {
+  claim @crumbs.size <= old @crumbs.size or (@midges != :absent and @crumbs.size <= 200)
   claim @larder.reserves == old @larder.reserves
   claim @larder.only_adds_to(old @larder) and begins_with(@crumbs, old @crumbs)
 
@@ -380,6 +394,10 @@ fn Pond.feed(edit self, bodies: [Body]) {
     }
   }
 
+  claim @crumbs.size <= start.crumbs.size and @tally.taken() == start.tally.taken()
+  claim @tally.meals()
+    == start.tally.meals() + start.crumbs.count(crumb => is_reached(crumb, start.seconds(), bodies))
+
   time = @seconds()
   for done, edit crumb in @crumbs {
     invariant @beetles.size == @larder.reserves.size == bodies.size
@@ -405,6 +423,9 @@ fn Pond.feed(edit self, bodies: [Body]) {
 
     invariant every id, _ in @larder.afloat { start.larder.afloat.has(id) }
     invariant @larder.keeps_gone(start.larder)
+    invariant @tally.taken() == start.tally.taken()
+    invariant @tally.meals()
+      == start.tally.meals() + start.crumbs[..done].count(was => is_reached(was, time, bodies))
 
     crumb.drift(time, step_seconds, edit @ripples)
     if crumb.serve(bodies, edit @larder) is some(eater) {
@@ -475,7 +496,21 @@ spec fn share(crumb: Crumb, store: Larder, time: F32, bodies: [Body], k: Int) ->
 
 // What's still afloat of a crumb after a step: all of it, unless it's reached or is 40 seconds old.
 spec fn left_of(crumb: Crumb, store: Larder, time: F32, bodies: [Body]) -> Value? {
+  if is_reached(crumb, time, bodies) or crumb.age + 1 >= 40 * 60 {
+    none
+  } else {
+    store.afloat.get(crumb.id)
+  }
+}
+
+// Whether a crumb drifts to within reach of any beetle in this step.
+spec fn is_reached(crumb: Crumb, time: F32, bodies: [Body]) -> Bool {
   at = crumb.drifted(time, step_seconds).at
-  is_reached = bodies.any(body => food.is_within_reach(at, body.at))
-  if is_reached or crumb.age + 1 >= 40 * 60 { none } else { store.afloat.get(crumb.id) }
+  bodies.any(body => food.is_within_reach(at, body.at))
+}
+
+spec fn are_distinct(beetles: [Size]) -> Bool {
+  every later in 0..beetles.size {
+    every k in 0..later { beetles[k] != beetles[later] }
+  }
 }

@@ -4,7 +4,7 @@ import ./census
 import ./conditions { Setting }
 import ./dye { Dye }
 import ./pond { Pond, steps_a_second }
-import ./tally { Tally }
+import ./tally { Tally, Zone }
 
 pub const seconds_charted = 300
 const steps_a_minute = 60 * steps_a_second
@@ -16,19 +16,30 @@ pub data Point { second: Size, rim: Int?, middle: Int?, dyed: Int?, washes: Size
 
 pub data Change { step: Size, setting: Setting }
 
-// `totals` has the pond's tally at every step from a minute ago, or from the start, until now.
+// `history` has the pond's tally at every step from the start until now, and `totals` is the part
+// of it that's really kept, from a minute ago.
 pub type Record {
   pub readonly points: List<Point>,
   pub readonly changes: List<Change> = [],
   totals: Deque<Tally>,
+  pub readonly history: ProofOnly<List<Tally>>,
 }
+  claim @history.size > 0 and @totals.size == min(@history.size, 3601)
+  claim every k in 0..@totals.size { @totals[k] == @history[@history.size - @totals.size + k] }
 
 pub fn Record.new(pond: Pond) -> Record {
-  Record { points: [point_for(pond, Dye())], totals: Deque.of([pond.tally]) }
+  Record {
+    points: [point_for(pond, Dye())],
+    totals: Deque.of([pond.tally]),
+    history: proof_only([pond.tally]),
+  }
 }
 
 // Call this after each of the pond's steps, once the dye has seen it.
 pub fn Record.observe(edit self, pond: Pond, dye: Dye) {
+  claim @history == old @history + [pond.tally]
+
+  @history = proof_only(@history + [pond.tally])
   @totals.push_back(pond.tally)
   if @totals.size > steps_a_minute + 1 { @totals.pop_front() }
   if pond.steps % steps_a_second != 0 { return }
@@ -43,7 +54,16 @@ pub fn Record.mark(edit self, pond: Pond, setting: Setting) {
   @changes.push(Change { step: pond.steps, setting })
 }
 
-pub fn Record.last_minute(self) -> Tally { @totals[@totals.size - 1].since(@totals[0]) }
+pub fn Record.last_minute(self) -> Tally {
+  spec then = @history[max(@history.size - 1 - 3600, 0)]
+  spec now = @history[@history.size - 1]
+  claim every zone: Zone {
+    result.in_zone(zone).meals == now.in_zone(zone).meals - then.in_zone(zone).meals
+      and result.in_zone(zone).taken == now.in_zone(zone).taken - then.in_zone(zone).taken
+  }
+
+  @totals[@totals.size - 1].since(@totals[0])
+}
 
 // All that the Experiment panel shows of the pond.
 pub data Reading {

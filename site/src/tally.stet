@@ -19,6 +19,9 @@ pub fn Tally.in_zone(self, zone: Zone) -> edit Score {
   }
 }
 
+pub spec fn Tally.meals(self) -> Int { @rim.meals + @middle.meals }
+pub spec fn Tally.taken(self) -> Int { @rim.taken + @middle.taken }
+
 // What has been added since an earlier count.
 pub fn Tally.since(self, earlier: Tally) -> Tally {
   Tally { rim: @rim.since(earlier.rim), middle: @middle.since(earlier.middle) }

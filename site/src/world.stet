@@ -46,6 +46,8 @@ pub type World {
   trails: Trails = Trails(),
   unspent: F32 = step_seconds / 4,
 }
+  // The record has seen each of the pond's steps once.
+  claim @record.history.size == @pond.steps + 1 and @record.history[@pond.steps] == @pond.tally
 
 // `aspect` is the window's width over its height.
 pub fn World.new(seed: Int, aspect: F32, midges: Midges = :usual, pike: PikeCount = 1) -> World {
@@ -62,6 +64,10 @@ pub fn World.resize(edit self, aspect: F32) {
 
 // Returns false if it asked for crumbs, and there wasn't room for them all.
 pub fn World.obey(edit self, request: Request) -> ignorable Bool {
+  claim if request is :dab(_) | :paint(_, _) | :wash_off {
+    identical(self, World { ..old self, dye: @dye })
+  }
+
   match request {
     :feed(spot) => return @pond.drop_bread(@lens.place_of(spot), 8)
     :sprinkle(spot) => return @pond.drop_bread(@lens.place_of(spot), 1)
@@ -135,4 +141,42 @@ pub fn World.advance(edit self, seconds: F32, pace: F32) {
 pub fn World.draw(edit self, canvas: HTMLCanvasElement, shows_hunger: Bool) {
   shot = picture.Shot { camera: @lens.camera(), shows_hunger, followed: @followed() }
   picture.draw(canvas, @pond, @dye, shot, edit @trails)
+}
+
+// ## Dye and the record only watch
+
+// Take two worlds that are alike but for their dye and their records. They still are after any
+// request, and after a step.
+pub proof fn watching_changes_nothing(one: World, other: World, request: Request) {
+  require one.is_like(other)
+  claim if (one.after_obeying(request), other.after_obeying(request)) is (some(a), some(b)) {
+    a.is_like(b)
+  }
+
+  claim if (one.after_step(), other.after_step()) is (some(a), some(b)) { a.is_like(b) }
+
+  proof maps_go_by_entries()
+}
+
+spec fn World.is_like(self, other: World) -> Bool {
+  identical(@pond, other.pond)
+    and identical(@lens, other.lens)
+    and identical(@diary, other.diary)
+    and identical(
+      (@seed, @aspect, @unspent, @wanted_zoom),
+      (other.seed, other.aspect, other.unspent, other.wanted_zoom),
+    )
+}
+
+// These two are optional, since a spec function can't take it that a call which edits returns.
+fn World.after_obeying(self, request: Request) -> World? {
+  var next = self
+  next.obey(request)
+  next
+}
+
+fn World.after_step(self) -> World? {
+  var next = self
+  next.step()
+  next
 }

@@ -74,7 +74,8 @@ test "after starting again, a pond that's dyed and watched runs just as an untou
   play_until(edit world, 20)
   world.obey(:start_again)
   expect world.pond.steps == 0 and world.pond.crumbs.is_empty() and world.pond.ripples.is_empty()
-  expect world.pond.tally == tally.Tally {} and world.record == World(1, 1.6).record
+  expect world.pond.tally == tally.Tally {} and world.record.last_minute() == tally.Tally {}
+  expect world.record.points == World(1, 1.6).record.points
   expect world.dye == Dye() and world.diary is none
 
   play_until(edit world, 10)
