@@ -57,18 +57,18 @@ main > footer {
 .toolbar { display: flex; flex-wrap: wrap; justify-content: center; gap: 0.25rem; align-items: center; padding: 0.35rem; pointer-events: auto; }
 .toolbar [aria-pressed="true"] { color: var(--primary-text); }
 
-@media (max-width: 600px) {
+@media (max-width: 620px) {
   .toolbar { gap: 0; width: min(26rem, 100vw - 0.5rem); padding: 0.25rem; }
   .toolbar .icon { flex: 1 0 1.6rem; width: auto; min-width: 0; padding-inline: 0; }
   .toolbar .segmented svg { display: none; }
-  .toolbar .segmented button { min-width: 0; padding-inline: 0.35rem; font-size: 0.8rem; }
+  .toolbar .segmented button { flex: none; min-width: 0; padding-inline: 0.35rem; font-size: 0.8rem; }
 }
 
 .heading { position: fixed; inset: 0.75rem auto auto 0.75rem; width: 15rem; padding: 0.7rem 0.9rem; font-size: 0.8rem; pointer-events: none; }
 .heading.folded { width: auto; padding-block: 0.4rem; }
 .heading.folded > :not(.title) { display: none; }
 .heading .title { display: flex; align-items: center; justify-content: space-between; }
-.heading button { margin: -0.4rem -0.5rem -0.4rem 0; pointer-events: auto; }
+.heading button { margin: -0.4rem -0.5rem -0.4rem 0; background: none; pointer-events: auto; }
 .heading h1 { margin: 0; font-size: 1.35rem; font-weight: 500; }
 .heading p { margin: 0.1rem 0 0; }
 .heading .key { display: flex; gap: 0.5rem; align-items: center; margin-top: 0.5rem; }

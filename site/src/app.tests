@@ -317,6 +317,22 @@ test "at night the water is dark blue, and the moon shows in it" {
   expect water.count(color => color.b > color.g + 10 and brightness(color) < 130) >= 8
 }
 
+test "dye shows by night too, with the colors on or off" {
+  set_time_limit(30m)
+  tab = open_pond()
+  tab.set_gpu_drawing(false)
+  wait(150s)
+  world = twin(1502)
+  for letter in ["p", "4"] { tab.press(letter) }
+  tap_at(tab, world, world.beetles[0].at)
+  tab.set_gpu_drawing(true)
+  wait(200ms)
+  expect halos(tab, world, [0]) == 1
+  tab.press("h")
+  wait(100ms)
+  expect halos(tab, world, [0]) == 1
+}
+
 test "a drag with the slap tool stirs up the beetles that it passes" {
   set_time_limit(12m)
   (tab, world) = (open_pond(), twin(2))

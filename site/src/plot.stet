@@ -54,7 +54,9 @@ pub fn labels(changes: [Change], first_second: Size) -> List<Label> {
   for change in changes {
     (text, x) = (change.setting.label(), change.step / steps_a_second - first_second)
     half = text.size * letter_width / 2
-    center = min(x, seconds_charted - half / 2)
+
+    // A label may overhang the right of the plot a little, but the scale is at its left.
+    center = x.clamp(half - 4, seconds_charted - half / 2)
     row = row_ends.find_where(end => end <= center - half) else row_ends.size
     if row == row_ends.size { row_ends.push(0) }
     row_ends[row] = center + half
