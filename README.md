@@ -5,6 +5,7 @@ Five rafts of whirligig beetles swirl on a lily pond, through day and night. Mid
 - **Crumbs:** tap or drag to feed them, and watch the hungry ones dash out.
 - **Slap:** tap to scatter a raft into looping sparks, or to drive off the pike. A right click always slaps.
 - **Follow:** tap a beetle to see which bodies it senses, where it thinks that the middle is, and a chart of its hunger against its place.
+- **Dye:** tap or drag to ring some beetles in magenta, and watch them circulate.
 - Scroll or pinch to zoom. You can also pause, fast forward, or turn off the colors to see the rafts as they'd look in life.
 - With a keyboard, the arrows aim, and move the picture when they reach its edge. `X` uses the tool, and `?` lists the other keys.
 
@@ -16,7 +17,7 @@ It needs a browser that has WebGPU.
 
 ## Experiments
 
-The Experiment panel opens from the toolbar, or by `E`. The pond and the tools keep working while it's open. All times are pond time.
+The Experiment panel opens from the toolbar, or by `E`. The pond and the tools keep working while it's open. Tab goes through it and Escape closes it, while the arrows go on aiming. All times are pond time.
 
 **Conditions** take effect at once, and beetles learn of them only by their senses.
 - Midges are None, Few, Usual or Swarm, and fall at 0, ½, 1 or 3 times the usual rate. Food that's afloat stays.
@@ -32,7 +33,7 @@ The Experiment panel opens from the toolbar, or by `E`. The pond and the tools k
 
 ## Its rules
 
-The brief's three rules hold under all conditions, and while they change. The proofs are of a whole step of the pond (`Pond.step` in pond.stet), and not only of its parts. In a step, all that a beetle does is to think if it's its turn, perhaps swallow, and swim, unless it's at the pike's snout and is taken. Dropping bread, slapping and resizing change no beetle, reserve or floating crumb by themselves. Like any claim, these say nothing of a call that panics.
+The brief's three rules hold under all conditions, and while they change. The proofs are of a whole step of the pond (`Pond.step` in pond.stet), and not only of its parts. In a step, all that a beetle does is to think if it's its turn, perhaps swallow, and swim, unless it's at a hunting pike's snout and is taken. Dropping bread, slapping, resizing and changing the conditions change no beetle, reserve or floating crumb by themselves. Like any claim, these say nothing of a call that panics.
 
 **A beetle estimates its place only from nearby bodies and ripples.**
 - Proved (pond.stet, place.stet): take away every body that's 5 cm or more from where the beetle truly is, and every ripple but the wakes of others that are passing under it, and a step gives it exactly the same estimate. So hunger, the pike, food and the faint ripples of other rafts have no part in it. A wake is felt no more than 17 cm from where it began, and a newcomer starts with a blank estimate.
@@ -49,15 +50,25 @@ The brief's three rules hold under all conditions, and while they change. The pr
 - Proved (pond.stet, food.stet): in each step, a crumb that has drifted to within 1.3 cm of any beetle is eaten. Its whole value goes to the nearest, or in a dead heat to the first of them. A reserve changes in no other way, except by digesting in its turn, or by being lost to the pike.
 - Proved (pond.stet): a crumb that nobody reaches keeps its whole value until it sinks, at 40 seconds. Each step only drifts it, and makes it one step older. The crumbs on the water are just those in the larder's account, each of them once, and there are never over 300.
 - Proved (larder.stet): a crumb that has been eaten or has sunk never comes back, and feeds nobody. All the food that ever came in is afloat, in a beetle, burned, or lost by sinking or to the pike.
-- Only tested: where crumbs land, which way and how fast they drift, how often a beetle digests, and the count of meals.
+- Only tested: where crumbs land, which way and how fast they drift, and how often a beetle digests.
 
 **Dye and the record only watch.** Given the same window, conditions, crumbs and slaps at the same moments, the pond runs exactly the same with or without them.
+- Proved (world.stet): take two worlds that differ only in their dye and their records. After any one request of the viewer's, or one step, they have exactly the same pond and lens. Dyeing and washing off change nothing but the dye.
+- Only tested: that a frame takes the same steps either way, and that opening the panel does nothing to the pond.
 
 **The record counts each meal and each beetle taken exactly once.**
+- Proved (pond.stet): in each step, the totals gain one meal for each crumb that's reached, and one loss for each beetle that's taken, however many pike strike it. Nothing else but "Start again" changes them.
+- Proved (record.stet, world.stet): the record sees each step once. Its last minute is just what the totals gained in the last 3,600 steps, or since the start.
+- Only tested: whether each is put down to the rim or the middle, the chart's points and marks, and what the panel shows of them.
+
+**The conditions and the dye do as they say.**
+- Proved (pond.stet): with None, no step adds to the crumbs afloat, and at any rate no step raises their number past 200. Bread is dropped as far as there's room under 300, and any refusal is reported. Just as many pike hunt as were chosen, and one that has been removed takes nobody.
+- Proved (dye.stet): a dab adds just the beetles that are nearer than 5 cm. A beetle that's taken leaves the group, and is counted once.
+- Only tested: the midges' rates, how pike come, go, hunt and take a slap, that a drag dabs along all of its way, "Start again", and the notice on the page.
 
 All that comes of these rules is only tested: that rafts hold together, swirl, sort themselves by hunger, regroup after a slap and stay apart, that strays come back, and that nearly all the meals and the pike's catches are at the rim. The least change sends the beetles down other paths, so where one raft's fate is luck, a test judges many ponds or beetles together. Its comments give the usual figures. If such a test fails, compare with those over more seeds before you move a limit.
 
-The picture is only tested too. Page tests look in it for the beetles, the bed, ripples, food, sparks, spray, the pike, the lilies, the marker and the moon, and read the page's figures. They use a GPU that's drawn in software, so the frame rate on a real one hasn't been measured.
+The picture is only tested too. Page tests look in it for the beetles, the bed, ripples, food, sparks, spray, the pike, the lilies, the marker, dye and the moon, and read the page's figures. They use a GPU that's drawn in software, so the frame rate on a real one hasn't been measured.
 
 ## Where the brief was silent
 
@@ -74,10 +85,12 @@ The picture is only tested too. Page tests look in it for the beetles, the bed, 
 - Faint ripples carry from one raft to the next. They keep large rafts apart and bring small ones together, and have no part in a beetle's estimate of its place.
 - The pond takes the window's shape, and every visit begins with the same pond. Crumbs or a slap end a pause.
 - The heading can be folded down to its title. A tool's hint goes once that tool has been used.
+- "Start again" also zooms out to the whole pond. It leaves fast forward, the colors and the tool as they are.
+- The last pike to come is the first to go. Choosing the setting that's already in force isn't marked on the chart.
 - A press that moves less than 26 pixels is a tap.
 
 ## The code
 
-It's in site/src. pond.stet steps everything on the CPU, and knows nothing of drawing. A beetle's mind is senses, place, appetite, steering, nerves and spacing, which beetle.stet joins up. Beside them, proofs/steering.stet has the lemmas about rounding in its wish. art/ has the shaders, starting from picture.stet, and the rings that it draws are the same ripples that the beetles feel. world.stet adds the viewer's lens, and app.stet is the page.
+It's in site/src. pond.stet steps everything on the CPU, and knows nothing of drawing. A beetle's mind is senses, place, appetite, steering, nerves and spacing, which beetle.stet joins up. Beside them, proofs/steering.stet has the lemmas about rounding in its wish. art/ has the shaders, starting from picture.stet, and the rings that it draws are the same ripples that the beetles feel. dye.stet and record.stet watch the pond, and world.stet joins them to it with the viewer's lens. app.stet is the page, and experiment.stet is the panel, whose chart plot.stet lays out.
 
-The page uses Stet's look, icons, dialog, tooltips, shortcuts and extra/gestures. It leaves extra/zoomable, which scales markup, since the canvas has to be drawn afresh at each zoom.
+The page uses Stet's look, icons, dialog, toasts, tooltips, shortcuts and extra/gestures. It leaves extra/zoomable, which scales markup, since the canvas has to be drawn afresh at each zoom. The Experiment panel isn't a dialog's sheet, since that would block the pond. Its few figures are a list like the heading's, and not an extra/data_table, since there's nothing to sort or select.
