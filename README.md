@@ -4,7 +4,7 @@ Five rafts of whirligig beetles swirl on a lily pond, through day and night. Mid
 
 - **Crumbs:** tap or drag to feed them, and watch the hungry ones dash out.
 - **Slap:** tap to scatter a raft into looping sparks, or to drive off the pike. A right click always slaps.
-- **Follow:** tap a beetle to see which bodies it senses, where it thinks that the middle is, and a chart of its hunger against its place.
+- **Follow:** tap a beetle to see which bodies it senses, where it thinks that the middle is, how much food it holds, and a chart of its hunger against its place.
 - **Dye:** tap or drag to ring some beetles in magenta, and watch them circulate.
 - Scroll or pinch to zoom. You can also pause, fast forward, or turn off the colors to see the rafts as they'd look in life.
 - With a keyboard, the arrows aim, and move the picture when they reach its edge. `X` uses the tool, and `?` lists the other keys.
@@ -15,9 +15,19 @@ It needs a browser that has WebGPU.
     stet prove
     stet test     # the page's tests need Chromium, and take a few minutes
 
+## What a beetle holds
+
+A beetle is 0% hungry at 100 or more, and never holds more than 200, of bread and midges alike.
+- It eats a crumb only if all of it fits. So one that holds 170 leaves a crumb worth 55, and doesn't top up to 200. The ticket says that it "stops eating at 200", but the brief says that a crumb's value goes entirely to one beetle, and that rule is kept.
+- A crumb that it leaves stays on the water, whole, and isn't counted as a meal. It goes to the nearest beetle within reach that does have room, even in the same step.
+- Crumbs that are reached together are offered oldest first. A beetle that leaves a large one may still eat a smaller one.
+- The follow card says what its beetle holds, as in "Holds 85 of 200". That changes along with its hunger, and keeps its last amount if the beetle is taken.
+
 ## Experiments
 
 The Experiment panel opens from the toolbar, or by `E`. The pond and the tools keep working while it's open. Tab goes through it and Escape closes it, while the arrows go on aiming. All times are pond time.
+
+While there's more of it below what shows, as on a phone, its bottom edge says so.
 
 **Conditions** take effect at once, and beetles learn of them only by their senses.
 - Midges are None, Few, Usual or Swarm, and fall at 0, ½, 1 or 3 times the usual rate. Food that's afloat stays.
@@ -76,7 +86,7 @@ The picture is only tested too. Page tests look in it for the beetles, the bed, 
 - "Prefer" means what a beetle wishes for, and not the path that it then swims.
 - Rim and middle go by each beetle's own estimate, in the heading and in the record, so a stray counts as at the rim.
 - A small party that's far from every raft may wander for minutes.
-- A full beetle that bumps into a crumb still gets all of it, and burns the excess faster. Nobody starves to death.
+- A beetle that isn't hungry still eats a crumb that it bumps into, if there's room, and burns the excess faster. Nobody starves to death.
 - A crumb that nobody finds sinks after 40 seconds.
 - For each beetle that the pike takes, a starving newcomer sets out from the bank.
 - Fear makes a beetle prefer a deeper place for a while. That it never makes it prefer a shallower one is proved.
