@@ -189,6 +189,7 @@ test "the help opens by its key, and closes again" {
   tab.press("?")
   expect tab.has_text(css("dialog"), "a full one slips back in")
   expect tab.has_text(css("dialog"), "rim and middle go by each beetle's own estimate")
+  expect tab.has_text(css("dialog"), "A beetle never holds more than 200, where 100 is full")
   tab.click("Back to the pond")
   expect tab.count(css("dialog")) == 0
 }

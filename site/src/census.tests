@@ -37,3 +37,15 @@ test "the census counts each beetle in its own zone" {
 test "an empty zone has no hunger to show" {
   expect take_census(Pond(1, 1.6, rafts: [])).all(zone => zone.hunger is none)
 }
+
+test "three minutes into a visit, the rim is about 70% hungry, and has had nearly all the meals" {
+  set_time_limit(5m)
+  var world = Pond(1, each(1.6, 390.0 / 800))
+  watching.run_for(edit world, 180)
+  [rim, middle] = take_census(world)[..] else panic("there are two zones")
+  (some(outer), some(inner)) = (rim.hunger, middle.hunger) else panic("both have beetles")
+
+  // The rim is usually 70 to 75% hungry and the middle about 40%, with under one meal in 100.
+  expect 63 <= outer <= 77 and inner <= outer - 20
+  expect rim.score.meals > middle.score.meals * 19
+}

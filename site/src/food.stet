@@ -1,7 +1,7 @@
 // The crumbs that float on the pond. This says where they are, and the larder says what they're
 // worth.
 import shading { Vec2, direction, noise, vec2 }
-import ./larder { CrumbId, Larder }
+import ./larder { CrumbId, Larder, Value }
 import ./ripple { Ripple }
 import ./senses { Body }
 
@@ -54,23 +54,37 @@ pub spec fn is_within_reach(crumb: Vec2, beetle: Vec2) -> Bool {
   gap(crumb, beetle) <= F32(1.3) * 1.3
 }
 
-// Whether this beetle has reached the crumb, with none nearer. In a dead heat, the first one wins.
-pub spec fn is_first_to(crumb: Vec2, bodies: [Body], beetle: Int) -> Bool {
-  0 <= beetle < bodies.size
+// Whether this beetle has reached the crumb, and has room for all of it. `held` has what each
+// beetle holds.
+pub spec fn can_eat(crumb: Vec2, value: Int, bodies: [Body], held: [Int], beetle: Int) -> Bool {
+  0 <= beetle < min(bodies.size, held.size)
     and is_within_reach(crumb, bodies[beetle].at)
-    and every k, rival in bodies {
+    and held[beetle] + value <= 200
+}
+
+pub spec fn can_any_eat(crumb: Vec2, value: Int, bodies: [Body], held: [Int]) -> Bool {
+  any k in 0..bodies.size { can_eat(crumb, value, bodies, held, k) }
+}
+
+// Whether this beetle can eat the crumb, with none nearer that can. In a dead heat, the first one
+// wins.
+pub spec fn is_first_to(crumb: Vec2, value: Int, bodies: [Body], held: [Int], beetle: Int) -> Bool {
+  can_eat(crumb, value, bodies, held, beetle) and every k, rival in bodies {
+    if can_eat(crumb, value, bodies, held, k) {
       not (gap(crumb, rival.at) < gap(crumb, bodies[beetle].at))
         and not (k < beetle and gap(crumb, rival.at) == gap(crumb, bodies[beetle].at))
     }
+  }
 }
 
-fn Crumb.finder(self, bodies: [Body]) -> Size? {
-  claim if result is some(k) { is_first_to(@at, bodies, k) }
-  claim (result is none) == (every body in bodies { not is_within_reach(@at, body.at) })
+fn Crumb.finder(self, value: Value, bodies: [Body], larder: Larder) -> Size? {
+  require bodies.size == larder.reserves.size
+  claim if result is some(k) { is_first_to(@at, value, bodies, larder.reserves, k) }
+  claim (result is not none) == can_any_eat(@at, value, bodies, larder.reserves)
 
   var nearest: Size? = none
   for k, body in bodies {
-    if not @is_reached_by(body) { continue }
+    if not @is_reached_by(body) or not larder.has_room(k, value) { continue }
     if nearest is some(rival) and @gap_to(bodies[rival]) <= @gap_to(body) { continue }
     nearest = k
   }
@@ -78,15 +92,16 @@ fn Crumb.finder(self, bodies: [Body]) -> Size? {
   nearest
 }
 
-// Feeds the crumb to a beetle that has reached it, if there is one, and says which.
+// Feeds the crumb to a beetle that has reached it and has room, if there is one, and says which.
 pub fn Crumb.serve(self, bodies: [Body], edit larder: Larder) -> Size? {
   require bodies.size == larder.reserves.size
   spec value = (old larder.afloat).get(@id)
   claim (result is not none)
-    == (value is not none and bodies.any(body => is_within_reach(@at, body.at)))
+    == (value is not none and can_any_eat(@at, value else 0, bodies, old larder.reserves))
   claim if result is none { identical(larder, old larder) }
   claim if result is some(eater) {
-    is_first_to(@at, bodies, eater) and not larder.afloat.has(@id)
+    is_first_to(@at, value else 0, bodies, old larder.reserves, eater)
+      and not larder.afloat.has(@id)
   }
 
   claim every id: CrumbId {
@@ -99,6 +114,6 @@ pub fn Crumb.serve(self, bodies: [Body], edit larder: Larder) -> Size? {
     larder.reserves[k] == (old larder.reserves)[k] + (if result == k { value else 0 } else { 0 })
   }
 
-  eater = try @finder(bodies)
+  eater = try @finder(try larder.afloat.get(@id), bodies, larder)
   if larder.eat(@id, eater) { eater } else { none }
 }

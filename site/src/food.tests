@@ -9,6 +9,14 @@ test "the nearest of several beetles gets all of a crumb, and gets it once" {
   expect store.reserves == [0, 61, 0, 0]
 }
 
+test "a beetle with no room doesn't keep a crumb from the next nearest" {
+  var store = Larder([0, 140, 139, 200])
+  crumb = Crumb { id: store.drop(61), kind: :bread, at: vec2(5, 5) }
+  bodies = [resting(6, 5), resting(5, 5.5), resting(4.2, 5), resting(5, 5)]
+  expect crumb.serve(bodies, edit store) == 2
+  expect store.reserves == [0, 140, 200, 200]
+}
+
 test "a dead heat isn't split" {
   var store = Larder([0, 0])
   crumb = Crumb { id: store.drop(61), kind: :bread, at: vec2(0, 0) }

@@ -1,6 +1,8 @@
 // The pond's account of food, in whole numbers. Other modules can change a Larder only through
 // these methods, so its rules hold whatever the beetles, the fish and the viewer do.
 
+pub const most_held = 200
+
 pub type CrumbId = Size
 pub type Value = Int where 1 <= it <= 100
 
@@ -16,10 +18,13 @@ pub type Larder {
 }
   // Food is never made or mislaid: all that came in can be accounted for.
   claim @supplied == @afloat.values().sum() + @reserves.sum() + @burned + @lost
+  // No beetle ever holds more than 200.
+  claim every reserve in @reserves { reserve <= 200 }
   claim every id, _ in @afloat { id < @next_id }
   claim every method { @keeps_gone(old self) }
 
 pub fn Larder.new(reserves: List<Size>) -> Larder {
+  require reserves.all(reserve => reserve <= most_held)
   claim result.reserves == reserves and result.afloat.is_empty()
 
   Larder { reserves, supplied: reserves.sum() }
@@ -53,21 +58,29 @@ pub fn Larder.drop(edit self, value: Value) -> CrumbId {
   id
 }
 
-// Gives a crumb's whole value to one beetle, even a full one. Returns false if it isn't afloat.
+// A crumb is never split, so a beetle needs room for all of it.
+pub fn Larder.has_room(self, beetle: Size, value: Value) -> Bool {
+  @reserves[beetle] <= most_held - value
+}
+
+// Gives a crumb's whole value to one beetle. Returns false if it isn't afloat, or doesn't fit.
 pub fn Larder.eat(edit self, crumb: CrumbId, beetle: Size) -> Bool {
   require beetle < @reserves.size
-  claim result == (old @afloat).has(crumb)
+  spec worth = (old @afloat).get(crumb) else 0
+  claim result == ((old @afloat).has(crumb) and old @reserves[beetle] + worth <= 200)
   claim if (old self).is_gone(crumb) { @reserves == old @reserves }
   claim if result { @is_gone(crumb) } else { identical(self, old self) }
   claim @reserves.size == old @reserves.size
-  claim @reserves[beetle] == old @reserves[beetle] + ((old @afloat).get(crumb) else 0)
+  claim @reserves[beetle] == old @reserves[beetle] + (if result { worth } else { 0 })
   claim every other in 0..@reserves.size {
     other == beetle or @reserves[other] == (old @reserves)[other]
   }
 
   claim every id: CrumbId { id == crumb or @afloat.get(id) == (old @afloat).get(id) }
 
-  value = @afloat.swap_remove(crumb) else return false
+  value = @afloat.get(crumb) else return false
+  if not @has_room(beetle, value) { return false }
+  _ = @afloat.swap_remove(crumb)
   @reserves[beetle] += value
   true
 }

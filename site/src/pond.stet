@@ -145,10 +145,9 @@ pub fn Pond.step(edit self) {
     place.only_near_bodies_and_wakes_tell_of_place(was.place, k, was.at, seen, felt)
   }
 
-  // A beetle gains the whole of each crumb that it's first to. It loses food only by digesting
-  // in its turn, or by being taken.
-  claim every k, reserve in start.larder.reserves {
-    fed = reserve + start.crumbs.sum(crumb => share(crumb, start.larder, @seconds(), seen, k))
+  // A beetle gains the whole of each crumb that it's first to, of those that have room. It loses
+  // food only by digesting in its turn, or by being taken.
+  claim every k, fed in start.held_after(start.crumbs.size, @seconds(), seen) {
     kept = if has_turn(k, @steps, steps_between_digesting) { larder.digested(fed) } else { fed }
     @larder.reserves[k] == if @just_taken.has(k) { 0 } else { kept }
   }
@@ -157,9 +156,9 @@ pub fn Pond.step(edit self) {
   claim @crumbs.size
     <= if @midges == :absent { start.crumbs.size } else { max(start.crumbs.size, 200) }
 
-  // A crumb stays whole until it's reached or sinks.
-  claim every crumb in start.crumbs {
-    @larder.afloat.get(crumb.id) == left_of(crumb, start.larder, @seconds(), seen)
+  // A crumb stays whole until it's eaten or sinks.
+  claim every j, crumb in start.crumbs {
+    @larder.afloat.get(crumb.id) == start.left_of(j, @seconds(), seen)
   }
 
   // All that happens to a crumb that's left is that it drifts, and is one step older.
@@ -174,10 +173,10 @@ pub fn Pond.step(edit self) {
     start.is_at_snout(k) and identical(@beetles[k].place, place.Place())
   }
 
-  // The tally gains one for each crumb that's reached, and one for each beetle that's taken,
+  // The tally gains one for each crumb that's eaten, and one for each beetle that's taken,
   // however many pike strike it.
   claim @tally.meals()
-    == start.tally.meals() + start.crumbs.count(crumb => is_reached(crumb, @seconds(), seen))
+    == start.tally.meals() + start.meals_among(start.crumbs.size, @seconds(), seen)
   claim @tally.taken() == start.tally.taken() + @just_taken.size and are_distinct(@just_taken)
 
   // Only the viewer changes the conditions.
@@ -378,14 +377,9 @@ fn Pond.feed(edit self, bodies: [Body]) {
     identical(@beetles[k], was) or identical(@beetles[k], was.after_swallowing())
   }
 
-  claim every k in 0..bodies.size {
-    @larder.reserves[k]
-      == start.larder.reserves[k]
-        + start.crumbs.sum(crumb => share(crumb, start.larder, start.seconds(), bodies, k))
-  }
-
-  claim every crumb in start.crumbs {
-    @larder.afloat.get(crumb.id) == left_of(crumb, start.larder, start.seconds(), bodies)
+  claim @larder.reserves == start.held_after(start.crumbs.size, start.seconds(), bodies)
+  claim every j, crumb in start.crumbs {
+    @larder.afloat.get(crumb.id) == start.left_of(j, start.seconds(), bodies)
   }
 
   claim every crumb in start.crumbs {
@@ -396,7 +390,7 @@ fn Pond.feed(edit self, bodies: [Body]) {
 
   claim @crumbs.size <= start.crumbs.size and @tally.taken() == start.tally.taken()
   claim @tally.meals()
-    == start.tally.meals() + start.crumbs.count(crumb => is_reached(crumb, start.seconds(), bodies))
+    == start.tally.meals() + start.meals_among(start.crumbs.size, start.seconds(), bodies)
 
   time = @seconds()
   for done, edit crumb in @crumbs {
@@ -406,16 +400,11 @@ fn Pond.feed(edit self, bodies: [Body]) {
       identical(@beetles[k], was) or identical(@beetles[k], was.after_swallowing())
     }
 
-    invariant every k in 0..bodies.size {
-      @larder.reserves[k]
-        == start.larder.reserves[k]
-          + start.crumbs[..done].sum(was => share(was, start.larder, time, bodies, k))
-    }
-
+    invariant @larder.reserves == start.held_after(done, time, bodies)
     invariant every j, was in start.crumbs {
       if j < done {
         identical(@crumbs[j], was.drifted(time, step_seconds))
-          and @larder.afloat.get(was.id) == left_of(was, start.larder, time, bodies)
+          and @larder.afloat.get(was.id) == start.left_of(j, time, bodies)
       } else {
         identical(@crumbs[j], was) and @larder.afloat.get(was.id) == start.larder.afloat.get(was.id)
       }
@@ -424,8 +413,7 @@ fn Pond.feed(edit self, bodies: [Body]) {
     invariant every id, _ in @larder.afloat { start.larder.afloat.has(id) }
     invariant @larder.keeps_gone(start.larder)
     invariant @tally.taken() == start.tally.taken()
-    invariant @tally.meals()
-      == start.tally.meals() + start.crumbs[..done].count(was => is_reached(was, time, bodies))
+    invariant @tally.meals() == start.tally.meals() + start.meals_among(done, time, bodies)
 
     crumb.drift(time, step_seconds, edit @ripples)
     if crumb.serve(bodies, edit @larder) is some(eater) {
@@ -484,29 +472,53 @@ spec fn begins_with(crumbs: [Crumb], earlier: [Crumb]) -> Bool {
   earlier.size <= crumbs.size and every k, crumb in earlier { identical(crumbs[k], crumb) }
 }
 
-// What a beetle gets of a crumb: all of it, if it's the first to where the crumb drifts, or else
-// nothing.
-spec fn share(crumb: Crumb, store: Larder, time: F32, bodies: [Body], k: Int) -> Int {
-  if food.is_first_to(crumb.drifted(time, step_seconds).at, bodies, k) {
-    store.afloat.get(crumb.id) else 0
+// What each beetle holds once the first `count` crumbs have been offered, in order. Each meal
+// leaves less room for the next.
+spec fn Pond.held_after(self, count: Int, time: F32, bodies: [Body]) -> [Int] {
+  require 0 <= count <= @crumbs.size
+  claim result.size == @larder.reserves.size
+
+  if count == 0 { return @larder.reserves }
+  (crumb, held) = (@crumbs[count - 1], @held_after(count - 1, time, bodies))
+  range_list(0, held.size).map(k => held[k] + share(crumb, @larder, time, bodies, held, k))
+}
+
+// What a beetle gets of a crumb: all of it, if it's the first with room to where the crumb drifts,
+// or else nothing.
+spec fn share(crumb: Crumb, store: Larder, time: F32, bodies: [Body], held: [Int], k: Int) -> Int {
+  value = store.afloat.get(crumb.id) else 0
+  if food.is_first_to(crumb.drifted(time, step_seconds).at, value, bodies, held, k) {
+    value
   } else {
     0
   }
 }
 
-// What's still afloat of a crumb after a step: all of it, unless it's reached or is 40 seconds old.
-spec fn left_of(crumb: Crumb, store: Larder, time: F32, bodies: [Body]) -> Value? {
-  if is_reached(crumb, time, bodies) or crumb.age + 1 >= 40 * 60 {
+// What's still afloat of a crumb after a step: all of it, unless it's eaten or is 40 seconds old.
+spec fn Pond.left_of(self, j: Int, time: F32, bodies: [Body]) -> Value? {
+  require 0 <= j < @crumbs.size
+
+  if @is_eaten(j, time, bodies) or @crumbs[j].age + 1 >= 40 * 60 {
     none
   } else {
-    store.afloat.get(crumb.id)
+    @larder.afloat.get(@crumbs[j].id)
   }
 }
 
-// Whether a crumb drifts to within reach of any beetle in this step.
-spec fn is_reached(crumb: Crumb, time: F32, bodies: [Body]) -> Bool {
-  at = crumb.drifted(time, step_seconds).at
-  bodies.any(body => food.is_within_reach(at, body.at))
+// Whether crumb `j` drifts in this step to within reach of a beetle that still has room for it.
+spec fn Pond.is_eaten(self, j: Int, time: F32, bodies: [Body]) -> Bool {
+  0 <= j < @crumbs.size
+    and food.can_any_eat(
+      @crumbs[j].drifted(time, step_seconds).at,
+      @larder.afloat.get(@crumbs[j].id) else 0,
+      bodies,
+      @held_after(j, time, bodies),
+    )
+}
+
+// How many of the first `count` crumbs are eaten in this step.
+spec fn Pond.meals_among(self, count: Int, time: F32, bodies: [Body]) -> Int {
+  range_list(0, count).count(j => @is_eaten(j, time, bodies))
 }
 
 spec fn are_distinct(beetles: [Size]) -> Bool {

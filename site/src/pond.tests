@@ -223,7 +223,7 @@ test "each beetle leaves a wake every second and a half, just where it is" {
 
 test "in one step, each crumb goes whole to its nearest beetle, and is counted once" {
   var world = placed([vec2(0, 0), vec2(1.5, 0), vec2(30, 0)])
-  world.larder = Larder([10, 250, 0])
+  world.larder = Larder([10, 80, 0])
   for (value, at) in [
     (41, vec2(0.6, 0)), (52, vec2(0.9, 0)), (63, vec2(1.5, 1.2)), (74, vec2(30, 1.4)),
   ] {
@@ -231,14 +231,14 @@ test "in one step, each crumb goes whole to its nearest beetle, and is counted o
   }
 
   world.step()
-  expect world.larder.reserves == [10 + 41, 250 + 52 + 63, 0]
+  expect world.larder.reserves == [10 + 41, 80 + 52 + 63, 0]
   expect world.crumbs.size == 1 and world.larder.afloat.values() == [74]
   expect world.beetles.map(beetle => beetle.since_meal < 1) == [true, true, false]
   expect world.tally == Tally { rim: tally.Score { meals: 3 } }
 
   // Nothing is eaten twice.
   world.step()
-  expect world.larder.reserves == [51, 365, 0] and world.tally.rim.meals == 3
+  expect world.larder.reserves == [51, 195, 0] and world.tally.rim.meals == 3
 }
 
 test "a beetle that eats nothing burns 3 in four seconds, and a stuffed one twice that" {
@@ -246,6 +246,106 @@ test "a beetle that eats nothing burns 3 in four seconds, and a stuffed one twic
   world.larder = Larder([50, 150, 2])
   run_for(edit world, 4)
   expect world.larder.reserves == [47, 144, 0]
+}
+
+// Beetles that hold these amounts, in a row, with crumbs of these values just beside the first. All
+// of them are within reach, and none digests in the next step.
+fn at_table(held: List<Size>, values: [Int], kind: food.Kind = :bread) -> Pond {
+  var world = placed(List.filled_by(held.size, k => vec2(F32(k) * 0.3, 0)))
+  world.set_midges(:absent)
+  world.larder = Larder(held)
+  for value in values { world.drop(kind, Value(value), vec2(-0.2, 0), Vec2.zero()) }
+  world
+}
+
+fn meals_in(world: Pond) -> Int { world.tally.rim.meals + world.tally.middle.meals }
+
+fn values_afloat(world: Pond) -> List<Int> {
+  world.crumbs.map(crumb => world.larder.afloat.get(crumb.id) else panic("it's afloat"))
+}
+
+test "a beetle can eat its way to exactly 200" {
+  var world = at_table([130], [70])
+  world.step()
+  expect world.larder.reserves == [200] and world.hunger(0) == 0
+  expect meals_in(world) == 1 and world.crumbs.is_empty()
+}
+
+test "an empty beetle eats three crumbs that it reaches together" {
+  var world = at_table([0], [40, 55, 70])
+  world.step()
+  expect world.larder.reserves == [165] and meals_in(world) == 3
+}
+
+test "bread or a midge that won't fit is left whole, and is no meal" {
+  held = each(126, 199, 200)
+  var world = at_table([held], [75], kind: each(food.Kind.bread, food.Kind.midge))
+  world.step()
+  expect world.larder.reserves == [held] and values_afloat(world) == [75]
+  expect meals_in(world) == 0 and world.beetles[0].since_meal > 2
+}
+
+test "of a tap's eight crumbs, the nearest beetle eats those that fit, and the next has the rest" {
+  var world = at_table([20, 90], [70, 60, 55, 45, 70, 40, 65, 50])
+  world.step()
+  expect world.larder.reserves == [20 + 70 + 60 + 45, 90 + 55 + 40]
+  expect values_afloat(world) == [70, 65, 50] and meals_in(world) == 5
+}
+
+test "a beetle eats a crumb that it left, once it has burned enough" {
+  var world = at_table([146], [55])
+  world.step()
+  expect meals_in(world) == 0
+  world.larder.digest(0)
+  world.step()
+  expect world.larder.reserves == [144 + 55] and meals_in(world) == 1
+}
+
+type Helpings = List<u8> where it.size <= 8
+type Diners = List<u8> where 1 <= it.size <= 3
+
+test "crumbs are shared out as a plain model says" (diners: Diners, helpings: Helpings) {
+  var held = diners.map(amount => Size(amount % 201)), left = List<Int>()
+  values = helpings.map(helping => 100 - Int(helping) % 61)
+  var world = at_table(held, values)
+  world.step()
+
+  for value in values {
+    if held.find_where(amount => amount + value <= 200) is some(k) {
+      held[k] += value
+    } else {
+      left.push(value)
+    }
+  }
+
+  expect world.larder.reserves == held and values_afloat(world) == left
+  expect meals_in(world) == values.size - left.size
+}
+
+test "a beetle that holds 200 burns 3 and then 2, and is hungry again in 60 to 70 seconds" {
+  var world = at_table([200], []), amounts: List<Size> = [200]
+  for _ in 0..60 * steps_a_second {
+    world.step()
+    if world.larder.reserves[0] != amounts.last() { amounts.push(world.larder.reserves[0]) }
+  }
+
+  expect amounts[..3] == [200, 197, 195] and world.hunger(0) == 0
+  run_for(edit world, 10)
+  expect world.hunger(0) > 0
+}
+
+test "a raft that's tapped 120 times in a swarm fills up to 200, and no further" {
+  set_time_limit(2m)
+  var world = Pond(1, 1.6, rafts: [80], midges: :swarm), most = 0
+  for tap in 0..120 {
+    world.drop_bread(world.beetles[tap % 80].at, 8)
+    for _ in 0..30 {
+      world.step()
+      most = max(most, world.larder.reserves.max() else 0)
+    }
+  }
+
+  expect most == 200
 }
 
 // A lone raft, in which the pike will take this beetle in the next step.

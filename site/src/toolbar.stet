@@ -4,8 +4,10 @@ import shading { Vec2, vec2 }
 import widgets/dialog
 import widgets/shortcuts { Command }
 import widgets/tooltips
+import ./appetite
 import ./controls { Tool }
 import ./experiment
+import ./larder
 
 type Action =
   | choose(Tool)
@@ -131,6 +133,10 @@ view Help() {
     <p>
       "Food drifts in at the edge of a raft, and that's where the pike strikes too. So a hungry "
       "whirligig works its way outward, and a full one slips back in."
+    </p>
+    <p>
+      "A beetle never holds more than {larder.most_held}, where {appetite.full_reserve} is full, so it "
+      "leaves any crumb or midge that won't fit on the water for the others."
     </p>
     <p>
       "None of them can see the raft. Each guesses its place from the bodies beside it and the "
