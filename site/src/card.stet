@@ -2,6 +2,7 @@
 // slow circulation shows as a loop.
 import icons { Icon }
 import ./diary { Diary, Entry }
+import ./larder { most_held }
 
 fn x_of(entry: Entry) -> Int { 10 + (100 - entry.depth) * 18 / 10 }
 fn y_of(entry: Entry) -> Int { 110 - entry.hunger }
@@ -18,6 +19,7 @@ pub view Card(diary: Diary, on.close) {
     </header>
     <p class="doing">{diary.doing.label}</p>
     <p class="muted">"{diary.now.hunger}% hungry, feels {diary.now.depth}% of the way in"</p>
+    <p class="muted held">"Holds {diary.now.held} of {most_held}"</p>
     <svg
       viewBox="0 0 200 128"
       role="img"

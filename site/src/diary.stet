@@ -16,8 +16,8 @@ pub table Doing | label: Str {
   taken         | "Taken by the pike"
 }
 
-// `depth` is the beetle's own estimate.
-pub data Entry { hunger: Hunger, depth: Depth }
+// `held` is the food in the beetle, and `depth` is its own estimate.
+pub data Entry { held: Size, hunger: Hunger, depth: Depth }
 
 pub type Diary {
   pub readonly beetle: Size,
@@ -47,7 +47,11 @@ pub fn Diary.observe(edit self, pond: Pond) {
 }
 
 fn entry_for(pond: Pond, beetle: Size) -> Entry {
-  Entry { hunger: pond.hunger(beetle), depth: pond.beetles[beetle].place.depth() }
+  Entry {
+    held: pond.larder.reserves[beetle],
+    hunger: pond.hunger(beetle),
+    depth: pond.beetles[beetle].place.depth(),
+  }
 }
 
 fn doing_of(pond: Pond, number: Size) -> Doing {

@@ -1,3 +1,4 @@
+import ./diary { Diary }
 import ./watching { distance_of, distances, lone_rafts, mean, run_all_for, run_for, swirl }
 
 test "a raft holds together, and keeps swirling" {
@@ -264,6 +265,14 @@ fn values_afloat(world: Pond) -> List<Int> {
   world.crumbs.map(crumb => world.larder.afloat.get(crumb.id) else panic("it's afloat"))
 }
 
+test "a followed beetle's diary has what it holds, along with its hunger" {
+  var world = at_table([30], [55]), story = Diary(world, 0)
+  expect (story.now.held, story.now.hunger) == (30, 70)
+  world.step()
+  story.observe(world)
+  expect (story.now.held, story.now.hunger) == (85, 15)
+}
+
 test "a beetle can eat its way to exactly 200" {
   var world = at_table([130], [70])
   world.step()
@@ -366,6 +375,25 @@ test "a beetle that's taken as it eats takes the whole crumb with it" {
   before.step()
   expect before.just_taken == [victim] and before.larder.reserves[victim] == 0
   expect before.larder.lost == lost + reserve + 55
+}
+
+test "the diary of a beetle that's taken keeps its last amount, whatever the newcomer eats" {
+  set_time_limit(2m)
+  var (world, victim) = about_to_lose()
+  world.crumbs.clear()
+  world.larder = Larder(List.filled(80, 12))
+  var story = Diary(world, victim)
+  for step in 0..60 * steps_a_second {
+    if step == 30 * steps_a_second {
+      world.drop(:midge, 100, world.beetles[victim].at, Vec2.zero())
+    }
+
+    world.step()
+    story.observe(world)
+    expect story.doing == :taken and story.now.held == 12
+  }
+
+  expect world.larder.reserves[victim] > 50
 }
 
 test "a midge lands on open water, and drifts with the breeze" {
