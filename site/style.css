@@ -94,12 +94,14 @@ main > footer {
 .beetle .doing { color: var(--primary-text); font-weight: 600; }
 .beetle > svg { display: block; width: 100%; margin-top: 0.4rem; }
 .beetle rect { fill: rgb(255 255 255 / 0.05); }
-.beetle text { fill: var(--muted-foreground); font-size: 9px; }
+.beetle text { fill: var(--muted-foreground); font-size: 11.5px; }
 .beetle polyline { fill: none; stroke: #f0e6a0; stroke-linejoin: round; stroke-opacity: 0.7; }
 .beetle > svg circle { fill: white; }
 
+/* The chart shrinks with the card, so its labels grow, to stay at about 12 pixels on the screen. */
 @media (max-width: 700px), (max-height: 560px) {
-  .beetle { width: 12.5rem; }
+  .beetle { width: 12.5rem; padding-block: 0.3rem 0.4rem; line-height: 1.3; }
+  .beetle text { font-size: 14.5px; }
   main:has(.beetle) .heading { display: none; }
 }
 

@@ -21,15 +21,15 @@ pub view Card(diary: Diary, on.close) {
     <p class="muted">"{diary.now.hunger}% hungry, feels {diary.now.depth}% of the way in"</p>
     <p class="muted held">"Holds {diary.now.held} of {most_held}"</p>
     <svg
-      viewBox="0 0 200 128"
+      viewBox="0 0 200 134"
       role="img"
       aria-label="Its hunger and its place over the last few minutes"
     >
       <rect x="4" y="4" width="192" height="112" rx="6"/>
-      <text x="9" y="15">"starving"</text>
+      <text x="9" y="18">"starving"</text>
       <text x="191" y="111" text-anchor="end">"full"</text>
-      <text x="4" y="126">"middle"</text>
-      <text x="196" y="126" text-anchor="end">"rim"</text>
+      <text x="4" y="130">"middle"</text>
+      <text x="196" y="130" text-anchor="end">"rim"</text>
       <polyline points="{path} {x_of(diary.now)},{y_of(diary.now)}"/>
       <circle cx={x_of(diary.now)} cy={y_of(diary.now)} r="3.5"/>
     </svg>

@@ -179,10 +179,8 @@ fn is_inside(inner: BoundingBox, outer: BoundingBox) -> Bool {
     and inner.y + inner.height <= outer.y + outer.height + 1.0
 }
 
-test "on a phone, every button is in sight, and all of the panel can be reached while following" {
-  set_time_limit(20m)
-  (width, height) = each((390, 800), (800, 390), (360, 640))
-  window = BoundingBox { x: 0.0, y: 0.0, width: F64(width), height: F64(height) }
+// A paused page that's following a beetle, with the panel open and a hint above the toolbar.
+fn open_on_phone(width: Int, height: Int) -> BrowserTab {
   tab = open_blank_tab()
   tab.add_gpu()
   tab.add_touch_screen()
@@ -193,6 +191,14 @@ test "on a phone, every button is in sight, and all of the panel can be reached 
   wait(200ms)
   for letter in ["p", "3", "x", "1", "e"] { tab.press(letter) }
   wait(500ms)
+  tab
+}
+
+test "on a phone, every button is in sight, and all of the panel can be reached while following" {
+  set_time_limit(20m)
+  (width, height) = each((390, 800), (800, 390), (360, 640))
+  window = BoundingBox { x: 0.0, y: 0.0, width: F64(width), height: F64(height) }
+  tab = open_on_phone(width, height)
 
   (box, card, buttons) = (
     tab.bounding_box(panel),
@@ -218,4 +224,23 @@ test "on a phone, every button is in sight, and all of the panel can be reached 
   tab.finger_down(css("canvas"), window.width * 0.35, window.height * 0.4)
   tab.finger_up()
   expect tab.attribute("Pause", "aria-pressed") == "false"
+}
+
+test "on a phone, the card is clear of the panel and the toolbar, and is as legible as the record" {
+  set_time_limit(20m)
+  (width, height) = each((390, 800), (800, 390), (360, 640), (667, 320))
+  tab = open_on_phone(width, height)
+  card = tab.bounding_box(css("aside"))
+  expect [panel, css(".toolbar")].all(other => not card.overlaps(tab.bounding_box(other)))
+
+  line = tab.bounding_box(css(".held"))
+  expect is_inside(line, card) and 14.0 <= line.height < 20.0
+
+  (labels, chart) = (tab.bounding_boxes(css("aside text")), tab.bounding_box(css("aside > svg")))
+  legible = tab.bounding_boxes(css(".chart text"))[0].height
+  expect labels.size == 4
+  for k, label in labels {
+    expect label.height >= max(legible, 11.0) and is_inside(label, chart)
+    expect not labels[..k].any(other => other.overlaps(label))
+  }
 }
