@@ -27,7 +27,7 @@ A beetle is 0% hungry at 100 or more, and never holds more than 200, of bread an
 
 The Experiment panel opens from the toolbar, or by `E`. The pond and the tools keep working while it's open. Tab goes through it and Escape closes it, while the arrows go on aiming. All times are pond time.
 
-While there's more of it below what shows, as on a phone, its bottom edge says so.
+While there's more of it below what shows, as on a phone, a "More" button floats in its bottom corner, and scrolls to the end.
 
 **Conditions** take effect at once, and beetles learn of them only by their senses.
 - Midges are None, Few, Usual or Swarm, and fall at 0, ½, 1 or 3 times the usual rate. Food that's afloat stays.

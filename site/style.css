@@ -144,7 +144,11 @@ main > footer {
 .figures h3 { margin: 0; font: inherit; font-weight: 600; }
 .figures dl { display: grid; grid-template-columns: 1fr 1fr; margin: 0; }
 .figures dt, .figures dd, .figures p { margin: 0; font-size: inherit; font-variant-numeric: tabular-nums; }
-.figures.dyed { display: flex; gap: 0.5rem; align-items: center; justify-content: space-between; }
+.figures.dyed { display: flex; gap: 0.5rem; align-items: center; justify-content: space-between; scroll-margin-bottom: 0.7rem; }
+
+/* This floats in the panel's bottom corner, where it hides the least of the chart's key. */
+.more { position: sticky; bottom: 0; }
+.more button { position: absolute; inset: auto -0.65rem -0.6rem auto; gap: 0; height: 1.5rem; min-height: 0; padding: 0 0.15rem 0 0.4rem; border-radius: 1rem; font-size: 0.75rem; }
 
 /* It takes the card's corner, so the card goes under the heading, or in its place. */
 main:has(.experiment) .beetle { inset: 13rem auto auto 0.75rem; width: 15rem; }

@@ -1,5 +1,6 @@
 // The Experiment panel, where the viewer changes the conditions and reads what came of it. It isn't
 // a dialog, since the pond and the tools have to keep working behind it.
+import browser
 import icons { Icon }
 import ./chart { Chart }
 import ./conditions { Midges, PikeCount }
@@ -7,6 +8,9 @@ import ./controls
 import ./heading
 import ./record { Reading }
 import ./tally { Zone }
+
+// The panel's last row counts as in sight once this much of it shows.
+const share_in_sight = 0.9
 
 pub var is_open = false
 
@@ -63,6 +67,18 @@ pub view Experiment(reading: Reading?) {
 }
 
 view Figures(reading: Reading) {
+  var has_more_below = false
+
+  // A phone shows no scroll bar, so the panel has to say when its last row is out of sight.
+  fn watch(row: HTMLElement) {
+    IntersectionObserver(
+      entries => for entry in entries {
+        @has_more_below = entry.intersection_ratio < share_in_sight
+      },
+      threshold: share_in_sight,
+    ).observe(row)
+  }
+
   <div class="figures">
     <h3>"In the last minute"</h3>
     <dl>
@@ -75,7 +91,7 @@ view Figures(reading: Reading) {
       }
     </dl>
   </div>
-  <div class="figures dyed">
+  <div id="last-figures" class="figures dyed" on.mount={watch(element)}>
     <div>
       <h3>"Dyed beetles"</h3>
       <p>
@@ -84,4 +100,12 @@ view Figures(reading: Reading) {
     </div>
     <button class="small" on.click={controls.wash_off()}>"Wash off"</button>
   </div>
+  if @has_more_below {
+    <div class="more">
+      <button class="primary small" on.click={Window.scroll_into_view("last-figures")}>
+        "More"
+        <Icon name={icons.chevron_down}/>
+      </button>
+    </div>
+  }
 }

@@ -244,3 +244,26 @@ test "on a phone, the card is clear of the panel and the toolbar, and is as legi
     expect not labels[..k].any(other => other.overlaps(label))
   }
 }
+
+test "the panel says that it goes on below, for just as long as it does" {
+  set_time_limit(20m)
+  (width, height) = each((390, 800), (800, 390))
+  tab = open_on_phone(width, height)
+  box = tab.bounding_box(panel)
+  expect not is_inside(tab.bounding_box("Wash off"), box)
+  expect is_inside(tab.bounding_box("More"), box)
+
+  tab.tap("More")
+  expect becomes_true(1s, () => not tab.is_visible("More"))
+  expect tab.bounding_boxes(css(".figures")).all(figures => is_inside(figures, box))
+
+  tab.scroll_by(panel, 0.0, -500.0)
+  expect becomes_true(1s, () => tab.is_visible("More"))
+  tab.focus("More")
+  tab.resize(1000, 700)
+  expect becomes_true(1s, () => not tab.is_visible("More"))
+
+  // The button had the focus when it went, and the panel still hears the keys.
+  tab.press("escape")
+  expect tab.count(panel) == 0
+}
