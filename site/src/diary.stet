@@ -25,8 +25,12 @@ pub type Diary {
   pub readonly now: Entry,
   pub readonly doing: Doing,
 }
+  // The amount and the hunger are always of the same moment.
+  claim @now.hunger == max(100 - @now.held, 0)
 
 pub fn Diary.new(pond: Pond, beetle: Size) -> Diary {
+  claim result.beetle == beetle and result.doing != :taken
+
   now = entry_for(pond, beetle)
   Diary { beetle, entries: [now], now, doing: doing_of(pond, beetle) }
 }
@@ -34,6 +38,10 @@ pub fn Diary.new(pond: Pond, beetle: Size) -> Diary {
 // Call this after each of the pond's steps. The diary ends if its beetle is taken, since the same
 // number then belongs to a newcomer.
 pub fn Diary.observe(edit self, pond: Pond) {
+  claim @beetle == old @beetle
+  claim (@doing == :taken) == (old @doing == :taken or pond.just_taken.has(@beetle))
+  claim if @doing == :taken { @now == old @now }
+
   if pond.just_taken.has(@beetle) { @doing = :taken }
   if @doing == :taken { return }
 

@@ -161,6 +161,16 @@ pub fn Pond.step(edit self) {
     @larder.afloat.get(crumb.id) == start.left_of(j, @seconds(), seen)
   }
 
+  // Nobody goes without food that it has room for, whoever else is in the way. A beetle may have
+  // burned up to 3 since it left a crumb.
+  claim every crumb in start.crumbs {
+    every k, body in seen {
+      if is_left_beside(body, crumb, @larder, @seconds()) and not @just_taken.has(k) {
+        @larder.reserves[k] + 3 + (@larder.afloat.get(crumb.id) else 0) > 200
+      }
+    }
+  }
+
   // All that happens to a crumb that's left is that it drifts, and is one step older.
   claim every crumb in start.crumbs {
     every now in @crumbs {
@@ -388,6 +398,14 @@ fn Pond.feed(edit self, bodies: [Body]) {
     }
   }
 
+  claim every crumb in start.crumbs {
+    every k, body in bodies {
+      if is_left_beside(body, crumb, @larder, start.seconds()) {
+        @larder.reserves[k] + (@larder.afloat.get(crumb.id) else 0) > 200
+      }
+    }
+  }
+
   claim @crumbs.size <= start.crumbs.size and @tally.taken() == start.tally.taken()
   claim @tally.meals()
     == start.tally.meals() + start.meals_among(start.crumbs.size, start.seconds(), bodies)
@@ -407,6 +425,14 @@ fn Pond.feed(edit self, bodies: [Body]) {
           and @larder.afloat.get(was.id) == start.left_of(j, time, bodies)
       } else {
         identical(@crumbs[j], was) and @larder.afloat.get(was.id) == start.larder.afloat.get(was.id)
+      }
+    }
+
+    invariant every j in 0..done {
+      every k, body in bodies {
+        if is_left_beside(body, start.crumbs[j], @larder, time) {
+          @larder.reserves[k] + (@larder.afloat.get(start.crumbs[j].id) else 0) > 200
+        }
       }
     }
 
@@ -519,6 +545,11 @@ spec fn Pond.is_eaten(self, j: Int, time: F32, bodies: [Body]) -> Bool {
 // How many of the first `count` crumbs are eaten in this step.
 spec fn Pond.meals_among(self, count: Int, time: F32, bodies: [Body]) -> Int {
   range_list(0, count).count(j => @is_eaten(j, time, bodies))
+}
+
+// Whether a crumb is still afloat, though it drifted to within this beetle's reach.
+spec fn is_left_beside(body: Body, crumb: Crumb, store: Larder, time: F32) -> Bool {
+  store.afloat.has(crumb.id) and food.is_within_reach(crumb.drifted(time, step_seconds).at, body.at)
 }
 
 spec fn are_distinct(beetles: [Size]) -> Bool {

@@ -48,6 +48,10 @@ pub type World {
 }
   // The record has seen each of the pond's steps once.
   claim @record.history.size == @pond.steps + 1 and @record.history[@pond.steps] == @pond.tally
+  // For as long as the followed beetle lives, its diary has just what it holds.
+  claim if @diary is some(story) and story.doing != :taken {
+    @pond.larder.reserves.get(story.beetle) == story.now.held
+  }
 
 // `aspect` is the window's width over its height.
 pub fn World.new(seed: Int, aspect: F32, midges: Midges = :usual, pike: PikeCount = 1) -> World {
