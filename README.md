@@ -20,7 +20,7 @@ It needs a browser that has WebGPU.
 A beetle is 0% hungry at 100 or more, and never holds more than 200, of bread and midges alike.
 - It eats a crumb only if all of it fits. So one that holds 170 leaves a crumb worth 55, and doesn't top up to 200. The ticket says that it "stops eating at 200", but the brief says that a crumb's value goes entirely to one beetle, and that rule is kept.
 - A crumb that it leaves stays on the water, whole, and isn't counted as a meal. It goes to the nearest beetle within reach that does have room, even in the same step.
-- Crumbs that are reached together are offered oldest first. A beetle that leaves a large one may still eat a smaller one.
+- Crumbs that are reached together are offered in the order that they fell. A beetle that leaves a large one may still eat a smaller one.
 - The follow card says what its beetle holds, as in "Holds 85 of 200". That changes along with its hunger, and keeps its last amount if the beetle is taken.
 
 ## Experiments
@@ -57,17 +57,25 @@ The brief's three rules hold under all conditions, and while they change. The pr
 - Only tested: that a beetle swims as it wishes, and that its estimate of the way in is right.
 
 **Each crumb is eaten once, and its whole value goes to the beetle that reached it.**
-- Proved (pond.stet, food.stet): in each step, a crumb that has drifted to within 1.3 cm of any beetle is eaten. Its whole value goes to the nearest, or in a dead heat to the first of them. A reserve changes in no other way, except by digesting in its turn, or by being lost to the pike.
-- Proved (pond.stet): a crumb that nobody reaches keeps its whole value until it sinks, at 40 seconds. Each step only drifts it, and makes it one step older. The crumbs on the water are just those in the larder's account, each of them once, and there are never over 300.
+- Proved (pond.stet, food.stet): in each step, a crumb that has drifted to within 1.3 cm of any beetle with room for it is eaten. Its whole value goes to the nearest of those, or in a dead heat to the first of them. A reserve changes in no other way, except by digesting in its turn, or by being lost to the pike.
+- Proved (pond.stet): a crumb that nobody eats keeps its whole value until it sinks, at 40 seconds. Each step only drifts it, and makes it one step older. The crumbs on the water are just those in the larder's account, each of them once, and there are never over 300.
 - Proved (larder.stet): a crumb that has been eaten or has sunk never comes back, and feeds nobody. All the food that ever came in is afloat, in a beetle, burned, or lost by sinking or to the pike.
 - Only tested: where crumbs land, which way and how fast they drift, and how often a beetle digests.
+
+**No beetle ever holds more than 200.**
+- Proved (larder.stet): that holds from the opening pond on, whatever the food, the conditions and the viewer do.
+- Proved (pond.stet): a crumb that's within a beetle's reach is left afloat only if it would have taken that beetle past 200, so one that's stuffed never keeps food from another.
+
+**The card shows what the followed beetle really holds.**
+- Proved (world.stet, diary.stet): after every step and every request, the diary that the card is drawn from has just what its beetle holds, and the hunger that goes with that. Once the beetle is taken, the diary keeps what it held before that step.
+- Only tested: that the card prints it. Like the other figures, it's refreshed about every 0.4 seconds.
 
 **Dye and the record only watch.** Given the same window, conditions, crumbs and slaps at the same moments, the pond runs exactly the same with or without them.
 - Proved (world.stet): take two worlds that differ only in their dye and their records. After any one request of the viewer's, or one step, they have exactly the same pond and lens. Dyeing and washing off change nothing but the dye.
 - Only tested: that a frame takes the same steps either way, and that opening the panel does nothing to the pond.
 
 **The record counts each meal and each beetle taken exactly once.**
-- Proved (pond.stet): in each step, the totals gain one meal for each crumb that's reached, and one loss for each beetle that's taken, however many pike strike it. Nothing else but "Start again" changes them.
+- Proved (pond.stet): in each step, the totals gain one meal for each crumb that's eaten, and one loss for each beetle that's taken, however many pike strike it. Nothing else but "Start again" changes them.
 - Proved (record.stet, world.stet): the record sees each step once. Its last minute is just what the totals gained in the last 3,600 steps, or since the start.
 - Only tested: whether each is put down to the rim or the middle, the chart's points and marks, and what the panel shows of them.
 
@@ -87,7 +95,7 @@ The picture is only tested too. Page tests look in it for the beetles, the bed, 
 - Rim and middle go by each beetle's own estimate, in the heading and in the record, so a stray counts as at the rim.
 - A small party that's far from every raft may wander for minutes.
 - A beetle that isn't hungry still eats a crumb that it bumps into, if there's room, and burns the excess faster. Nobody starves to death.
-- A crumb that nobody finds sinks after 40 seconds.
+- A crumb that nobody eats sinks after 40 seconds.
 - For each beetle that the pike takes, a starving newcomer sets out from the bank.
 - Fear makes a beetle prefer a deeper place for a while. That it never makes it prefer a shallower one is proved.
 - After a slap, a raft is often in two or three parts for half a minute, and now and then for over a minute.
