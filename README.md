@@ -43,22 +43,26 @@ While there's more of it below what shows, as on a phone, a "More" button floats
 
 ## Its rules
 
-The brief's three rules hold under all conditions, and while they change. The proofs are of a whole step of the pond (`Pond.step` in pond.stet), and not only of its parts. In a step, all that a beetle does is to think if it's its turn, perhaps swallow, and swim, unless it's at a hunting pike's snout and is taken. Dropping bread, slapping, resizing and changing the conditions change no beetle, reserve or floating crumb by themselves. Like any claim, these say nothing of a call that panics.
+The brief's three rules hold under all conditions, and while they change. They're proved of a whole step of the pond, which is a sixtieth of a second (`Pond.step` in pond.stet). It's also proved that:
+- In a step, a beetle only thinks if it's its turn, perhaps swallows, and swims, unless it's at a hunting pike's snout and is taken.
+- Dropping bread, slapping, resizing and changing the conditions don't by themselves change any beetle, the food that it holds, or a crumb that's afloat.
+
+Two gaps are shared by all the rules below. No proof covers a call that panics. And the way from the viewer to the pond is only tested: that a tap lands where it was aimed, that Follow picks the beetle that was tapped, and that a button sets the condition that it names.
 
 **A beetle estimates its place only from nearby bodies and ripples.**
-- Proved (pond.stet, place.stet): take away every body that's 5 cm or more from where the beetle truly is, and every ripple but the wakes of others that are passing under it, and a step gives it exactly the same estimate. So hunger, the pike, food and the faint ripples of other rafts have no part in it. A wake is felt no more than 17 cm from where it began, and a newcomer starts with a blank estimate.
-- Proved (senses.stet, ripple.stet): it sees every body that's nearer than 5 cm, where that body truly is, unless the two are at the very same point. It feels a ripple that isn't its own, from its true direction, just when it's between the ripple's front and its tail. At the front's very edge, rounding decides.
-- Only tested: that it's a good estimate, that each wake begins where a beetle is and is marked as that beetle's, how wide each kind of ripple is and how it spreads, and that the rest of a thought owes nothing to where the beetle truly is.
+- Proved (pond.stet, place.stet): a step changes its estimate only by the bodies that are nearer than 5 cm, and by other beetles' wakes that are passing under it. Take away every other body and ripple, and the estimate is exactly the same. So hunger, the pike, food and the faint ripples of other rafts have no part in it. A wake is felt no more than 17 cm from where it began, and a newcomer starts with a blank estimate.
+- Proved (senses.stet, ripple.stet): it sees every body that's nearer than 5 cm, where that body truly is, unless the two are at the very same point. It feels a ripple that isn't its own, from its true direction, just while it's between the ripple's front and its tail. At the front's very edge, rounding decides.
+- Only tested: that it's a good estimate, that each wake begins at the beetle that made it, how wide ripples are and how they spread, and that the rest of a beetle's thinking makes no use of its true position.
 
 **Growing hungrier never makes a beetle prefer a more central place.**
-- Proved (appetite.stet): at any level of fear, more hunger never gives a deeper preferred place, or a stronger urge inward. Halfway in, a starving beetle's urge is always outward, and a full one's inward.
-- Proved (pond.stet, beetle.stet): a beetle thinks with the hunger of its own reserve, and hunger changes nothing in it but the velocity that it wishes for. More hunger never adds to the inward part of that whole wish, even when it smells food that lies inward. "Inward" is by its own estimate, and rounding may add up to 0.01 cm/s.
-- That last proof takes it that the numbers are ordinary: the way in is a direction or nothing, a scent or a threat is about as long as one, and no other pull is over 300 cm/s. That they are is only tested, on the beetles of a busy pond.
-- Only tested: that a beetle swims as it wishes, and that its estimate of the way in is right.
+- Proved (appetite.stet): at any level of fear, more hunger never makes it aim deeper in the raft, or gives it a stronger urge inward. Halfway in, a starving beetle's urge is always outward, and a full one's inward.
+- Proved (pond.stet, beetle.stet): its hunger comes from the food that it holds, and changes nothing in a thought but its wish, which is the way and speed that it wants to swim. More hunger never makes that wish more inward, even when it smells food that lies inward. "Inward" is by its own estimate, and rounding may add up to 0.01 cm/s.
+- That last proof assumes ordinary numbers, such as no other pull on the beetle being over 300 cm/s (`is_ordinary` in beetle.stet).
+- Only tested: that the numbers are ordinary, that a beetle swims as it wishes, and that its estimate of the way in is right.
 
 **Each crumb is eaten once, and its whole value goes to the beetle that reached it.**
-- Proved (pond.stet, food.stet): in each step, a crumb that has drifted to within 1.3 cm of any beetle with room for it is eaten. Its whole value goes to the nearest of those, or in a dead heat to the first of them. A reserve changes in no other way, except by digesting in its turn, or by being lost to the pike.
-- Proved (pond.stet): a crumb that nobody eats keeps its whole value until it sinks, at 40 seconds. Each step only drifts it, and makes it one step older. The crumbs on the water are just those in the larder's account, each of them once, and there are never over 300.
+- Proved (pond.stet, food.stet): in each step, a crumb that has drifted to within 1.3 cm of any beetle with room for it is eaten. Its whole value goes to the nearest of those, or in a dead heat to the lowest numbered. What a beetle holds changes in no other way, unless it digests or is taken.
+- Proved (pond.stet): a crumb that nobody eats only drifts, and keeps its whole value until it sinks, at 40 seconds. No crumb is on the water twice, and there are never over 300.
 - Proved (larder.stet): a crumb that has been eaten or has sunk never comes back, and feeds nobody. All the food that ever came in is afloat, in a beetle, burned, or lost by sinking or to the pike.
 - Only tested: where crumbs land, which way and how fast they drift, and how often a beetle digests.
 
@@ -67,11 +71,11 @@ The brief's three rules hold under all conditions, and while they change. The pr
 - Proved (pond.stet): a crumb that's within a beetle's reach is left afloat only if it would have taken that beetle past 200, so one that's stuffed never keeps food from another.
 
 **The card shows what the followed beetle really holds.**
-- Proved (world.stet, diary.stet): after every step and every request, the diary that the card is drawn from has just what its beetle holds, and the hunger that goes with that. Once the beetle is taken, the diary keeps what it held before that step.
-- Only tested: that the card prints it. Like the other figures, it's refreshed about every 0.4 seconds.
+- Proved (world.stet, diary.stet): the amount that's kept for the card is always just what its beetle holds, and the hunger goes with that amount. Once the beetle is taken, both stay as they were before that step.
+- Only tested: that the card prints them. Like the other figures, it's refreshed about every 0.4 seconds.
 
 **Dye and the record only watch.** Given the same window, conditions, crumbs and slaps at the same moments, the pond runs exactly the same with or without them.
-- Proved (world.stet): take two worlds that differ only in their dye and their records. After any one request of the viewer's, or one step, they have exactly the same pond and lens. Dyeing and washing off change nothing but the dye.
+- Proved (world.stet): two worlds that differ only in their dye and their records still have exactly the same pond and view, after a step or after any one thing that the viewer does. Dyeing and washing off change nothing but the dye.
 - Only tested: that a frame takes the same steps either way, and that opening the panel does nothing to the pond.
 
 **The record counts each meal and each beetle taken exactly once.**
@@ -80,11 +84,12 @@ The brief's three rules hold under all conditions, and while they change. The pr
 - Only tested: whether each is put down to the rim or the middle, the chart's points and marks, and what the panel shows of them.
 
 **The conditions and the dye do as they say.**
-- Proved (pond.stet): with None, no step adds to the crumbs afloat, and at any rate no step raises their number past 200. Bread is dropped as far as there's room under 300, and any refusal is reported. Just as many pike hunt as were chosen, and one that has been removed takes nobody.
-- Proved (dye.stet): a dab adds just the beetles that are nearer than 5 cm. A beetle that's taken leaves the group, and is counted once.
-- Only tested: the midges' rates, how pike come, go, hunt and take a slap, that a drag dabs along all of its way, "Start again", and the notice on the page.
+- Proved (pond.stet): with None, no step raises the number of crumbs afloat, and with any setting, no step raises it past 200. Bread is dropped as far as there's room under 300.
+- Proved (pond.stet): the pond has just as many pike as it was last set to, besides any that are leaving, and those take nobody.
+- Proved (dye.stet): dye at a point adds just the beetles that are nearer than 5 cm to it. When the dye is told of a step, each dyed beetle that was taken leaves the group, and is counted once.
+- Only tested: that the dye is told of every step, that a drag dyes along all of its way, and that the viewer is told when crumbs are refused. So are the midges' rates, "Start again", and how pike come, go, hunt and take a slap.
 
-All that comes of these rules is only tested: that rafts hold together, swirl, sort themselves by hunger, regroup after a slap and stay apart, that strays come back, and that nearly all the meals and the pike's catches are at the rim. The least change sends the beetles down other paths, so where one raft's fate is luck, a test judges many ponds or beetles together. Its comments give the usual figures. If such a test fails, compare with those over more seeds before you move a limit.
+All that comes of these rules is only tested: that rafts hold together, swirl, sort themselves by hunger, regroup after a slap and stay apart, that strays come back, and that nearly all the meals and the pike's catches are at the rim. Staying apart is tested only with Usual midges, and with None the rafts run together within minutes. The least change sends the beetles down other paths, so where one raft's fate is luck, a test judges many ponds or beetles together. Its comments give the usual figures. If such a test fails, compare with those over more seeds before you move a limit.
 
 The picture is only tested too. Page tests look in it for the beetles, the bed, ripples, food, sparks, spray, the pike, the lilies, the marker, dye and the moon, and read the page's figures. They use a GPU that's drawn in software, so the frame rate on a real one hasn't been measured.
 
@@ -97,7 +102,7 @@ The picture is only tested too. Page tests look in it for the beetles, the bed, 
 - A beetle that isn't hungry still eats a crumb that it bumps into, if there's room, and burns the excess faster. Nobody starves to death.
 - A crumb that nobody eats sinks after 40 seconds.
 - For each beetle that the pike takes, a starving newcomer sets out from the bank.
-- Fear makes a beetle prefer a deeper place for a while. That it never makes it prefer a shallower one is proved.
+- Fear makes a beetle prefer a deeper place for a while. It's proved that more fear never gives a shallower place to aim for. That this reaches what the beetle wishes for is only tested.
 - After a slap, a raft is often in two or three parts for half a minute, and now and then for over a minute.
 - A beetle pays no heed to its own ripples. One that's all alone swims faster and straighter until it meets others, which usually takes under half a minute.
 - Faint ripples carry from one raft to the next. They keep large rafts apart and bring small ones together, and have no part in a beetle's estimate of its place.
