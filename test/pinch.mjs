@@ -1,0 +1,60 @@
+#!/usr/bin/env node
+// The water keeps a pinch for itself, so if one enlarged the page, the toolbar could be lost for
+// good. A Stet test's tab doesn't show whether the page was enlarged.
+import assert from "node:assert/strict";
+import { withChromium } from "./chromium.mjs";
+
+const beside = (at, pixels) => ({ x: at.x + pixels, y: at.y });
+
+// The fingers begin and end this many pixels on each side of `at`.
+function pinch(page, at, from, to) {
+  return page.touch([beside(at, -from), beside(at, -to)], [beside(at, from), beside(at, to)]);
+}
+
+async function tap(page, selector) {
+  const at = await page.middleOf(selector);
+  await page.touch([at, at]);
+}
+
+async function expectUsualSize(page, after) {
+  assert.equal(await page.read("visualViewport.scale"), 1, `the page is enlarged after ${after}`);
+}
+
+async function theToolbarIsInSightAfterAPinch(page) {
+  for (const [keys, part, closer] of [
+    [["3", "x", "1"], ".beetle > svg", ".beetle button"],
+    [["e"], ".chart svg", ".experiment .icon"],
+    [["?"], "dialog p", null],
+    [[], ".toolbar", null],
+  ]) {
+    await page.press(...keys);
+    const at = await page.middleOf(part);
+    for (let k = 0; k < 2; k++) await pinch(page, at, 15, 70);
+    await page.read(`document.querySelector('${closer ?? "dialog .primary"}')?.click()`);
+    await page.until("!document.querySelector('.beetle, .experiment, dialog')");
+    for (let k = 0; k < 3; k++) await pinch(page, { x: 195, y: 400 }, 90, 15);
+    await expectUsualSize(page, `a pinch on ${part}`);
+  }
+}
+
+// Whether all of one element is between the top and the bottom of another.
+const shows = (inner, outer) => `((inner, outer) => outer.top <= inner.top && inner.bottom <= outer.bottom)(
+  ...['${inner}', '${outer}'].map((part) => document.querySelector(part).getBoundingClientRect()))`;
+
+async function aFingerScrollsThePanelAndTheHelp(page) {
+  for (const [opener, box, end] of [
+    ["#experiment-switch", ".experiment", ".dyed button"],
+    [".toolbar > :last-child", "dialog", "dialog .primary"],
+  ]) {
+    await tap(page, opener);
+    const at = await page.middleOf(box);
+    assert(!(await page.read(shows(end, box))), `${box} has nothing to scroll to`);
+    for (let k = 0; k < 4; k++) await page.touch([{ ...at, y: at.y + 130 }, { ...at, y: at.y - 130 }]);
+    await page.until(shows(end, box));
+  }
+}
+
+await withChromium(async (openPond) => {
+  await aFingerScrollsThePanelAndTheHelp(await openPond(390, 800));
+  await theToolbarIsInSightAfterAPinch(await openPond(390, 800));
+});
