@@ -54,7 +54,60 @@ async function aFingerScrollsThePanelAndTheHelp(page) {
   }
 }
 
+// A point on each kind of thing that a finger can land on, with that kind's name.
+const places = `(() => {
+  const name = (element) => element.tagName + [...element.classList].map((word) => "." + word).join("");
+  const found = new Map();
+  for (let y = 4; y < innerHeight; y += 8) {
+    for (let x = 8; x < innerWidth - 8; x += 8) {
+      const [left, right] = [x - 3, x + 3].map((finger) => document.elementFromPoint(finger, y));
+      if (left === right) found.set(name(left.parentElement ?? left) + " > " + name(left), { x, y });
+    }
+  }
+
+  return [...found];
+})()`;
+
+async function noPinchEnlargesThePage(page, spread) {
+  const tried = new Set();
+  for (const [keys, part] of [[["p"], ".heading"], [["3", "x", "1", "e"], ".beetle"], [["?"], "dialog"]]) {
+    await page.press(...keys);
+    await page.middleOf(part);
+    for (const [name, at] of await page.read(places)) {
+      if (tried.has(name)) continue;
+      tried.add(name);
+      await spread(page, at);
+      await expectUsualSize(page, `${spread.name} on ${name}`);
+    }
+  }
+
+  assert(tried.size > 20, `only ${tried.size} places were tried`);
+}
+
+const twoFingers = (page, at) => pinch(page, at, 3, 120);
+
+async function aTouchpad(page, at) {
+  await page.send("Input.synthesizePinchGesture", { ...at, scaleFactor: 2, relativeSpeed: 5000, gestureSourceType: "mouse" });
+  await page.settle();
+}
+
+// A browser can be set to let every page be enlarged, whatever the page asks for.
+async function aPinchOnTheWaterUndoesWhatTheBrowserForced(page) {
+  await page.send("Emulation.setPageScaleFactor", { pageScaleFactor: 3 });
+  await page.until("visualViewport.scale === 3");
+  await page.settle();
+  for (let k = 0; k < 3; k++) await pinch(page, { x: 195, y: 600 }, 180, 20);
+  await expectUsualSize(page, "three pinches on the water");
+
+  await pinch(page, { x: 195, y: 600 }, 20, 180);
+  await expectUsualSize(page, "the water has its pinches back");
+}
+
 await withChromium(async (openPond) => {
   await aFingerScrollsThePanelAndTheHelp(await openPond(390, 800));
   await theToolbarIsInSightAfterAPinch(await openPond(390, 800));
+  await aPinchOnTheWaterUndoesWhatTheBrowserForced(await openPond(390, 800));
+  await noPinchEnlargesThePage(await openPond(390, 800), twoFingers);
+  await noPinchEnlargesThePage(await openPond(800, 390), twoFingers);
+  await noPinchEnlargesThePage(await openPond(1000, 700, { isPhone: false }), aTouchpad);
 });
