@@ -14,6 +14,7 @@ It needs a browser that has WebGPU.
     stet run      # serves it at http://127.0.0.1:8080
     stet prove
     stet test     # the page's tests need Chromium, and take a few minutes
+    stet test --scripts    # also pinches the built site, in Chromium's emulation of a phone
 
 ## What a beetle holds
 
@@ -111,6 +112,7 @@ The picture is only tested too. Page tests look in it for the beetles, the bed, 
 - "Start again" also zooms out to the whole pond. It leaves fast forward, the colors and the tool as they are.
 - The last pike to come is the first to go. Choosing the setting that's already in force isn't marked on the chart.
 - A press that moves less than 26 pixels is a tap.
+- A pinch never enlarges the page, by fingers or by a touchpad, so the toolbar stays in reach. If a browser is set to enlarge every page regardless, a pinch on the water undoes that, and then zooms the pond again.
 
 ## The code
 

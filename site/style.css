@@ -3,7 +3,14 @@
 
 :root { --radius: 10px; --font-heading: "Iowan Old Style", Palatino, Georgia, serif; }
 html, body { height: 100%; overflow: hidden; background: #071618; }
-canvas { position: fixed; inset: 0; width: 100%; height: 100%; touch-action: none; cursor: crosshair; }
+canvas { position: fixed; inset: 0; width: 100%; height: 100%; cursor: crosshair; }
+
+/* The water keeps its touches for the pond, so nothing else may let a pinch enlarge the page. If the
+   browser does that regardless, it gets every touch until the page is its usual size again. */
+:root:not(:has(.enlarged)) {
+  &, * { touch-action: pan-x pan-y; }
+  canvas { touch-action: none; }
+}
 
 .panel {
   border: 1px solid rgb(255 255 255 / 0.1);

@@ -22,6 +22,7 @@ var has_gpu: Bool? = none
 var zones: List<ZoneCensus> = []
 var story: Diary? = none
 var reading: Reading? = none
+var is_enlarged = false
 
 // A browser may take its GPU away, as after a long sleep, and then have none for a while.
 task find_gpu {
@@ -34,6 +35,12 @@ task find_gpu {
 
     await sleep(2s)
   }
+}
+
+// style.css says what comes of this.
+fn watch_page_size() {
+  viewport = window.visual_viewport else return
+  viewport.on_resize(_ => @is_enlarged = viewport.scale > 1.01)
 }
 
 // Sizes the canvas to the window, and returns its width over its height.
@@ -84,7 +91,14 @@ task play {
 }
 
 view Page() {
-  <main class="dark" on.keydown={toolbar.press_key(event)}>
+  // A pinch on a touchpad comes as a turn of the wheel with Ctrl, and would enlarge the page.
+  <main
+    class="dark"
+    class.enlarged={@is_enlarged}
+    on.mount={watch_page_size()}
+    on.keydown={toolbar.press_key(event)}
+    on.wheel={if event.ctrl { event.prevent_default() }}
+  >
     <canvas
       role="img"
       aria-label="Rafts of whirligig beetles, swirling on a pond"
