@@ -267,3 +267,50 @@ test "the panel says that it goes on below, for just as long as it does" {
   tab.press("escape")
   expect tab.count(panel) == 0
 }
+
+test "Escape closes the panel after a click on the water or on a tool, and undoes neither" {
+  set_time_limit(20m)
+  tab = open_pond()
+  tab.set_gpu_drawing(false)
+  var world = twin(2)
+  tab.click("Experiment")
+  tap_at(tab, world, open_water)
+  tab.press("escape")
+  expect tab.count(panel) == 0
+
+  wait(1100ms)
+  tab.set_gpu_drawing(true)
+  wait(100ms)
+  world.drop_bread(open_water, 8)
+  for _ in 0..72 { world.step() }
+  bread = world.crumbs.filter(crumb => crumb.kind == :bread)
+  expect bread.count(crumb => is_golden(color_on(tab, world, crumb.at))) == 8
+
+  for control in ["Experiment", "Dye"] { tab.click(control) }
+  tab.press("escape")
+  expect tab.count(panel) == 0 and tab.attribute("Dye", "aria-pressed") == "true"
+}
+
+test "one Escape closes the help alone, a second closes the panel, and a third changes nothing" {
+  set_time_limit(20m)
+  tab = open_pond()
+  tab.set_gpu_drawing(false)
+  for letter in ["p", "3", "x"] { tab.press(letter) }
+  tab.click("Experiment")
+  if each(true, false) { tab.click("About this pond") } else { tab.press("?") }
+  wait(1s)
+  expect tab.count(css("dialog")) == 1
+
+  tab.press("escape")
+  wait(1s)
+  expect tab.count(css("dialog")) == 0 and tab.count(panel) == 1
+  tab.press("escape")
+  wait(1s)
+  expect tab.count(panel) == 0
+
+  (card, switches) = (tab.texts(css("aside")), tab.texts(css("[aria-pressed=true]")))
+  tab.press("escape")
+  wait(1s)
+  expect tab.count(panel) == 0 and tab.texts(css("[aria-pressed=true]")) == switches
+  expect card.size == 1 and tab.texts(css("aside")) == card
+}
