@@ -314,3 +314,42 @@ test "one Escape closes the help alone, a second closes the panel, and a third c
   expect tab.count(panel) == 0 and tab.texts(css("[aria-pressed=true]")) == switches
   expect card.size == 1 and tab.texts(css("aside")) == card
 }
+
+test "whatever was last clicked, and even with a tooltip showing, Escape closes the topmost thing" {
+  set_time_limit(20m)
+  tab = open_pond()
+  tab.set_gpu_drawing(false)
+  tab.resize(1000, 700)
+  shows_tip = each(false, true)
+  for letter in ["p", "3", "x", "e"] { tab.press(letter) }
+  wait(500ms)
+  places = tab.bounding_boxes(css("canvas, aside, .chart, button"))
+  expect places.size >= 25
+
+  for place in places {
+    if tab.count(css("aside")) == 0 {
+      for letter in ["3", "x"] { tab.press(letter) }
+      wait(500ms)
+    }
+
+    if tab.count(panel) == 0 { tab.press("e") }
+    tab.point_at(css("main"), place.x + place.width / 2.0, place.y + place.height / 2.0)
+    tab.pointer_down()
+    tab.pointer_up()
+    if tab.count(css("dialog")) == 1 {
+      // Holding the key down is still one press.
+      tab.key_down("escape")
+      tab.key_repeat("escape")
+      tab.key_up("escape")
+      expect tab.count(css("dialog")) == 0 and tab.count(panel) == 1
+    }
+
+    if shows_tip {
+      for control in ["Dye", "Fast forward"] { tab.hover(control) }
+      expect becomes_true(1s, () => tab.is_visible(role(:tooltip)))
+    }
+
+    tab.press("escape")
+    expect tab.count(panel) == 0
+  }
+}
