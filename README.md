@@ -26,7 +26,7 @@ A beetle is 0% hungry at 100 or more, and never holds more than 200, of bread an
 
 ## Experiments
 
-The Experiment panel opens from the toolbar, or by `E`. The pond and the tools keep working while it's open. Tab goes through it and Escape closes it, while the arrows go on aiming. All times are pond time.
+The Experiment panel opens from the toolbar, or by `E`. The pond and the tools keep working while it's open. Tab goes through it, while the arrows go on aiming. Escape closes it, whatever was last clicked, but if the help is open, Escape closes only that. All times are pond time.
 
 While there's more of it below what shows, as on a phone, a "More" button floats in its bottom corner, and scrolls to the end.
 

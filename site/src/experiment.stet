@@ -2,6 +2,7 @@
 // a dialog, since the pond and the tools have to keep working behind it.
 import browser
 import icons { Icon }
+import page
 import ./chart { Chart }
 import ./conditions { Midges, PikeCount }
 import ./controls
@@ -16,13 +17,14 @@ pub var is_open = false
 
 pub fn toggle() { @is_open = not @is_open }
 
-fn close() {
+// The focus goes back to the panel's switch, unless the viewer has put it somewhere else.
+pub fn close() {
+  if page.exists(".experiment:focus-within") { Window.focus("experiment-switch") }
   @is_open = false
-  Window.focus("experiment-switch")
 }
 
 pub view Experiment(reading: Reading?) {
-  <section class="panel experiment" aria-label="Experiment panel" on.keydown.escape={close()}>
+  <section class="panel experiment" aria-label="Experiment panel" tabindex="-1">
     <header>
       <h2 tabindex="-1" autofocus>"Experiment"</h2>
       <button class="small" on.click={controls.start_again()}>"Start again"</button>

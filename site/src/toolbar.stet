@@ -1,4 +1,5 @@
 // The buttons along the bottom, and the keys that do the same.
+import browser
 import icons { Icon }
 import shading { Vec2, vec2 }
 import widgets/dialog
@@ -61,8 +62,17 @@ pub fn press_key(event: KeyEvent) {
   }
 }
 
+// Escape is heard before any element gets it, since a tooltip would keep it. The help closes by
+// itself, and a key that's held down mustn't go on to close the panel too.
+fn listen_for_escape() {
+  window.on_keydown(
+    event => if event.key == "Escape" and not event.repeat and not @shows_help { experiment.close() },
+    capture: true,
+  )
+}
+
 pub view Toolbar() {
-  <footer>
+  <footer on.mount={listen_for_escape()}>
     if controls.hint is some(hint) { <p class="hint">{hint}</p> }
     <div class="panel toolbar">
       <div class="segmented" role="group" aria-label="Tool">
