@@ -42,6 +42,12 @@ pub fn Diary.observe(edit self, pond: Pond) {
   claim (@doing == :taken) == (old @doing == :taken or pond.just_taken.has(@beetle))
   claim if @doing == :taken { @now == old @now }
 
+  // No entry is changed, and the oldest goes only to make room, once there are four minutes of
+  // them.
+  spec kept = (old @entries)[if old @entries.size < 240 { 0 } else { 1 }..]
+  claim @entries == old @entries
+    or (@entries.size == kept.size + 1 and @entries[..kept.size] == kept)
+
   if pond.just_taken.has(@beetle) { @doing = :taken }
   if @doing == :taken { return }
 

@@ -66,7 +66,9 @@ pub fn press_key(event: KeyEvent) {
 // itself, and a key that's held down mustn't go on to close the panel too.
 fn listen_for_escape() {
   window.on_keydown(
-    event => if event.key == "Escape" and not event.repeat and not @shows_help { experiment.close() },
+    event => if event.key == "Escape" and not event.repeat and not @shows_help {
+      experiment.close()
+    },
     capture: true,
   )
 }

@@ -52,6 +52,8 @@ pub type World {
   claim if @diary is some(story) and story.doing != :taken {
     @pond.larder.reserves.get(story.beetle) == story.now.held
   }
+  // Only a request or the passing of time touches the diary.
+  claim every pub method except [obey, advance] { identical(@diary, old @diary) }
 
 // `aspect` is the window's width over its height.
 pub fn World.new(seed: Int, aspect: F32, midges: Midges = :usual, pike: PikeCount = 1) -> World {
@@ -72,13 +74,23 @@ pub fn World.obey(edit self, request: Request) -> ignorable Bool {
     identical(self, World { ..old self, dye: @dye })
   }
 
+  // A chart is kept for as long as its beetle is followed, and any other beetle starts a new one.
+  claim if request is not :follow(_) | :let_go | :start_again { identical(@diary, old @diary) }
+  claim if request is :follow(spot) and old @beetle_near(spot) is some(picked) {
+    if picked == old @followed() {
+      identical(@diary, old @diary)
+    } else {
+      @followed() == picked and @diary is some(story) and story.entries == [story.now]
+    }
+  }
+
   match request {
     :feed(spot) => return @pond.drop_bread(@lens.place_of(spot), 8)
     :sprinkle(spot) => return @pond.drop_bread(@lens.place_of(spot), 1)
     :slap(spot) => @pond.slap(@lens.place_of(spot))
     :stir(spot) => @pond.slap(@lens.place_of(spot), power: 0.35)
     :look(from, to, scale) => @look(from, to, scale)
-    :follow(spot) => @follow(@lens.place_of(spot))
+    :follow(spot) => if @beetle_near(spot) is some(beetle) { @follow(beetle) }
     :let_go => (@diary, @wanted_zoom) = (none, 1)
     :dab(spot) => @dye.dab(@pond, @lens.place_of(spot))
     :paint(from, to) => @dye.paint(@pond, @lens.place_of(from), @lens.place_of(to))
@@ -107,8 +119,12 @@ fn World.look(edit self, from: Vec2, to: Vec2, scale: F32) {
   @wanted_zoom = if @followed() is none { none } else { @lens.zoom }
 }
 
-fn World.follow(edit self, at: Vec2) {
-  @diary = Diary(@pond, search.nearest(at, @pond.bodies()) else return)
+fn World.beetle_near(self, spot: Vec2) -> Size? {
+  search.nearest(@lens.place_of(spot), @pond.bodies())
+}
+
+fn World.follow(edit self, beetle: Size) {
+  @diary = Diary(@pond, beetle)
   @wanted_zoom = max(@lens.zoom, following_zoom)
 }
 
