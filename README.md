@@ -75,6 +75,11 @@ Two gaps are shared by all the rules below. No proof covers a call that panics. 
 - Proved (world.stet, diary.stet): the amount that's kept for the card is always just what its beetle holds, and the hunger goes with that amount. Once the beetle is taken, both stay as they were before that step.
 - Only tested: that the card prints them. Like the other figures, it's refreshed about every 0.4 seconds.
 
+**A beetle's chart is kept for as long as it's followed.** It shows the last four minutes.
+- Proved (world.stet): picking the followed beetle again leaves its chart just as it was. So does anything else that the viewer does, but for picking another, letting go or starting again. Any other beetle starts a new chart, even the newcomer that has a taken beetle's number.
+- Proved (diary.stet): when a chart is told of a step, no point changes, and the oldest goes only to make room for a new one, once there are 240.
+- Only tested: that it gains a point a second, that a frame does nothing else to it, and that the card draws it.
+
 **Dye and the record only watch.** Given the same window, conditions, crumbs and slaps at the same moments, the pond runs exactly the same with or without them.
 - Proved (world.stet): two worlds that differ only in their dye and their records still have exactly the same pond and view, after a step or after any one thing that the viewer does. Dyeing and washing off change nothing but the dye.
 - Only tested: that a frame takes the same steps either way, and that opening the panel does nothing to the pond.

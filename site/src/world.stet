@@ -124,7 +124,7 @@ fn World.beetle_near(self, spot: Vec2) -> Size? {
 }
 
 fn World.follow(edit self, beetle: Size) {
-  @diary = Diary(@pond, beetle)
+  if beetle != @followed() { @diary = Diary(@pond, beetle) }
   @wanted_zoom = max(@lens.zoom, following_zoom)
 }
 
