@@ -1,0 +1,74 @@
+import shading { vec2 }
+import test_tabs { BrowserTab, TestColor, css, wait }
+import ../viewing { brightness, open_pond, twin }
+
+with test_tabs
+
+const canvas = css("canvas")
+const window_size = vec2(800, 500)
+
+// Slaps the central raft, and lets 0.9 seconds pass. The keys are pressed just after the slap.
+fn open_burst(keys: [Text] = []) -> BrowserTab {
+  tab = open_pond()
+  tab.resize(800, 500)
+  for letter in ["2", "x"] { tab.press(letter) }
+  for letter in keys { tab.press(letter) }
+  wait(900ms)
+  tab
+}
+
+fn pause(tab: BrowserTab) {
+  tab.press("p")
+  wait(100ms)
+}
+
+// Spots in the window, from (0, 0) to (1, 1), that beetles passed 0.3 seconds before the burst was
+// paused. The first twenty are on its sparks, and the other twenty on the other rafts' trails.
+fn passed_spots() -> List<Vec2> {
+  var world = twin(2)
+  world.slap(Vec2.zero())
+  for _ in 0..36 { world.step() }
+  bolting = world.beetles.filter(beetle => beetle.speed > 30)[..20]
+  calm = List.filled_by(20, k => world.beetles[130 + k * 18])
+  (bolting + calm).map(beetle => (beetle.at / world.shore.half_size + 1) / 2)
+}
+
+fn colors_at(tab: BrowserTab, spots: [Vec2]) -> List<TestColor> {
+  spots.map(spot => tab.color_at(canvas, F64(spot.x * window_size.x), F64(spot.y * window_size.y)))
+}
+
+// How many of the colors differ by more than rounding.
+fn differences(these: [TestColor], those: [TestColor]) -> Int {
+  List.filled_by(these.size, k => (these[k], those[k])).count(((a, b)) => {
+    max((a.r - b.r).abs(), max((a.g - b.g).abs(), (a.b - b.b).abs())) > 2
+  })
+}
+
+// Lets time pass, and draws only its last frame.
+fn skip(tab: BrowserTab, time: Duration) {
+  tab.set_gpu_drawing(false)
+  wait(time - 100ms)
+  tab.set_gpu_drawing(true)
+  wait(100ms)
+}
+
+test "the sparks and the trails look the same after zooming or following in a pause" {
+  set_time_limit(30m)
+  (tab, spots) = (open_burst(), passed_spots())
+  pause(tab)
+  before = colors_at(tab, spots)
+  expect before[..20].all(color => brightness(color) > 400)
+
+  for letter in ["i", "o"] {
+    for _ in 0..4 { tab.press(letter) }
+    wait(100ms)
+  }
+
+  expect differences(colors_at(tab, spots), before) == 0
+
+  for letter in ["3", "x"] { tab.press(letter) }
+  skip(tab, 2s)
+  tab.press("0")
+  skip(tab, 5s)
+  expect differences(colors_at(tab, spots), before) == 0
+}
