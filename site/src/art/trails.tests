@@ -1,6 +1,6 @@
 import shading { vec2 }
 import test_tabs { BrowserTab, TestColor, css, wait }
-import ../viewing { brightness, open_pond, twin }
+import ../viewing { brightness, open_pond, slide, twin }
 
 with test_tabs
 
@@ -71,4 +71,57 @@ test "the sparks and the trails look the same after zooming or following in a pa
   tab.press("0")
   skip(tab, 5s)
   expect differences(colors_at(tab, spots), before) == 0
+}
+
+type Detour = wheel_in_corner | drag | follow_and_turn | lose_gpu
+
+fn take_detour(tab: BrowserTab, detour: Detour) {
+  match detour {
+    :wheel_in_corner => {
+      tab.point_at(canvas, 700.0, 100.0)
+      for _ in 0..8 { tab.scroll_by(canvas, 0.0, -2000.0) }
+    }
+    :drag => {
+      for letter in ["3", "i", "i"] { tab.press(letter) }
+      slide(tab, 400, by_finger: true)
+    }
+    :follow_and_turn => {
+      for letter in ["3", "x"] { tab.press(letter) }
+      tab.resize(250, 400)
+      skip(tab, 2s)
+      tab.resize(800, 500)
+    }
+    :lose_gpu => {
+      tab.lose_gpu(missing_for: 1s)
+      skip(tab, 6s)
+    }
+  }
+
+  wait(100ms)
+}
+
+test "a paused pond has all of its trails, wherever the picture was before the pause or has been since" {
+  set_time_limit(30m)
+  (plain, spots) = (open_burst(), passed_spots())
+  running = colors_at(plain, spots)
+  pause(plain)
+  whole = colors_at(plain, spots)
+  expect differences(whole, running) == 0
+
+  // Every spark is where it should be in a closer picture too.
+  plain.press("i")
+  wait(100ms)
+  closer = spots[..20].map(spot => (spot - 0.5) * 1.5 + 0.5)
+  expect colors_at(plain, closer).all(color => brightness(color) > 400)
+  plain.close()
+
+  // Here most of the trails are made out of sight.
+  tab = open_burst(keys: ["i", "i", "i", "i"])
+  pause(tab)
+  for detour in Detour.all {
+    take_detour(tab, detour)
+    tab.press("0")
+    skip(tab, 5s)
+    expect differences(colors_at(tab, spots), whole) == 0
+  }
 }
