@@ -116,6 +116,7 @@ The picture is only tested too. Page tests look in it for the beetles, the bed, 
 - The heading can be folded down to its title. A tool's hint goes once that tool has been used.
 - "Start again" also zooms out to the whole pond. It leaves fast forward, the colors and the tool as they are.
 - The last pike to come is the first to go. Choosing the setting that's already in force isn't marked on the chart.
+- In a pause, the trails are drawn afresh from the last three seconds' paths, so zooming, dragging or following never cuts one. A running pond builds on its last frame, which is quicker, so water that has just come into view takes a moment to fill with trails.
 - A press that moves less than 26 pixels is a tap.
 - A pinch never enlarges the page, by fingers or by a touchpad, so the toolbar stays in reach. If a browser is set to enlarge every page regardless, a pinch on the water undoes that, and then zooms the pond again.
 

@@ -78,7 +78,7 @@ task play {
     }
 
     world.advance(seconds, controls.pace())
-    world.draw(canvas, controls.shows_hunger)
+    world.draw(canvas, controls.shows_hunger, controls.is_paused)
 
     // Figures that changed on every frame couldn't be read, but the panel's buttons show at once.
     if now >= next_count or requests.any(request => request.is_from_panel()) {

@@ -158,8 +158,8 @@ pub fn World.advance(edit self, seconds: F32, pace: F32) {
   @move_lens(min(seconds, 0.1))
 }
 
-pub fn World.draw(edit self, canvas: HTMLCanvasElement, shows_hunger: Bool) {
-  shot = picture.Shot { camera: @lens.camera(), shows_hunger, followed: @followed() }
+pub fn World.draw(edit self, canvas: HTMLCanvasElement, shows_hunger: Bool, is_paused: Bool) {
+  shot = picture.Shot { camera: @lens.camera(), shows_hunger, is_paused, followed: @followed() }
   picture.draw(canvas, @pond, @dye, shot, edit @trails)
 }
 

@@ -20,14 +20,14 @@ import ./water
 import ./waves
 
 // What the viewer has chosen to see.
-pub data Shot { camera: Camera2d, shows_hunger: Bool, followed: Size? }
+pub data Shot { camera: Camera2d, shows_hunger: Bool, is_paused: Bool, followed: Size? }
 
 pub fn draw(canvas: HTMLCanvasElement, pond: Pond, dye: Dye, shot: Shot, edit trails: Trails) {
   var frame = Frame.new(canvas)
   scene = Scene(pond, shot.camera, frame.height)
   figures = beetles.figures(pond, shot.shows_hunger)
   swimmers = gpu.Buffer.of(figures)
-  streaks = trails.draw(edit frame, scene, figures, shot.shows_hunger)
+  streaks = trails.draw(edit frame, scene, figures, shot.shows_hunger, shot.is_paused)
   surface = waves.draw(edit frame, scene, pond.ripples, swimmers)
 
   // What's under the water is drawn at half size, which is quicker, and blurs it as water would.

@@ -7,12 +7,27 @@ import ./beetles { Figure }
 import ./scene { Scene, distance_to_line }
 
 const fading_seconds: F32 = 0.42
+
+// By now even a spark has under a thousandth of its light.
+const lasting_seconds: F32 = 3
+
+// No beetle swims this far in a frame.
+const longest: F32 = 8
+
 const spark = rgb(1.5, 1, 0.45)
 
-data Stroke { from: Vec2, to: Vec2, color: Rgb }
+// `time` is when the beetle got to `to`.
+data Stroke { from: Vec2, to: Vec2, color: Rgb, time: F32 }
 
-// This is what was last drawn. Each frame adds strokes from there to where the beetles are now.
-pub type Trails { ends: List<Vec2> = [], scene: Scene? = none, showed_hunger: Bool = true }
+// `strokes` has all that may still show anywhere on the pond, with the oldest first. Each frame
+// adds strokes from `ends` to where the beetles are now. The other fields are of the last frame
+// too.
+pub type Trails {
+  strokes: List<Stroke> = [],
+  ends: List<Vec2> = [],
+  scene: Scene? = none,
+  showed_hunger: Bool = true,
+}
 
 pub fn Trails.new() -> Trails { Trails {} }
 
@@ -22,20 +37,25 @@ pub fn Trails.draw(
   scene: Scene,
   figures: [Figure],
   shows_hunger: Bool,
+  is_paused: Bool,
 ) -> Texture {
-  is_new_pond = @scene is none
   last = replace(edit @scene, scene) else scene
 
-  // Trails of an earlier pond or in the old colors are wiped, since in a pause they would never
-  // fade.
-  is_recolored = replace(edit @showed_hunger, shows_hunger) != shows_hunger
-  fading: F32 = if is_new_pond or is_recolored {
-    0
-  } else {
-    exp((last.time - scene.time) / fading_seconds)
-  }
+  // Trails in the old colors are wiped, since in a pause they would never fade.
+  if replace(edit @showed_hunger, shows_hunger) != shows_hunger { @strokes.clear() }
+  @strokes.remove_range(
+    0,
+    @strokes.partition_point(stroke => stroke.time < scene.time - lasting_seconds),
+  )
+  known = @strokes.size
+  if known == 0 or scene.time != last.time { @extend_to(figures, scene.time) }
 
-  strokes = gpu.Buffer.of(@extend_to(figures))
+  // It's much quicker to build on the last frame's picture, but that has only what was in the
+  // window. A running pond soon makes up for the rest, and a paused one never would.
+  is_afresh = is_paused or known == 0
+  fading: F32 = if is_afresh { 0 } else { share_left(scene.time - last.time) }
+  first = if is_afresh { 0 } else { known }
+  strokes = gpu.Buffer.of(@strokes[first..].filter(stroke => stroke.may_show(scene.camera)))
   width = 0.13 + scene.pixel * 0.8
   frame.render_to_persistent_texture(0, frame.width, frame.height, (edit pass, before) => {
     pass.camera = scene.camera
@@ -46,25 +66,32 @@ pub fn Trails.draw(
       stroke => Quad.stroke(stroke.from, stroke.to, width),
       (pixel, stroke) => {
         distance = distance_to_line(pixel.position_2d(), stroke.from, stroke.to)
-        (stroke.color * smoothstep(width, 0, distance)).opaque()
+        (
+          stroke.color * (share_left(scene.time - stroke.time) * smoothstep(width, 0, distance))
+        ).opaque()
       },
     )
   })
 }
 
-fn Trails.extend_to(edit self, figures: [Figure]) -> List<Stroke> {
-  var strokes = List<Stroke>()
+fn Stroke.may_show(self, camera: Camera2d) -> Bool {
+  (x, y) = (@to.x - camera.top_left.x, @to.y - camera.top_left.y)
+  -longest <= x <= camera.size.x + longest and -longest <= y <= camera.size.y + longest
+}
+
+// How much of a trail's light is left after this many seconds.
+fn share_left(seconds: F32) -> F32 { exp(-seconds / fading_seconds) }
+
+fn Trails.extend_to(edit self, figures: [Figure], time: F32) {
   for k, from in replace(edit @ends, figures.map(figure => figure.at)) {
     figure = figures[k]
 
-    // No beetle swims this far in a frame, so it's a newcomer in the place of one that was taken.
-    if (figure.at - from).length() > 8 { continue }
+    // This is a newcomer, in the place of a beetle that was taken.
+    if (figure.at - from).length() > longest { continue }
     heat = smoothstep(12, 38, figure.speed)
     color = figure.color * (0.26 + heat * 2.2) + spark * (heat * heat)
-    strokes.push(Stroke { from, to: figure.at, color })
+    @strokes.push(Stroke { from, to: figure.at, color, time })
   }
-
-  strokes
 }
 
 // The light that's left on this part of the water. The camera may have moved since it was drawn.
