@@ -139,3 +139,10 @@ pub fn levels_round(tab: BrowserTab, world: Pond, center: Vec2, radius: F32) -> 
 pub fn changes(before: [Int], after: [Int]) -> Int {
   List.filled_by(before.size, k => (after[k] - before[k]).abs()).count(change => change > 20)
 }
+
+// How many of the colors differ by more than rounding.
+pub fn differences(these: [TestColor], those: [TestColor]) -> Int {
+  List.filled_by(these.size, k => (these[k], those[k])).count(((a, b)) => {
+    max((a.r - b.r).abs(), max((a.g - b.g).abs(), (a.b - b.b).abs())) > 2
+  })
+}

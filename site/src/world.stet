@@ -40,7 +40,7 @@ pub type World {
   pub readonly dye: Dye = Dye(),
   pub readonly record: Record,
   seed: Int,
-  lens: Lens,
+  pub readonly lens: Lens,
   wanted_zoom: F32? = none,
   aspect: F32,
   trails: Trails = Trails(),

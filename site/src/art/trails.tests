@@ -1,6 +1,6 @@
 import shading { vec2 }
 import test_tabs { BrowserTab, TestColor, css, wait }
-import ../viewing { brightness, open_pond, slide, twin }
+import ../viewing { brightness, differences, open_pond, slide, twin }
 
 with test_tabs
 
@@ -35,13 +35,6 @@ fn passed_spots() -> List<Vec2> {
 
 fn colors_at(tab: BrowserTab, spots: [Vec2]) -> List<TestColor> {
   spots.map(spot => tab.color_at(canvas, F64(spot.x * window_size.x), F64(spot.y * window_size.y)))
-}
-
-// How many of the colors differ by more than rounding.
-fn differences(these: [TestColor], those: [TestColor]) -> Int {
-  List.filled_by(these.size, k => (these[k], those[k])).count(((a, b)) => {
-    max((a.r - b.r).abs(), max((a.g - b.g).abs(), (a.b - b.b).abs())) > 2
-  })
 }
 
 // Lets time pass, and draws only its last frame.
