@@ -135,3 +135,60 @@ test "on a phone, a beetle from the bottom left is in sight, takes a tap, and gi
   wait(4900ms)
   expect differences(look(tab, twin_at(390, 800), places), whole_pond) == 0
 }
+
+// Follows a beetle for so many frames, or until it's taken. Leaving out the first 3 seconds, it has
+// to be in sight for 95% of the time, and never be hidden for over 3 seconds unless it bolts.
+fn expect_in_sight(take world: World, beetle: Size, layout: Layout, frames: Int, pace: F32 = 1) {
+  world.obey(:follow(spot_of(world, world.pond.beetles[beetle].at)))
+  frames_a_second = if pace == 1 { 10 } else { 30 }
+  var seen = 0, hidden = 0, hidden_on_end = 0
+  for frame in 0..frames {
+    world.advance(1 / F32(frames_a_second), pace)
+    story = world.diary else panic("it's followed")
+    expect story.beetle == beetle
+    if story.doing == :taken { break }
+    if frame < 3 * frames_a_second { continue }
+
+    is_seen = is_in_sight(world, beetle, layout)
+    if is_seen { seen += 1 } else { hidden += 1 }
+    hidden_on_end = if is_seen or story.doing == :bolting { 0 } else { hidden_on_end + 1 }
+    expect hidden_on_end <= 3 * frames_a_second
+  }
+
+  expect seen > 0 and seen >= (seen + hidden) * 95 / 100
+}
+
+// The page's own layout while it follows a beetle, with a hint above the toolbar.
+fn following_layout(width: Int, height: Int, has_panel: Bool = true) -> Layout {
+  tab = open_at(width, height)
+  for letter in ["p", "3", "x", "1"] { tab.press(letter) }
+  if has_panel { tab.press("e") }
+  wait(500ms)
+  layout = layout_of(tab)
+  tab.close()
+  layout
+}
+
+test "with the panel open, a beetle from each raft is in sight for three minutes" {
+  set_time_limit(30m)
+  (width, height) = each((390, 800), (800, 390), (1366, 700))
+  layout = following_layout(width, height)
+  for beetle in [0, 130, 230, 340, 420] {
+    expect_in_sight(twin_at(width, height), beetle, layout, 1800)
+  }
+}
+
+test "in any window, with the panel open or closed, the beetles nearest to each bank are in sight" {
+  set_time_limit(30m)
+  (width, height) = each((360, 640), (390, 660), (667, 320), (720, 1000), (1000, 700), (1600, 600))
+  world = twin_at(width, height)
+  numbers = List.filled_by(world.pond.beetles.size, k => k)
+  for (has_panel, pace) in [(true, F32(1)), (true, F32(3)), (false, F32(1))] {
+    layout = following_layout(width, height, has_panel: has_panel)
+    for way in [vec2(1, 0), vec2(-1, 0), vec2(0, 1), vec2(0, -1)] {
+      beetle =
+        numbers.max_by(k => world.pond.beetles[k].at.dot(way)) else panic("there are beetles")
+      expect_in_sight(world, beetle, layout, 200, pace: pace)
+    }
+  }
+}
