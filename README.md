@@ -24,6 +24,13 @@ A beetle is 0% hungry at 100 or more, and never holds more than 200, of bread an
 - Crumbs that are reached together are offered in the order that they fell. A beetle that leaves a large one may still eat a smaller one.
 - The follow card says what its beetle holds, as in "Holds 85 of 200". That changes along with its hunger, and keeps its last amount if the beetle is taken.
 
+## Following a beetle
+
+At the zoom that Follow chooses, the beetle is clear of the panel, the card, the heading and the toolbar for at least 95% of the time. Unless it bolts or you move the picture, it's never hidden for over 3 seconds.
+- It's kept in the middle of the window if there's room there, and otherwise at the nearest spot that has room. The keys act at that spot too, until the arrows move them.
+- The picture may show water beyond the bank to keep it there. That gives way as you zoom out, so all the way out is still the whole pond.
+- Within 5 seconds of closing the card, the picture is the whole pond again.
+
 ## Experiments
 
 The Experiment panel opens from the toolbar, or by `E`. The pond and the tools keep working while it's open. Tab goes through it, while the arrows go on aiming. Escape closes it, whatever was last clicked, but if the help is open, Escape closes only that. All times are pond time.
@@ -122,6 +129,6 @@ The picture is only tested too. Page tests look in it for the beetles, the bed, 
 
 ## The code
 
-It's in site/src. pond.stet steps everything on the CPU, and knows nothing of drawing. A beetle's mind is senses, place, appetite, steering, nerves and spacing, which beetle.stet joins up. Beside them, proofs/steering.stet has the lemmas about rounding in its wish. art/ has the shaders, starting from picture.stet, and the rings that it draws are the same ripples that the beetles feel. dye.stet and record.stet watch the pond, and world.stet joins them to it with the viewer's lens. app.stet is the page, and experiment.stet is the panel, whose chart plot.stet lays out.
+It's in site/src. pond.stet steps everything on the CPU, and knows nothing of drawing. A beetle's mind is senses, place, appetite, steering, nerves and spacing, which beetle.stet joins up. Beside them, proofs/steering.stet has the lemmas about rounding in its wish. art/ has the shaders, starting from picture.stet, and the rings that it draws are the same ripples that the beetles feel. dye.stet and record.stet watch the pond, and world.stet joins them to it with the viewer's lens, for which clearing.stet finds a spot that nothing covers. app.stet is the page, and experiment.stet is the panel, whose chart plot.stet lays out.
 
 The page uses Stet's look, icons, dialog, toasts, tooltips, shortcuts and extra/gestures. It leaves extra/zoomable, which scales markup, since the canvas has to be drawn afresh at each zoom. The Experiment panel isn't a dialog's sheet, since that would block the pond. Its few figures are a list like the heading's, and not an extra/data_table, since there's nothing to sort or select.

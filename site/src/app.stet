@@ -2,6 +2,7 @@
 import browser
 import gpu
 import graphics
+import page
 import widgets/toasts
 import ./card { Card }
 import ./census { ZoneCensus }
@@ -16,6 +17,9 @@ import ./world { World }
 pub const seed = 1
 const milliseconds_between_counts = 400.0
 const notice_time = 3s
+
+// The parts of the page that lie over the water, and could hide a followed beetle.
+const covers: List<Text> = [".heading", ".beetle", ".experiment", ".hint", ".toolbar"]
 
 var screen: HTMLCanvasElement? = none
 var has_gpu: Bool? = none
@@ -77,6 +81,11 @@ task play {
       if not world.obey(request) { say_pond_is_full() }
     }
 
+    if page.rect("canvas") is some(water) {
+      world.keep_clear_of(covers.filter_map(part => page.rect(part)), water)
+    }
+
+    controls.rest_aim_at(world.focus())
     world.advance(seconds, controls.pace())
     world.draw(canvas, controls.shows_hunger, controls.is_paused)
 

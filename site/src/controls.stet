@@ -2,6 +2,7 @@
 // take.
 import shading { Vec2, vec2 }
 import extra/gestures { Motion }
+import ./clearing { middle }
 import ./conditions { Midges, PikeCount, Setting }
 import ./world { Request }
 
@@ -19,7 +20,6 @@ const fast_pace: F32 = 3
 
 // An arrow key moves the aim by this share of the window.
 const aim_step: F32 = 0.02
-const middle = vec2(0.5, 0.5)
 
 pub var tool = Tool.crumbs
 pub var shows_hunger = true
@@ -28,8 +28,10 @@ pub var is_fast = false
 pub var midges = Midges.usual
 pub var pike: PikeCount = 1
 
-// The spot where the keys act, once the arrows have moved it from the middle.
+// The keys act at `resting_aim` until the arrows move them. It's the middle, or wherever a followed
+// beetle is kept.
 pub var aim: Vec2? = none
+var resting_aim = middle
 
 var used_tools = Set<Tool>()
 var requests: List<Request> = []
@@ -152,22 +154,24 @@ fn spot(x: F64, y: F64, event: PointerEvent) -> Vec2 {
 
 // ## The keys
 
+pub fn rest_aim_at(spot: Vec2) { @resting_aim = spot }
+
 // At the window's edge the aim stops, and the picture moves instead.
 pub fn move_aim(way: Vec2) {
-  wanted = (@aim else middle) + way * aim_step
+  wanted = (@aim else @resting_aim) + way * aim_step
   reached = wanted.map(share => share.clamp(aim_step, 1 - aim_step))
   @aim = reached
   if reached != wanted { @requests.push(:look(wanted, reached, 1)) }
 }
 
 pub fn use_tool_at_aim() {
-  use_tool(@aim else middle)
+  use_tool(@aim else @resting_aim)
 
-  // A beetle that's followed comes to the middle, and the aim goes with it.
+  // A beetle that's followed comes to where the aim rests, and the aim goes with it.
   if @tool == :follow { @aim = none }
 }
 
 pub fn zoom(scale: F32) {
-  at = @aim else middle
+  at = @aim else @resting_aim
   @requests.push(:look(at, at, scale))
 }

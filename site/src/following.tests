@@ -1,4 +1,5 @@
 // Where a followed beetle is in the window. A twin of the page's world tells a test where to look.
+import page { Rect }
 import shading { Vec2, direction, vec2 }
 import test_tabs { BoundingBox, BrowserTab, TestColor, css, open_blank_tab, wait }
 import ./app { seed }
@@ -43,9 +44,17 @@ fn layout_of(tab: BrowserTab) -> Layout {
   }
 }
 
+fn keep_clear(edit world: World, layout: Layout) {
+  world.keep_clear_of(
+    layout.covers.map(box => Rect { x: box.x, y: box.y, width: box.width, height: box.height }),
+    Rect { x: 0, y: 0, width: F64(layout.size.x), height: F64(layout.size.y) },
+  )
+}
+
 // Lets the page run for so many frames, and its twin with it.
 fn play(tab: BrowserTab, edit world: World, frames: Int, pace: F32 = 1) {
   wait(100ms * frames)
+  keep_clear(edit world, layout_of(tab))
   for _ in 0..frames { world.advance(0.1, pace) }
 }
 
@@ -136,10 +145,25 @@ test "on a phone, a beetle from the bottom left is in sight, takes a tap, and gi
   expect differences(look(tab, twin_at(390, 800), places), whole_pond) == 0
 }
 
+test "the keys go on acting on a followed beetle that the panel has moved from the middle" {
+  set_time_limit(20m)
+  tab = open_at(390, 800)
+  for letter in ["p", "3", "x", "e"] { tab.press(letter) }
+  wait(5s)
+  card = tab.texts(css("aside"))
+  tab.press("x")
+  wait(500ms)
+  expect card.size == 1 and tab.texts(css("aside")) == card
+
+  tab.press("left")
+  expect tab.bounding_box(css(".aim")).y < 350.0
+}
+
 // Follows a beetle for so many frames, or until it's taken. Leaving out the first 3 seconds, it has
 // to be in sight for 95% of the time, and never be hidden for over 3 seconds unless it bolts.
 fn expect_in_sight(take world: World, beetle: Size, layout: Layout, frames: Int, pace: F32 = 1) {
   world.obey(:follow(spot_of(world, world.pond.beetles[beetle].at)))
+  keep_clear(edit world, layout)
   frames_a_second = if pace == 1 { 10 } else { 30 }
   var seen = 0, hidden = 0, hidden_on_end = 0
   for frame in 0..frames {

@@ -22,3 +22,17 @@ test "no dragging or zooming shows anything beyond the pond" (moves: List<(i8, i
     }
   }
 }
+
+test "a picture that has gone beyond the pond doesn't jump when it's touched, and then comes back" {
+  var lens = Lens(vec2(80, 50), 1.6)
+  for _ in 0..100 { lens.track(vec2(-78, 48), vec2(0.5, 0.3), 2.8, 1, 0.1) }
+  expect is_near(lens.place_of(vec2(0.5, 0.3)), vec2(-78, 48))
+
+  lens.drag(vec2(0.5, 0.3), vec2(0.5, 0.3), 1.1)
+  lens.refit(vec2(80, 50), 1.6)
+  lens.go_home(0)
+  expect is_near(lens.place_of(vec2(0.5, 0.3)), vec2(-78, 48))
+
+  for _ in 0..50 { lens.come_inside(0.1) }
+  expect is_near(lens.place_of(vec2(0, 1)), vec2(-80, 50))
+}

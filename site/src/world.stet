@@ -1,8 +1,10 @@
 // The pond together with the viewer's window on it. app.stet calls these methods.
 import browser
-import shading { Vec2 }
+import page { Rect }
+import shading { Vec2, smoothstep }
 import ./art/picture
 import ./art/trails { Trails }
+import ./clearing
 import ./conditions { Midges, PikeCount, Setting }
 import ./diary { Diary }
 import ./dye { Dye }
@@ -31,9 +33,11 @@ pub type Request =
 pub fn Request.is_from_panel(self) -> Bool { self is :wash_off | :set(_) | :start_again }
 
 const following_zoom: F32 = 2.8
+const longest_frame: F32 = 0.1
 
-// `wanted_zoom` is what the lens is gliding to, and is none while the viewer steers it. `unspent`
-// is time that has passed, but isn't yet enough for a step.
+// `wanted_zoom` is what the lens is gliding to, and is none while the viewer steers it.
+// `clear_spot` is where a followed beetle is kept. `unspent` is time that has passed, but isn't yet
+// enough for a step.
 pub type World {
   pub readonly pond: Pond,
   pub readonly diary: Diary? = none,
@@ -42,6 +46,7 @@ pub type World {
   seed: Int,
   pub readonly lens: Lens,
   wanted_zoom: F32? = none,
+  clear_spot: Vec2 = clearing.middle,
   aspect: F32,
   trails: Trails = Trails(),
   unspent: F32 = step_seconds / 4,
@@ -134,10 +139,30 @@ fn World.followed(self) -> Size? {
   if story.doing == :taken { none } else { story.beetle }
 }
 
-fn World.move_lens(edit self, seconds: F32) {
-  zoom = @wanted_zoom else return
-  if @diary is none { @lens.glide(Vec2.zero(), zoom, seconds) }
-  if @followed() is some(beetle) { @lens.glide(@pond.beetles[beetle].at, zoom, seconds) }
+// `covers` are the parts of the page that lie over the water.
+pub fn World.keep_clear_of(edit self, covers: [Rect], window: Rect) {
+  if @followed() is not none { @clear_spot = clearing.find(window, covers) }
+}
+
+// The spot in the window that the picture is about.
+pub fn World.focus(self) -> Vec2 {
+  if @followed() is none { clearing.middle } else { @clear_spot }
+}
+
+fn World.move_lens(edit self, seconds: F32, pace: F32) {
+  real_seconds = min(seconds, longest_frame)
+  zoom = @wanted_zoom else return @lens.come_inside(real_seconds)
+  if @diary is none { @lens.go_home(real_seconds) }
+  beetle = @followed() else return
+
+  // It keeps up with fast forward. A viewer who has zoomed right out still gets the whole pond.
+  @lens.track(
+    @pond.beetles[beetle].at,
+    @clear_spot,
+    zoom,
+    smoothstep(1, following_zoom, zoom),
+    min(seconds * max(pace, 1), longest_frame),
+  )
 }
 
 fn World.step(edit self) {
@@ -149,13 +174,13 @@ fn World.step(edit self) {
 
 // Steps are all the same length. After a long gap, or on a slow machine, time is let slip.
 pub fn World.advance(edit self, seconds: F32, pace: F32) {
-  @unspent += min(seconds * pace, 0.1)
+  @unspent += min(seconds * pace, longest_frame)
   while @unspent >= step_seconds {
     @step()
     @unspent -= step_seconds
   }
 
-  @move_lens(min(seconds, 0.1))
+  @move_lens(seconds, pace)
 }
 
 pub fn World.draw(edit self, canvas: HTMLCanvasElement, shows_hunger: Bool, is_paused: Bool) {
@@ -183,8 +208,8 @@ spec fn World.is_like(self, other: World) -> Bool {
     and identical(@lens, other.lens)
     and identical(@diary, other.diary)
     and identical(
-      (@seed, @aspect, @unspent, @wanted_zoom),
-      (other.seed, other.aspect, other.unspent, other.wanted_zoom),
+      (@seed, @aspect, @unspent, @wanted_zoom, @clear_spot),
+      (other.seed, other.aspect, other.unspent, other.wanted_zoom, other.clear_spot),
     )
 }
 

@@ -100,3 +100,47 @@ test "starting again keeps the conditions, with every pike already on the pond" 
     and world.pond.fish.all(pike => world.pond.shore.has(pike.at))
   expect world.pond.beetles == World(1, 1.6).pond.beetles and world.record.changes.is_empty()
 }
+
+type Glance = look(x: i8, y: i8, scale: u8) | follow(x: u8, y: u8) | cover(top: u8) | let_go
+type Glances = List<Glance> where it.size <= 6
+
+fn glance(edit world: World, how: Glance) {
+  window = Rect { x: 0, y: 0, width: 408, height: 255 }
+  match how {
+    :look(x, y, scale) =>
+      world.obey(:look(vec2(0.5, 0.5), vec2(F32(x), F32(y)) / 50, F32(scale) / 50))
+    :follow(x, y) => world.obey(:follow(vec2(F32(x), F32(y)) / 255))
+    :cover(top) => world.keep_clear_of([Rect { ..window, y: F64(top) }], window)
+    :let_go => world.obey(:let_go)
+  }
+}
+
+test "wherever the picture has been, a tap lands where it's aimed, and letting go shows the whole pond" (
+  glances: Glances,
+) {
+  set_time_limit(5m)
+  var world = World(1, 1.6)
+  for how in glances {
+    glance(edit world, how)
+    for _ in 0..20 { world.advance(0.1, 0) }
+
+    (camera, spot) = (world.lens.camera(), vec2(0.2, 0.9))
+    world.obey(:slap(spot))
+    splash = world.pond.ripples.last() else panic("a slap makes a ripple")
+    expect (splash.origin - camera.top_left - camera.size * spot).length() < 0.001
+  }
+
+  world.obey(:let_go)
+  for _ in 0..49 { world.advance(0.1, 0) }
+  expect world.lens.camera() == World(1, 1.6).lens.camera()
+}
+
+test "zoomed right out while following, the picture is the whole pond" {
+  var world = World(1, 1.6)
+  world.obey(:follow(vec2(0, 1)))
+  for _ in 0..50 { world.advance(0.1, 0) }
+  world.obey(:look(vec2(0.5, 0.5), vec2(0.5, 0.5), 0.1))
+  for _ in 0..100 { world.advance(0.1, 0) }
+  expect world.lens.camera().size == World(1, 1.6).lens.camera().size
+  expect world.lens.place_of(vec2(0.5, 0.5)).length() < 0.1
+}
