@@ -87,6 +87,10 @@ Two gaps are shared by all the rules below. No proof covers a call that panics. 
 - Proved (diary.stet): when a chart is told of a step, no point changes, and the oldest goes only to make room for a new one, once there are 240.
 - Only tested: that it gains a point a second, that a frame does nothing else to it, and that the card draws it.
 
+**Zooming, moving the picture and following never change the pond.**
+- Proved (world.stet): those, and making room for the panel, change nothing but the view and the followed beetle's chart. Two worlds with the same pond still have the same pond after a step, whatever their views.
+- Only tested: that a tap lands where it's aimed wherever the picture has been, that a followed beetle stays in sight, and that closing the card brings back the whole pond.
+
 **Dye and the record only watch.** Given the same window, conditions, crumbs and slaps at the same moments, the pond runs exactly the same with or without them.
 - Proved (world.stet): two worlds that differ only in their dye and their records still have exactly the same pond and view, after a step or after any one thing that the viewer does. Dyeing and washing off change nothing but the dye.
 - Only tested: that a frame takes the same steps either way, and that opening the panel does nothing to the pond.
@@ -104,7 +108,9 @@ Two gaps are shared by all the rules below. No proof covers a call that panics. 
 
 All that comes of these rules is only tested: that rafts hold together, swirl, sort themselves by hunger, regroup after a slap and stay apart, that strays come back, and that nearly all the meals and the pike's catches are at the rim. Staying apart is tested only with Usual midges, and with None the rafts run together within minutes. The least change sends the beetles down other paths, so where one raft's fate is luck, a test judges many ponds or beetles together. Its comments give the usual figures. If such a test fails, compare with those over more seeds before you move a limit.
 
-The picture is only tested too. Page tests look in it for the beetles, the bed, ripples, food, sparks, spray, the pike, the lilies, the marker, dye and the moon, and read the page's figures. They use a GPU that's drawn in software, so the frame rate on a real one hasn't been measured.
+Escape, and what a pinch does to the page, are only tested. test/pinch.mjs does that in Chromium's emulation of a phone, and it hasn't been tried on a real one.
+
+The picture is only tested too. Page tests look in it for the beetles, the bed, ripples, food, sparks, spray, the pike, the lilies, the marker, dye and the moon, and read the page's figures. They also check that a paused picture keeps its trails, wherever it has been. They use a GPU that's drawn in software, so the frame rate on a real one hasn't been measured.
 
 ## Where the brief was silent
 
@@ -126,6 +132,15 @@ The picture is only tested too. Page tests look in it for the beetles, the bed, 
 - In a pause, the trails are drawn afresh from the last three seconds' paths, so zooming, dragging or following never cuts one. A running pond builds on its last frame, which is quicker, so water that has just come into view takes a moment to fill with trails.
 - A press that moves less than 26 pixels is a tap.
 - A pinch never enlarges the page, by fingers or by a touchpad, so the toolbar stays in reach. If a browser is set to enlarge every page regardless, a pinch on the water undoes that, and then zooms the pond again.
+
+## Known limits
+
+- The limit of 200 crumbs holds Swarm to under three times Usual.
+- Every beetle counts as at the rim for the first second or so.
+- Fast forward is slower under 30 frames a second.
+- The picture returns to a followed beetle after a drag.
+- Phones under 360 pixels wide, large text and high-contrast colors aren't catered for.
+- While the picture shows water beyond the bank, a pike that's added or removed can be seen to appear or vanish there.
 
 ## The code
 

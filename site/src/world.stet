@@ -79,6 +79,11 @@ pub fn World.obey(edit self, request: Request) -> ignorable Bool {
     identical(self, World { ..old self, dye: @dye })
   }
 
+  // Zooming, moving the picture and following only look.
+  claim if request is :look(_, _, _) | :follow(_) | :let_go {
+    identical(self, World { ..old self, lens: @lens, wanted_zoom: @wanted_zoom, diary: @diary })
+  }
+
   // A chart is kept for as long as its beetle is followed, and any other beetle starts a new one.
   claim if request is not :follow(_) | :let_go | :start_again { identical(@diary, old @diary) }
   claim if request is :follow(spot) and old @beetle_near(spot) is some(picked) {
@@ -141,6 +146,8 @@ fn World.followed(self) -> Size? {
 
 // `covers` are the parts of the page that lie over the water.
 pub fn World.keep_clear_of(edit self, covers: [Rect], window: Rect) {
+  claim identical(self, World { ..old self, clear_spot: @clear_spot })
+
   if @followed() is not none { @clear_spot = clearing.find(window, covers) }
 }
 
@@ -150,6 +157,8 @@ pub fn World.focus(self) -> Vec2 {
 }
 
 fn World.move_lens(edit self, seconds: F32, pace: F32) {
+  claim identical(self, World { ..old self, lens: @lens })
+
   real_seconds = min(seconds, longest_frame)
   zoom = @wanted_zoom else return @lens.come_inside(real_seconds)
   if @diary is none { @lens.go_home(real_seconds) }
@@ -199,6 +208,16 @@ pub proof fn watching_changes_nothing(one: World, other: World, request: Request
   }
 
   claim if (one.after_step(), other.after_step()) is (some(a), some(b)) { a.is_like(b) }
+
+  proof maps_go_by_entries()
+}
+
+// Nor does it matter to the pond's next step where the viewer is looking, or who is followed.
+pub proof fn looking_changes_nothing(one: World, other: World) {
+  require identical(one.pond, other.pond)
+  claim if (one.after_step(), other.after_step()) is (some(a), some(b)) {
+    identical(a.pond, b.pond)
+  }
 
   proof maps_go_by_entries()
 }
