@@ -1,20 +1,20 @@
-import ./watching
+import ./helpers/measures
 
 test "a diary records a whole trip, out to the rim hungry and back in fed" {
   set_time_limit(2m)
-  var world = Pond(1, 1.6, rafts: [80], pike: 0)
-  var diaries = List.filled_by(80, k => Diary(world, k)), doings = List.filled(80, Set<Doing>())
+  var pond = Pond(1, 1.6, rafts: [80], pike: 0)
+  var diaries = List.filled_by(80, k => Diary(pond, k)), doings = List.filled(80, Set<Doing>())
   for _ in 0..250 * 60 {
-    world.step()
+    pond.step()
     for k in 0..80 {
-      diaries[k].observe(world)
+      diaries[k].observe(pond)
       doings[k].add(diaries[k].doing)
     }
   }
 
   var whole_trips = 0
   for k, diary in diaries {
-    expect diary.entries.size == 240 and diary.now.hunger == world.hunger(k)
+    expect diary.entries.size == 240 and diary.now.hunger == pond.hunger(k)
     was_out = diary.entries.any(entry => entry.hunger > 70 and entry.depth < 35)
     was_in = diary.entries.any(entry => entry.hunger < 30 and entry.depth > 75)
     did_all = doings[k].has(:at_rim) and doings[k].has(:eating) and doings[k].has(:going_in)
@@ -27,18 +27,18 @@ test "a diary records a whole trip, out to the rim hungry and back in fed" {
 
 test "a diary ends with its beetle, and doesn't go on with the newcomer" {
   set_time_limit(2m)
-  var world = Pond(1, 1.6, rafts: [80])
-  var diaries = List.filled_by(80, k => Diary(world, k))
-  while world.just_taken.is_empty() {
-    world.step()
-    for edit diary in diaries { diary.observe(world) }
+  var pond = Pond(1, 1.6, rafts: [80])
+  var diaries = List.filled_by(80, k => Diary(pond, k))
+  while pond.just_taken.is_empty() {
+    pond.step()
+    for edit diary in diaries { diary.observe(pond) }
   }
 
   ended = diaries.filter(diary => diary.doing == :taken)
-  expect ended.size == 1 and world.just_taken == [ended[0].beetle]
+  expect ended.size == 1 and pond.just_taken == [ended[0].beetle]
 
   var last = copy ended[0]
-  watching.run_for(edit world, 1)
-  last.observe(world)
+  measures.run_for(edit pond, 1)
+  last.observe(pond)
   expect last == ended[0]
 }

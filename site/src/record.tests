@@ -1,26 +1,26 @@
 import ./tally { Score }
 
-fn watch_for(edit world: Pond, dye: Dye, edit record: Record, steps: Int) {
+fn watch_for(edit pond: Pond, dye: Dye, edit record: Record, steps: Int) {
   for _ in 0..steps {
-    world.step()
-    record.observe(world, dye)
+    pond.step()
+    record.observe(pond, dye)
   }
 }
 
 test "at every step, the last minute has just the meals and the losses of its 3,600 steps" {
   set_time_limit(5m)
-  var world = Pond(1, 1.6, rafts: [40], midges: :swarm, pike: 3), record = Record(world)
+  var pond = Pond(1, 1.6, rafts: [40], midges: :swarm, pike: 3), record = Record(pond)
 
   // Each event is found from outside the tally, and kept with its step.
   var meals = List<Int>(), losses = List<Int>()
   for step in 1..=150 * 60 {
-    before = copy world.crumbs
-    watch_for(edit world, Dye(), edit record, 1)
+    before = copy pond.crumbs
+    watch_for(edit pond, Dye(), edit record, 1)
     for crumb in before {
-      if not world.larder.afloat.has(crumb.id) and crumb.age < 2399 { meals.push(step) }
+      if not pond.larder.afloat.has(crumb.id) and crumb.age < 2399 { meals.push(step) }
     }
 
-    for _ in world.just_taken { losses.push(step) }
+    for _ in pond.just_taken { losses.push(step) }
     minute = record.last_minute()
     expect minute.rim.meals + minute.middle.meals == meals.count(at => at > step - 3600)
     expect minute.rim.taken + minute.middle.taken == losses.count(at => at > step - 3600)
@@ -37,39 +37,39 @@ test "the rim and the middle are counted apart" {
 }
 
 test "a point has the mean hungers and the dyed share of its own second" {
-  var world = Pond(1, 1.6, rafts: [80]), record = Record(world), dye = Dye()
-  dye.paint(world, world.beetles[0].at, world.beetles[79].at)
-  watch_for(edit world, dye, edit record, 600)
+  var pond = Pond(1, 1.6, rafts: [80]), record = Record(pond), dye = Dye()
+  dye.paint(pond, pond.beetles[0].at, pond.beetles[79].at)
+  watch_for(edit pond, dye, edit record, 600)
 
   (deep, shallow) = (
-    List.filled_by(80, k => k).filter(k => world.beetles[k].place.depth() >= 55),
-    List.filled_by(80, k => k).filter(k => world.beetles[k].place.depth() < 55),
+    List.filled_by(80, k => k).filter(k => pond.beetles[k].place.depth() >= 55),
+    List.filled_by(80, k => k).filter(k => pond.beetles[k].place.depth() < 55),
   )
   expect record.points.size == 11
   expect record.points[10] == Point {
     second: 10,
-    rim: shallow.sum(k => Int(world.hunger(k))) / shallow.size,
-    middle: deep.sum(k => Int(world.hunger(k))) / deep.size,
+    rim: shallow.sum(k => Int(pond.hunger(k))) / shallow.size,
+    middle: deep.sum(k => Int(pond.hunger(k))) / deep.size,
     dyed: shallow.count(k => dye.beetles.has(k)) * 100 / dye.beetles.size,
     washes: 0,
   }
 }
 
 test "there's nothing to record where there's nobody to measure" {
-  var world = Pond(1, 1.6, rafts: [1], pike: 0), record = Record(world)
-  watch_for(edit world, Dye(), edit record, 120)
+  var pond = Pond(1, 1.6, rafts: [1], pike: 0), record = Record(pond)
+  watch_for(edit pond, Dye(), edit record, 120)
   expect record.points.all(
     point => point.rim is not none and point.middle is none and point.dyed is none
   )
 }
 
 test "a change is kept for as long as its moment is on the chart" {
-  var world = Pond(1, 1.6, rafts: []), record = Record(world)
-  watch_for(edit world, Dye(), edit record, 10 * 60 + 30)
-  record.mark(world, :pike(2))
-  watch_for(edit world, Dye(), edit record, 300 * 60)
+  var pond = Pond(1, 1.6, rafts: []), record = Record(pond)
+  watch_for(edit pond, Dye(), edit record, 10 * 60 + 30)
+  record.mark(pond, :pike(2))
+  watch_for(edit pond, Dye(), edit record, 300 * 60)
   expect record.points[0].second == 10
     and record.changes == [Change { step: 630, setting: :pike(2) }]
-  watch_for(edit world, Dye(), edit record, 30)
+  watch_for(edit pond, Dye(), edit record, 30)
   expect record.points[0].second == 11 and record.changes.is_empty()
 }

@@ -1,7 +1,7 @@
-// Helpers that measure a pond from outside, as no beetle can.
+// Helpers that run a pond with no page, and measure it from outside, as no beetle can.
 import shading { Vec2 }
-import ./conditions { PikeCount }
-import ./pond { Pond }
+import ../conditions { PikeCount }
+import ../pond { Pond, steps_a_second }
 
 // The least change sends every beetle down another path, so one raft's fate is partly luck. A test
 // of such a fate judges several ponds together, and leaves room for the spread between them.
@@ -9,47 +9,47 @@ pub fn lone_rafts(count: Size, pike: PikeCount = 0) -> List<Pond> {
   List.filled_by(count, k => Pond(k + 1, 1.6, rafts: [80], pike: pike))
 }
 
-pub fn run_all_for(edit worlds: List<Pond>, seconds: Int) {
-  for edit world in worlds { run_for(edit world, seconds) }
+pub fn run_all_for(edit ponds: List<Pond>, seconds: Int) {
+  for edit pond in ponds { run_for(edit pond, seconds) }
 }
 
-pub fn run_for(edit world: Pond, seconds: Int) {
-  for _ in 0..seconds * pond.steps_a_second { world.step() }
+pub fn run_for(edit pond: Pond, seconds: Int) {
+  for _ in 0..seconds * steps_a_second { pond.step() }
 }
 
-pub fn center(world: Pond) -> Vec2 {
+pub fn center(pond: Pond) -> Vec2 {
   var total = Vec2.zero()
-  for beetle in world.beetles { total += beetle.at }
-  total / F32(world.beetles.size)
+  for beetle in pond.beetles { total += beetle.at }
+  total / F32(pond.beetles.size)
 }
 
 pub fn mean(numbers: [F32]) -> F32 { numbers.sum() / F32(numbers.size) }
 
 // How far each beetle is from the center of them all.
-pub fn distances(world: Pond) -> List<F32> {
-  middle = center(world)
-  world.beetles.map(beetle => (beetle.at - middle).length())
+pub fn distances(pond: Pond) -> List<F32> {
+  middle = center(pond)
+  pond.beetles.map(beetle => (beetle.at - middle).length())
 }
 
 // This is 1 or -1 if they all circle the center the same way, and 0 if they don't agree at all.
-pub fn swirl(world: Pond) -> F32 {
-  middle = center(world)
-  mean(world.beetles.map(beetle => (beetle.at - middle).normalize_or_zero().cross(beetle.heading)))
+pub fn swirl(pond: Pond) -> F32 {
+  middle = center(pond)
+  mean(pond.beetles.map(beetle => (beetle.at - middle).normalize_or_zero().cross(beetle.heading)))
 }
 
 // The mean distance from the center of the beetles whose hunger is in this range.
-pub fn distance_of(world: Pond, least: Int, most: Int) -> F32 {
+pub fn distance_of(pond: Pond, least: Int, most: Int) -> F32 {
   var found = List<F32>()
-  for k, distance in distances(world) {
-    if least <= world.hunger(k) <= most { found.push(distance) }
+  for k, distance in distances(pond) {
+    if least <= pond.hunger(k) <= most { found.push(distance) }
   }
 
   mean(found)
 }
 
 // The sizes of the groups, in which each beetle is within 7 of another.
-pub fn rafts(world: Pond) -> List<Int> {
-  var left = world.beetles.map(beetle => beetle.at), sizes = List<Int>()
+pub fn rafts(pond: Pond) -> List<Int> {
+  var left = pond.beetles.map(beetle => beetle.at), sizes = List<Int>()
   while left.pop() is some(first) {
     var waiting: List<Vec2> = [first], size = 0
     while waiting.pop() is some(member) {
