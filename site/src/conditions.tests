@@ -3,7 +3,7 @@ import ./census
 import ./fish { Fish, Mode }
 import ./lens { Lens }
 import ./pond { Pond, steps_a_second }
-import ./helpers/measures { run_for }
+import ./helpers/measures { run_for, total }
 
 // The mean hunger at the rim, and in the middle.
 fn hungers(pond: Pond) -> List<Int?> { census.take_census(pond).map(zone => zone.hunger) }
@@ -38,7 +38,7 @@ test "with no midges everyone starves, until they fall again" {
   set_time_limit(5m)
   var pond = Pond(1, 1.6, midges: :absent)
   run_for(edit pond, 150)
-  expect pond.tally.rim.meals == 0 and pond.tally.middle.meals == 0
+  expect total(pond.tally).meals == 0
   expect hungers(pond) == [100, 100]
 
   pond.set_midges(:usual)
@@ -74,8 +74,6 @@ test "bread is dropped as far as there's room, and any that's refused is reporte
   expect pond.drop_bread(Vec2.zero(), 8) == has_room and pond.crumbs.size == 300
 }
 
-fn taken(pond: Pond) -> Int { pond.tally.rim.taken + pond.tally.middle.taken }
-
 // Whether any of its spine is in the window, as the lens has it when it shows the whole pond.
 fn shows(pond: Pond, aspect: F32, pike: Fish) -> Bool {
   half = Lens(pond.shore.half_size, aspect).camera().size / 2
@@ -91,12 +89,12 @@ test "a pike that's removed as it lunges takes nobody, and three that are added 
   pond.set_pike(0)
   expect pond.fish.is_empty() and shows(pond, 1.6, pond.leaving[0])
   run_for(edit pond, 300)
-  expect taken(pond) == 0 and pond.leaving.is_empty()
+  expect total(pond.tally).taken == 0 and pond.leaving.is_empty()
 
   // One pike takes about 20 in ten minutes, and three about 60.
   pond.set_pike(3)
   run_for(edit pond, 600)
-  expect taken(pond) > 40 and pond.tally.rim.taken > pond.tally.middle.taken * 4
+  expect total(pond.tally).taken > 40 and pond.tally.rim.taken > pond.tally.middle.taken * 4
   expect pond.beetles.size == 490
 }
 
@@ -124,7 +122,7 @@ test "a slap doesn't turn a pike that's leaving back into a hunter" {
   pond.set_pike(0)
   pond.slap(pond.leaving[0].at)
   run_for(edit pond, 15)
-  expect pond.leaving.is_empty() and pond.fish.is_empty() and taken(pond) == 0
+  expect pond.leaving.is_empty() and pond.fish.is_empty() and total(pond.tally).taken == 0
 }
 
 test "a slap drives off only the pike that it's near" {

@@ -1,4 +1,4 @@
-fn resting(x: F32, y: F32) -> Body { Body { at: vec2(x, y), velocity: Vec2.zero() } }
+import ./senses { resting }
 
 test "the nearest of several beetles gets all of a crumb, and gets it once" {
   var store = Larder([0, 0, 0, 0])

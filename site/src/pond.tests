@@ -1,5 +1,7 @@
 import ./diary { Diary }
-import ./helpers/measures { distance_of, distances, lone_rafts, mean, run_all_for, run_for, swirl }
+import ./helpers/measures {
+  distance_of, distances, lone_rafts, mean, run_all_for, run_for, swirl, total,
+}
 
 test "a raft holds together, and keeps swirling" {
   set_time_limit(2m)
@@ -259,8 +261,6 @@ fn at_table(held: List<Size>, values: [Int], kind: food.Kind = :bread) -> Pond {
   pond
 }
 
-fn meals_in(pond: Pond) -> Int { pond.tally.rim.meals + pond.tally.middle.meals }
-
 fn values_afloat(pond: Pond) -> List<Int> {
   pond.crumbs.map(crumb => pond.larder.afloat.get(crumb.id) else panic("it's afloat"))
 }
@@ -277,13 +277,13 @@ test "a beetle can eat its way to exactly 200" {
   var pond = at_table([130], [70])
   pond.step()
   expect pond.larder.reserves == [200] and pond.hunger(0) == 0
-  expect meals_in(pond) == 1 and pond.crumbs.is_empty()
+  expect total(pond.tally).meals == 1 and pond.crumbs.is_empty()
 }
 
 test "an empty beetle eats three crumbs that it reaches together" {
   var pond = at_table([0], [40, 55, 70])
   pond.step()
-  expect pond.larder.reserves == [165] and meals_in(pond) == 3
+  expect pond.larder.reserves == [165] and total(pond.tally).meals == 3
 }
 
 test "bread or a midge that won't fit is left whole, and is no meal" {
@@ -291,23 +291,23 @@ test "bread or a midge that won't fit is left whole, and is no meal" {
   var pond = at_table([held], [75], kind: each(food.Kind.bread, food.Kind.midge))
   pond.step()
   expect pond.larder.reserves == [held] and values_afloat(pond) == [75]
-  expect meals_in(pond) == 0 and pond.beetles[0].since_meal > 2
+  expect total(pond.tally).meals == 0 and pond.beetles[0].since_meal > 2
 }
 
 test "of a tap's eight crumbs, the nearest beetle eats those that fit, and the next has the rest" {
   var pond = at_table([20, 90], [70, 60, 55, 45, 70, 40, 65, 50])
   pond.step()
   expect pond.larder.reserves == [20 + 70 + 60 + 45, 90 + 55 + 40]
-  expect values_afloat(pond) == [70, 65, 50] and meals_in(pond) == 5
+  expect values_afloat(pond) == [70, 65, 50] and total(pond.tally).meals == 5
 }
 
 test "a beetle eats a crumb that it left, once it has burned enough" {
   var pond = at_table([146], [55])
   pond.step()
-  expect meals_in(pond) == 0
+  expect total(pond.tally).meals == 0
   pond.larder.digest(0)
   pond.step()
-  expect pond.larder.reserves == [144 + 55] and meals_in(pond) == 1
+  expect pond.larder.reserves == [144 + 55] and total(pond.tally).meals == 1
 }
 
 type Helpings = List<u8> where it.size <= 8
@@ -328,7 +328,7 @@ test "crumbs are shared out as a plain model says" (diners: Diners, helpings: He
   }
 
   expect pond.larder.reserves == held and values_afloat(pond) == left
-  expect meals_in(pond) == values.size - left.size
+  expect total(pond.tally).meals == values.size - left.size
 }
 
 test "a beetle that holds 200 burns 3 and then 2, and is hungry again in 60 to 70 seconds" {
@@ -464,7 +464,7 @@ test "a beetle that two pike strike together is taken once" {
   pond.fish.push(pond.fish[0])
   pond.step()
   expect pond.fish.all(pike => pike.mode == :diving) and pond.just_taken == [victim]
-  expect pond.tally.rim.taken + pond.tally.middle.taken == 1
+  expect total(pond.tally).taken == 1
 }
 
 test "two pike can each take a beetle in the same step" {
@@ -483,5 +483,5 @@ test "two pike can each take a beetle in the same step" {
   pond.step()
   expect pond.just_taken == [victim, other]
   expect pond.hunger(victim) == 100 and pond.hunger(other) == 100
-  expect pond.tally.rim.taken + pond.tally.middle.taken == 2
+  expect total(pond.tally).taken == 2
 }

@@ -1,3 +1,4 @@
+import ./helpers/measures { total }
 import ./tally { Score }
 
 fn watch_for(edit pond: Pond, dye: Dye, edit record: Record, steps: Int) {
@@ -21,9 +22,9 @@ test "at every step, the last minute has just the meals and the losses of its 3,
     }
 
     for _ in pond.just_taken { losses.push(step) }
-    minute = record.last_minute()
-    expect minute.rim.meals + minute.middle.meals == meals.count(at => at > step - 3600)
-    expect minute.rim.taken + minute.middle.taken == losses.count(at => at > step - 3600)
+    minute = total(record.last_minute())
+    expect minute.meals == meals.count(at => at > step - 3600)
+    expect minute.taken == losses.count(at => at > step - 3600)
   }
 
   expect meals.count(at => at < 5400) > 30 and losses.count(at => at < 5400) > 3

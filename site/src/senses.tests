@@ -1,6 +1,6 @@
 import shading { vec2 }
 
-fn resting(x: F32, y: F32) -> Body { Body { at: vec2(x, y), velocity: Vec2.zero() } }
+pub fn resting(x: F32, y: F32) -> Body { Body { at: vec2(x, y), velocity: Vec2.zero() } }
 
 test "a beetle sees near bodies from where it is, but neither far ones nor its own" {
   bodies = [resting(10, 10), resting(13, 10), resting(10, 5.1), resting(15.1, 10)]

@@ -2,6 +2,7 @@
 import shading { Vec2 }
 import ../conditions { PikeCount }
 import ../pond { Pond, steps_a_second }
+import ../tally { Score, Tally }
 
 // The least change sends every beetle down another path, so one raft's fate is partly luck. A test
 // of such a fate judges several ponds together, and leaves room for the spread between them.
@@ -17,10 +18,15 @@ pub fn run_for(edit pond: Pond, seconds: Int) {
   for _ in 0..seconds * steps_a_second { pond.step() }
 }
 
+// The meals and the losses at the rim and in the middle together.
+pub fn total(tally: Tally) -> Score {
+  Score { meals: tally.rim.meals + tally.middle.meals, taken: tally.rim.taken + tally.middle.taken }
+}
+
 pub fn center(pond: Pond) -> Vec2 {
-  var total = Vec2.zero()
-  for beetle in pond.beetles { total += beetle.at }
-  total / F32(pond.beetles.size)
+  var sum = Vec2.zero()
+  for beetle in pond.beetles { sum += beetle.at }
+  sum / F32(pond.beetles.size)
 }
 
 pub fn mean(numbers: [F32]) -> F32 { numbers.sum() / F32(numbers.size) }
