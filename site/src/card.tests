@@ -1,35 +1,33 @@
 import test_tabs { BrowserTab, css, wait }
-import ./pond { Pond }
-import ./viewing { open_pond, tap_at, twin }
+import ./helpers/visit { open_pond, press_keys, tap_at, twin }
 
 with test_tabs
 
-// Opens the page, pauses it, and follows this beetle. `world` is the page's pond at that moment.
-fn follow(world: Pond, beetle: Size) -> BrowserTab {
-  tab = open_pond()
-  tab.set_gpu_drawing(false)
-  for letter in ["p", "3"] { tab.press(letter) }
-  tap_at(tab, world, world.beetles[beetle].at)
+// Pauses a page that has just been opened, and follows this beetle.
+fn follow(tab: BrowserTab, beetle: Size) {
+  world = twin(2)
+  press_keys(tab, ["p", "3"])
+  tap_at(tab, world, world.pond.beetles[beetle].at)
   wait(5s)
   expect tab.texts(css("aside h2")) == ["Beetle {beetle + 1}"]
-  tab
 }
 
 test "the card says what its beetle holds, which changes along with its hunger" {
   set_time_limit(12m)
-  var world = twin(2)
-  beetle = world.larder.reserves.find(30) else panic("some beetle holds 30")
-  tab = follow(world, beetle)
+  tab = open_pond()
+  var pond = twin(2).pond
+  beetle = pond.larder.reserves.find(30) else panic("some beetle holds 30")
+  follow(tab, beetle)
   expect tab.is_visible("Holds 30 of 200") and tab.has_text(css("aside"), "70% hungry")
 
   // The beetle is now in the middle of the picture, where the keys drop crumbs.
-  for letter in ["1", "x"] { tab.press(letter) }
+  press_keys(tab, ["1", "x"])
   wait(1s)
   tab.press("p")
   wait(500ms)
-  world.drop_bread(world.beetles[beetle].at, 8)
-  for _ in 0..60 { world.step() }
-  held = world.larder.reserves[beetle]
+  pond.drop_bread(pond.beetles[beetle].at, 8)
+  for _ in 0..60 { pond.step() }
+  held = pond.larder.reserves[beetle]
   expect held > 100
   expect tab.texts(css(".held")) == ["Holds {held} of 200"]
   expect tab.texts(css("aside p")).any(line => line.starts_with("0% hungry"))
@@ -37,17 +35,18 @@ test "the card says what its beetle holds, which changes along with its hunger" 
 
 test "a minute after its beetle is taken, the card still has its last amount" {
   set_time_limit(20m)
-  var world = twin(2), before = copy world.larder.reserves
-  while world.just_taken.is_empty() {
-    before = copy world.larder.reserves
-    world.step()
+  tab = open_pond()
+  var pond = twin(2).pond, before = copy pond.larder.reserves
+  while pond.just_taken.is_empty() {
+    before = copy pond.larder.reserves
+    pond.step()
   }
 
-  victim = world.just_taken[0]
+  victim = pond.just_taken[0]
   expect before[victim] > 0
-  tab = follow(twin(2), victim)
+  follow(tab, victim)
   tab.press("p")
-  for time in [1s * (world.steps / 60 + 1), 1m] {
+  for time in [1s * (pond.steps / 60 + 1), 1m] {
     wait(time)
     expect tab.is_visible("Taken by the pike")
     expect tab.texts(css(".held")) == ["Holds {before[victim]} of 200"]
@@ -62,7 +61,8 @@ fn chart(tab: BrowserTab) -> List<Text> {
 
 test "picking the followed beetle again keeps its card and its chart, which goes on" {
   set_time_limit(20m)
-  tab = follow(twin(2), 0)
+  tab = open_pond()
+  follow(tab, 0)
   tab.press("p")
   wait(90s)
   tab.press("p")
@@ -83,10 +83,11 @@ test "picking the followed beetle again keeps its card and its chart, which goes
 
 test "the newcomer that has a taken beetle's number starts a new chart" {
   set_time_limit(20m)
-  var world = twin(2)
-  while world.just_taken.is_empty() { world.step() }
-  (victim, frames) = (world.just_taken[0], world.steps / 6 + 20)
-  tab = follow(twin(2), victim)
+  tab = open_pond()
+  var pond = twin(2).pond
+  while pond.just_taken.is_empty() { pond.step() }
+  (victim, frames) = (pond.just_taken[0], pond.steps / 6 + 20)
+  follow(tab, victim)
   tab.press("p")
   wait(100ms * (frames - 2))
   tab.press("p")
@@ -96,7 +97,7 @@ test "the newcomer that has a taken beetle's number starts a new chart" {
   for _ in 0..3 { tab.press("o") }
   wait(3s)
   world = twin(frames)
-  tap_at(tab, world, world.beetles[victim].at)
+  tap_at(tab, world, world.pond.beetles[victim].at)
   wait(500ms)
   expect tab.texts(css("aside h2")) == ["Beetle {victim + 1}"]
   expect not tab.is_visible("Taken by the pike") and Set.of(chart(tab)).size == 1

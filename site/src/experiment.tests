@@ -1,12 +1,13 @@
 import shading
-import test_tabs { BoundingBox, BrowserTab, becomes_true, css, open_blank_tab, role, wait }
-import ./plot { Line }
-import ./pond
-import ./viewing {
-  beetle_colors, brightness, color_on, is_ember, is_golden, is_magenta, open_pond, open_water,
-  tap_at, twin,
+import test_tabs { BoundingBox, BrowserTab, becomes_true, css, role, wait }
+import ./helpers/colors {
+  beetle_colors, brightness, color_at, colors_at, is_ember, is_golden, is_magenta,
 }
-import ./world { World }
+import ./helpers/visit {
+  canvas, crowd, open_pond, open_water, play, press_keys, tap_at, twin, undrawn,
+}
+import ./plot { Line }
+import ./pond { Pond }
 
 with test_tabs
 
@@ -17,7 +18,6 @@ fn chosen(tab: BrowserTab) -> List<Text> { tab.texts(css(".experiment [aria-pres
 test "the panel is closed at first, and opens and closes from the toolbar or by E" {
   set_time_limit(12m)
   tab = open_pond()
-  tab.set_gpu_drawing(false)
   expect tab.count(panel) == 0
   tab.click("Experiment")
   expect chosen(tab) == ["Usual", "1"]
@@ -42,12 +42,11 @@ fn press_by_keys(tab: BrowserTab, control: Str) {
 test "the panel works by the keys alone, and so do the tools while it has the focus" {
   set_time_limit(12m)
   tab = open_pond()
-  tab.set_gpu_drawing(false)
   tab.press("e")
   for control in ["Start again", "Swarm", "3 pike", "Wash off"] { press_by_keys(tab, control) }
   expect chosen(tab) == ["Swarm", "3"]
 
-  for letter in ["3", "left", "x"] { tab.press(letter) }
+  press_keys(tab, ["3", "left", "x"])
   expect becomes_true(1s, () => tab.is_visible("Stop following"))
   tab.press("escape")
   expect tab.count(panel) == 0 and tab.is_focused(role(:button, "Experiment"))
@@ -55,57 +54,51 @@ test "the panel works by the keys alone, and so do the tools while it has the fo
 
 test "starting again in a pause shows the opening pond, with no food, trails or dye, and stays paused" {
   set_time_limit(20m)
-  (tab, opening) = (open_pond(), twin(0))
-  var world = twin(2)
+  (tab, opening, world) = (open_pond(is_drawn: true), twin(0), twin(2))
+  var pond = copy world.pond
   tab.press("4")
-  tap_at(tab, world, world.beetles[0].at)
-  for letter in ["2", "x", "1"] { tab.press(letter) }
+  tap_at(tab, world, world.pond.beetles[0].at)
+  press_keys(tab, ["2", "x", "1"])
   tap_at(tab, world, open_water)
-  world.slap(shading.Vec2.zero())
-  world.drop_bread(open_water, 8)
+  pond.slap(shading.Vec2.zero())
+  pond.drop_bread(open_water, 8)
   wait(800ms)
   tab.press("p")
 
   // These are places on what was open water, where there are now sparks and bread.
-  for _ in 0..42 { world.step() }
-  sparks = world.beetles[..130].map(beetle => beetle.at).filter(at => 21 < at.length() < 28)[..8]
-  for _ in 0..6 { world.step() }
-  bread = world.crumbs.filter(crumb => crumb.kind == :bread).map(crumb => crumb.at)
-  expect sparks.all(at => brightness(color_on(tab, world, at)) > 400)
-  expect bread.count(at => is_golden(color_on(tab, world, at))) >= 6
+  for _ in 0..42 { pond.step() }
+  sparks = pond.beetles[..130].map(beetle => beetle.at).filter(at => 21 < at.length() < 28)[..8]
+  for _ in 0..6 { pond.step() }
+  bread = pond.crumbs.filter(crumb => crumb.kind == :bread).map(crumb => crumb.at)
+  expect colors_at(tab, world, sparks).all(color => brightness(color) > 400)
+  expect colors_at(tab, world, bread).count(is_golden) >= 6
 
-  for letter in ["3", "x", "e"] { tab.press(letter) }
+  press_keys(tab, ["3", "x", "e"])
   tab.click("Start again")
   tab.press("e")
   wait(300ms)
   expect tab.attribute("Pause", "aria-pressed") == "true" and tab.count(css("aside")) == 0
-  expect (sparks + bread).all(at => brightness(color_on(tab, world, at)) < 250)
-  expect opening.beetles[..10].all(
-    beetle => not is_magenta(color_on(tab, world, beetle.at + shading.vec2(1.3, 0)))
+  expect colors_at(tab, world, sparks + bread).all(color => brightness(color) < 250)
+  expect opening.pond.beetles[..10].all(
+    beetle => not is_magenta(color_at(tab, world, beetle.at + shading.vec2(1.3, 0)))
   )
   expect beetle_colors(tab, opening, 85, 100).count(is_ember) >= 18
 }
 
 test "three pike are drawn, and go on being drawn as they leave" {
   set_time_limit(20m)
-  tab = open_pond()
-  for letter in ["p", "e"] { tab.press(letter) }
+  tab = open_pond(is_drawn: true)
+  press_keys(tab, ["p", "e"])
   for control in ["3 pike", "Start again", each("3 pike", "0 pike")] { tab.click(control) }
   tab.press("e")
   wait(100ms)
 
-  world = pond.Pond(1, 1.6, pike: 3)
-  for pike in world.fish {
+  world = twin(0)
+  for pike in Pond(1, 1.6, pike: 3).fish {
     back = pike.at - pike.heading * 9
     beside = back + pike.heading.perpendicular() * 7
-    expect brightness(color_on(tab, world, back)) < brightness(color_on(tab, world, beside)) - 20
+    expect brightness(color_at(tab, world, back)) < brightness(color_at(tab, world, beside)) - 20
   }
-}
-
-// Lets the page run for so many frames, and a twin of its world with it.
-fn play(edit world: World, frames: Int) {
-  wait(100ms * frames)
-  for _ in 0..frames { world.advance(0.1, 1) }
 }
 
 fn path_of(tab: BrowserTab, line: Line) -> Text? {
@@ -115,26 +108,24 @@ fn path_of(tab: BrowserTab, line: Line) -> Text? {
 test "the panel shows the record that was kept while it was closed, and starting again clears it" {
   set_time_limit(20m)
   tab = open_pond()
-  tab.set_gpu_drawing(false)
-  var world = World(1, 1.6)
-  for _ in 0..2 { world.advance(0.1, 1) }
-  play(edit world, 98)
+  var world = twin(2)
+  play(tab, edit world, 98)
   at_ten = copy world.pond.tally
 
   // One stroke dyes the raft that the pike is about to strike.
   tab.press("4")
   for y in [60.0, 80.0, 100.0, 120.0, 140.0, 160.0, 180.0, 200.0, 220.0] {
-    tab.point_at(css("canvas"), 20.0, y)
+    tab.point_at(canvas, 20.0, y)
     tab.pointer_down()
-    tab.point_at(css("canvas"), 620.0, y)
+    tab.point_at(canvas, 620.0, y)
     tab.pointer_up()
     world.obey(
       :paint(shading.vec2(20.0 / 640, F32(y) / 400), shading.vec2(620.0 / 640, F32(y) / 400))
     )
   }
 
-  play(edit world, 600)
-  for letter in ["p", "e"] { tab.press(letter) }
+  play(tab, edit world, 600)
+  press_keys(tab, ["p", "e"])
   wait(500ms)
   (rim, middle) = (world.pond.tally.since(at_ten).rim, world.pond.tally.since(at_ten).middle)
   (alive, at_rim, taken) = (world.dye.beetles.size, world.dye.at_rim(world.pond), world.dye.taken)
@@ -165,7 +156,6 @@ test "the panel shows the record that was kept while it was closed, and starting
 test "a condition that's chosen just as the GPU goes still reaches the pond" {
   set_time_limit(12m)
   tab = open_pond()
-  tab.set_gpu_drawing(false)
   tab.press("e")
   tab.lose_gpu(missing_for: 3s)
   tab.click("Swarm")
@@ -179,26 +169,12 @@ fn is_inside(inner: BoundingBox, outer: BoundingBox) -> Bool {
     and inner.y + inner.height <= outer.y + outer.height + 1.0
 }
 
-// A paused page that's following a beetle, with the panel open and a hint above the toolbar.
-fn open_on_phone(width: Int, height: Int) -> BrowserTab {
-  tab = open_blank_tab()
-  tab.add_gpu()
-  tab.add_touch_screen()
-  tab.resize(width, height)
-  tab.set_frame_rate(10)
-  tab.visit("/")
-  tab.set_gpu_drawing(false)
-  wait(200ms)
-  for letter in ["p", "3", "x", "1", "e"] { tab.press(letter) }
-  wait(500ms)
-  tab
-}
-
 test "on a phone, every button is in sight, and all of the panel can be reached while following" {
   set_time_limit(20m)
   (width, height) = each((390, 800), (800, 390), (360, 640))
   window = BoundingBox { x: 0.0, y: 0.0, width: F64(width), height: F64(height) }
-  tab = open_on_phone(width, height)
+  tab = open_pond(size: (width, height), has_touch_screen: true)
+  crowd(tab)
 
   (box, card, buttons) = (
     tab.bounding_box(panel),
@@ -221,7 +197,7 @@ test "on a phone, every button is in sight, and all of the panel can be reached 
   }
 
   expect tab.bounding_boxes(css(".chart text")).all(text => text.height >= 11.0)
-  tab.finger_down(css("canvas"), window.width * 0.35, window.height * 0.4)
+  tab.finger_down(canvas, window.width * 0.35, window.height * 0.4)
   tab.finger_up()
   expect tab.attribute("Pause", "aria-pressed") == "false"
 }
@@ -229,7 +205,8 @@ test "on a phone, every button is in sight, and all of the panel can be reached 
 test "on a phone, the card is clear of the panel and the toolbar, and is as legible as the record" {
   set_time_limit(20m)
   (width, height) = each((390, 800), (800, 390), (360, 640), (667, 320))
-  tab = open_on_phone(width, height)
+  tab = open_pond(size: (width, height), has_touch_screen: true)
+  crowd(tab)
   card = tab.bounding_box(css("aside"))
   expect [panel, css(".toolbar")].all(other => not card.overlaps(tab.bounding_box(other)))
 
@@ -248,7 +225,8 @@ test "on a phone, the card is clear of the panel and the toolbar, and is as legi
 test "the panel says that it goes on below, for just as long as it does" {
   set_time_limit(20m)
   (width, height) = each((390, 800), (800, 390))
-  tab = open_on_phone(width, height)
+  tab = open_pond(size: (width, height), has_touch_screen: true)
+  crowd(tab)
   box = tab.bounding_box(panel)
   expect not is_inside(tab.bounding_box("Wash off"), box)
   expect is_inside(tab.bounding_box("More"), box)
@@ -270,21 +248,22 @@ test "the panel says that it goes on below, for just as long as it does" {
 
 test "Escape closes the panel after a click on the water or on a tool, and undoes neither" {
   set_time_limit(20m)
-  tab = open_pond()
-  tab.set_gpu_drawing(false)
-  var world = twin(2)
-  tab.click("Experiment")
-  tap_at(tab, world, open_water)
-  tab.press("escape")
-  expect tab.count(panel) == 0
+  (tab, world) = (open_pond(is_drawn: true), twin(2))
+  var pond = copy world.pond
+  undrawn(tab, () => {
+    tab.click("Experiment")
+    tap_at(tab, world, open_water)
+    tab.press("escape")
+    expect tab.count(panel) == 0
 
-  wait(1100ms)
-  tab.set_gpu_drawing(true)
+    wait(1100ms)
+  })
+
   wait(100ms)
-  world.drop_bread(open_water, 8)
-  for _ in 0..72 { world.step() }
-  bread = world.crumbs.filter(crumb => crumb.kind == :bread)
-  expect bread.count(crumb => is_golden(color_on(tab, world, crumb.at))) == 8
+  pond.drop_bread(open_water, 8)
+  for _ in 0..72 { pond.step() }
+  bread = pond.crumbs.filter(crumb => crumb.kind == :bread)
+  expect bread.count(crumb => is_golden(color_at(tab, world, crumb.at))) == 8
 
   for control in ["Experiment", "Dye"] { tab.click(control) }
   tab.press("escape")
@@ -294,8 +273,7 @@ test "Escape closes the panel after a click on the water or on a tool, and undoe
 test "one Escape closes the help alone, a second closes the panel, and a third changes nothing" {
   set_time_limit(20m)
   tab = open_pond()
-  tab.set_gpu_drawing(false)
-  for letter in ["p", "3", "x"] { tab.press(letter) }
+  press_keys(tab, ["p", "3", "x"])
   tab.click("Experiment")
   if each(true, false) { tab.click("About this pond") } else { tab.press("?") }
   wait(1s)
@@ -318,17 +296,16 @@ test "one Escape closes the help alone, a second closes the panel, and a third c
 test "whatever was last clicked, and even with a tooltip showing, Escape closes the topmost thing" {
   set_time_limit(20m)
   tab = open_pond()
-  tab.set_gpu_drawing(false)
   tab.resize(1000, 700)
   shows_tip = each(false, true)
-  for letter in ["p", "3", "x", "e"] { tab.press(letter) }
+  press_keys(tab, ["p", "3", "x", "e"])
   wait(500ms)
   places = tab.bounding_boxes(css("canvas, aside, .chart, button"))
   expect places.size >= 25
 
   for place in places {
     if tab.count(css("aside")) == 0 {
-      for letter in ["3", "x"] { tab.press(letter) }
+      press_keys(tab, ["3", "x"])
       wait(500ms)
     }
 

@@ -14,6 +14,19 @@ fn central_raft(world: World) -> Vec2 {
   (total / 130 / world.pond.shore.half_size + 1) / 2
 }
 
+// The page's tests take a world for its twin, and rely on this.
+test "a world that's left alone has the pond of its seed, which just fills the window" {
+  aspect = each(F32(1.6), 390.0 / 800)
+  var world = World(1, aspect), pond = Pond(1, aspect)
+  play_until(edit world, 2)
+  for _ in 0..120 { pond.step() }
+  expect world.pond.beetles == pond.beetles and world.pond.crumbs == pond.crumbs
+
+  (camera, half_size) = (world.lens.camera(), pond.shore.half_size)
+  expect (camera.top_left + half_size).length() < 0.001
+  expect (camera.size - half_size * 2).length() < 0.001
+}
+
 test "beetles that are dyed in the middle come out to the rim, and go back in as they feed" {
   set_time_limit(5m)
   var world = World(1, 1.6)

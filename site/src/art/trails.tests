@@ -1,20 +1,16 @@
-import shading { vec2 }
-import test_tabs { BrowserTab, TestColor, css, wait }
-import ../viewing { brightness, differences, open_pond, slide, twin }
+import test_tabs { BrowserTab, wait }
+import ../helpers/colors { brightness, colors_at, differences }
+import ../helpers/visit { canvas, open_pond, press_keys, slide, twin, undrawn }
 
 with test_tabs
 
-const canvas = css("canvas")
-const window_size = vec2(800, 500)
+const size = (800, 500)
 
 // Slaps the central raft, and lets 0.9 seconds pass. The keys are pressed just after the slap.
-fn open_burst(keys: [Text] = []) -> BrowserTab {
-  tab = open_pond()
-  tab.resize(800, 500)
-  for letter in ["2", "x"] { tab.press(letter) }
-  for letter in keys { tab.press(letter) }
+fn burst(tab: BrowserTab, keys: [Text] = []) {
+  press_keys(tab, ["2", "x"])
+  press_keys(tab, keys)
   wait(900ms)
-  tab
 }
 
 fn pause(tab: BrowserTab) {
@@ -22,34 +18,23 @@ fn pause(tab: BrowserTab) {
   wait(100ms)
 }
 
-// Spots in the window, from (0, 0) to (1, 1), that beetles passed 0.3 seconds before the burst was
-// paused. The first twenty are on its sparks, and the other twenty on the other rafts' trails.
-fn passed_spots() -> List<Vec2> {
-  var world = twin(2)
-  world.slap(Vec2.zero())
-  for _ in 0..36 { world.step() }
-  bolting = world.beetles.filter(beetle => beetle.speed > 30)[..20]
-  calm = List.filled_by(20, k => world.beetles[130 + k * 18])
-  (bolting + calm).map(beetle => (beetle.at / world.shore.half_size + 1) / 2)
-}
-
-fn colors_at(tab: BrowserTab, spots: [Vec2]) -> List<TestColor> {
-  spots.map(spot => tab.color_at(canvas, F64(spot.x * window_size.x), F64(spot.y * window_size.y)))
-}
-
-// Lets time pass, and draws only its last frame.
-fn skip(tab: BrowserTab, time: Duration) {
-  tab.set_gpu_drawing(false)
-  wait(time - 100ms)
-  tab.set_gpu_drawing(true)
-  wait(100ms)
+// Places that beetles passed 0.3 seconds before the burst was paused. The first twenty are on its
+// sparks, and the other twenty on the other rafts' trails.
+fn passed_places() -> List<Vec2> {
+  var pond = twin(2).pond
+  pond.slap(Vec2.zero())
+  for _ in 0..36 { pond.step() }
+  bolting = pond.beetles.filter(beetle => beetle.speed > 30)[..20]
+  calm = List.filled_by(20, k => pond.beetles[130 + k * 18])
+  (bolting + calm).map(beetle => beetle.at)
 }
 
 test "the sparks and the trails look the same after zooming or following in a pause" {
   set_time_limit(30m)
-  (tab, spots) = (open_burst(), passed_spots())
+  (tab, world, places) = (open_pond(size: size, is_drawn: true), twin(2), passed_places())
+  burst(tab)
   pause(tab)
-  before = colors_at(tab, spots)
+  before = colors_at(tab, world, places)
   expect before[..20].all(color => brightness(color) > 400)
 
   for letter in ["i", "o"] {
@@ -57,13 +42,15 @@ test "the sparks and the trails look the same after zooming or following in a pa
     wait(100ms)
   }
 
-  expect differences(colors_at(tab, spots), before) == 0
+  expect differences(colors_at(tab, world, places), before) == 0
 
-  for letter in ["3", "x"] { tab.press(letter) }
-  skip(tab, 2s)
+  press_keys(tab, ["3", "x"])
+  undrawn(tab, () => wait(1900ms))
+  wait(100ms)
   tab.press("0")
-  skip(tab, 5s)
-  expect differences(colors_at(tab, spots), before) == 0
+  undrawn(tab, () => wait(4900ms))
+  wait(100ms)
+  expect differences(colors_at(tab, world, places), before) == 0
 }
 
 type Detour = wheel_in_corner | drag | follow_and_turn | lose_gpu
@@ -75,18 +62,20 @@ fn take_detour(tab: BrowserTab, detour: Detour) {
       for _ in 0..8 { tab.scroll_by(canvas, 0.0, -2000.0) }
     }
     :drag => {
-      for letter in ["3", "i", "i"] { tab.press(letter) }
+      press_keys(tab, ["3", "i", "i"])
       slide(tab, 400, by_finger: true)
     }
     :follow_and_turn => {
-      for letter in ["3", "x"] { tab.press(letter) }
+      press_keys(tab, ["3", "x"])
       tab.resize(250, 400)
-      skip(tab, 2s)
+      undrawn(tab, () => wait(1900ms))
+      wait(100ms)
       tab.resize(800, 500)
     }
     :lose_gpu => {
       tab.lose_gpu(missing_for: 1s)
-      skip(tab, 6s)
+      undrawn(tab, () => wait(5900ms))
+      wait(100ms)
     }
   }
 
@@ -95,26 +84,29 @@ fn take_detour(tab: BrowserTab, detour: Detour) {
 
 test "a paused pond has all of its trails, wherever the picture was before the pause or has been since" {
   set_time_limit(30m)
-  (plain, spots) = (open_burst(), passed_spots())
-  running = colors_at(plain, spots)
+  (plain, world, places) = (open_pond(size: size, is_drawn: true), twin(2), passed_places())
+  burst(plain)
+  running = colors_at(plain, world, places)
   pause(plain)
-  whole = colors_at(plain, spots)
+  whole = colors_at(plain, world, places)
   expect differences(whole, running) == 0
 
   // Every spark is where it should be in a closer picture too.
   plain.press("i")
   wait(100ms)
-  closer = spots[..20].map(spot => (spot - 0.5) * 1.5 + 0.5)
-  expect colors_at(plain, closer).all(color => brightness(color) > 400)
+  closer = places[..20].map(place => place * 1.5)
+  expect colors_at(plain, world, closer).all(color => brightness(color) > 400)
   plain.close()
 
   // Here most of the trails are made out of sight.
-  tab = open_burst(keys: ["i", "i", "i", "i"])
+  tab = open_pond(size: size, is_drawn: true)
+  burst(tab, keys: ["i", "i", "i", "i"])
   pause(tab)
   for detour in Detour.all {
     take_detour(tab, detour)
     tab.press("0")
-    skip(tab, 5s)
-    expect differences(colors_at(tab, spots), whole) == 0
+    undrawn(tab, () => wait(4900ms))
+    wait(100ms)
+    expect differences(colors_at(tab, world, places), whole) == 0
   }
 }
