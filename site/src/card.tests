@@ -1,5 +1,8 @@
+import shading { Vec2 }
 import test_tabs { BrowserTab, css, wait }
-import ./helpers/visit { open_pond, press_keys, tap_at, twin }
+import ./helpers/colors { beetle_colors, brightness, colors_round, is_ember }
+import ./helpers/visit { open_pond, press_keys, tap_at, twin, undrawn }
+import ./senses
 
 with test_tabs
 
@@ -10,6 +13,37 @@ fn follow(tab: BrowserTab, beetle: Size) {
   tap_at(tab, world, world.pond.beetles[beetle].at)
   wait(5s)
   expect tab.texts(css("aside h2")) == ["Beetle {beetle + 1}"]
+}
+
+test "following a beetle tells its story, and brings it to the middle with a ring round it" {
+  set_time_limit(12m)
+  (tab, world) = (open_pond(is_drawn: true), twin(2))
+  undrawn(tab, () => {
+    tab.click("Pause")
+    tab.click("Follow")
+    tap_at(tab, world, world.pond.beetles[100].at)
+    wait(5s)
+    expect tab.texts(css("aside h2")) == ["Beetle 101"]
+    depth = world.pond.beetles[100].place.depth()
+    expect tab.is_visible("{world.pond.hunger(100)}% hungry, feels {depth}% of the way in")
+
+    // The chart's dot is further right nearer the rim, and higher when hungrier.
+    expect tab.attribute(css("aside circle"), "cx") == "{10 + (100 - depth) * 18 / 10}"
+    expect tab.attribute(css("aside circle"), "cy") == "{110 - world.pond.hunger(100)}"
+  })
+
+  wait(100ms)
+  ring = colors_round(tab, world, Vec2.zero(), senses.sight * 2.8)
+  expect ring.all(color => brightness(color) > 400)
+
+  undrawn(tab, () => {
+    tab.click("Stop following")
+    wait(5s)
+    expect tab.count(css("aside")) == 0
+  })
+
+  wait(100ms)
+  expect beetle_colors(tab, world, 85, 100).count(is_ember) >= 18
 }
 
 test "the card says what its beetle holds, which changes along with its hunger" {

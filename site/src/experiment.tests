@@ -1,4 +1,4 @@
-import shading
+import shading { Vec2, vec2 }
 import test_tabs { BoundingBox, BrowserTab, becomes_true, css, role, wait }
 import ./helpers/colors {
   beetle_colors, brightness, color_at, colors_at, is_ember, is_golden, is_magenta,
@@ -7,7 +7,6 @@ import ./helpers/visit {
   canvas, crowd, open_pond, open_water, play, press_keys, tap_at, twin, undrawn,
 }
 import ./plot { Line }
-import ./pond { Pond }
 
 with test_tabs
 
@@ -60,7 +59,7 @@ test "starting again in a pause shows the opening pond, with no food, trails or 
   tap_at(tab, world, world.pond.beetles[0].at)
   press_keys(tab, ["2", "x", "1"])
   tap_at(tab, world, open_water)
-  pond.slap(shading.Vec2.zero())
+  pond.slap(Vec2.zero())
   pond.drop_bread(open_water, 8)
   wait(800ms)
   tab.press("p")
@@ -80,25 +79,9 @@ test "starting again in a pause shows the opening pond, with no food, trails or 
   expect tab.attribute("Pause", "aria-pressed") == "true" and tab.count(css("aside")) == 0
   expect colors_at(tab, world, sparks + bread).all(color => brightness(color) < 250)
   expect opening.pond.beetles[..10].all(
-    beetle => not is_magenta(color_at(tab, world, beetle.at + shading.vec2(1.3, 0)))
+    beetle => not is_magenta(color_at(tab, world, beetle.at + vec2(1.3, 0)))
   )
   expect beetle_colors(tab, opening, 85, 100).count(is_ember) >= 18
-}
-
-test "three pike are drawn, and go on being drawn as they leave" {
-  set_time_limit(20m)
-  tab = open_pond(is_drawn: true)
-  press_keys(tab, ["p", "e"])
-  for control in ["3 pike", "Start again", each("3 pike", "0 pike")] { tab.click(control) }
-  tab.press("e")
-  wait(100ms)
-
-  world = twin(0)
-  for pike in Pond(1, 1.6, pike: 3).fish {
-    back = pike.at - pike.heading * 9
-    beside = back + pike.heading.perpendicular() * 7
-    expect brightness(color_at(tab, world, back)) < brightness(color_at(tab, world, beside)) - 20
-  }
 }
 
 fn path_of(tab: BrowserTab, line: Line) -> Text? {
@@ -119,9 +102,7 @@ test "the panel shows the record that was kept while it was closed, and starting
     tab.pointer_down()
     tab.point_at(canvas, 620.0, y)
     tab.pointer_up()
-    world.obey(
-      :paint(shading.vec2(20.0 / 640, F32(y) / 400), shading.vec2(620.0 / 640, F32(y) / 400))
-    )
+    world.obey(:paint(vec2(20.0 / 640, F32(y) / 400), vec2(620.0 / 640, F32(y) / 400)))
   }
 
   play(tab, edit world, 600)

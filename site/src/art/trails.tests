@@ -1,6 +1,8 @@
-import test_tabs { BrowserTab, wait }
-import ../helpers/colors { brightness, colors_at, differences }
+import test_tabs { BrowserTab, TestColor, wait }
+import ../helpers/colors { brightness, colors_at, differences, is_reddish }
 import ../helpers/visit { canvas, open_pond, press_keys, slide, twin, undrawn }
+import ../pond { Pond }
+import ../world { World }
 
 with test_tabs
 
@@ -109,4 +111,26 @@ test "a paused pond has all of its trails, wherever the picture was before the p
     wait(100ms)
     expect differences(colors_at(tab, world, places), whole) == 0
   }
+}
+
+// The colors at the places that ten starving beetles have left since `earlier`.
+fn starving_trails(tab: BrowserTab, earlier: Pond, world: World) -> List<TestColor> {
+  var places = List<Vec2>()
+  for k, beetle in earlier.beetles {
+    is_clear = world.pond.beetles.all(other => (other.at - beetle.at).length() > 1.2)
+    if world.pond.hunger(k) >= 85 and is_clear and places.size < 10 { places.push(beetle.at) }
+  }
+
+  colors_at(tab, world, places)
+}
+
+test "turning the colors off in a pause takes them out of the trails too" {
+  set_time_limit(12m)
+  (tab, earlier, world) = (open_pond(is_drawn: true), twin(2).pond, twin(5))
+  wait(300ms)
+  tab.press("p")
+  expect starving_trails(tab, earlier, world).count(is_reddish) >= 5
+  tab.press("h")
+  wait(100ms)
+  expect starving_trails(tab, earlier, world).count(is_reddish) == 0
 }
