@@ -9,7 +9,7 @@ test "a browser with no GPU is told so" {
 }
 
 test "the pond carries on from where it was when the GPU comes back" {
-  set_time_limit(12m)
+  set_time_limit(30m)
   tab = open_pond(is_drawn: true)
   tab.click("Pause")
   undrawn(tab, () => {
@@ -23,7 +23,7 @@ test "the pond carries on from where it was when the GPU comes back" {
 }
 
 test "the start of every panel is in sight, on a phone, a tablet or a laptop" {
-  set_time_limit(12m)
+  set_time_limit(30m)
   tab = open_pond()
   for (width, height) in [(340, 640), (390, 660), (667, 320), (820, 1100), (1280, 600)] {
     tab.resize(width, height)

@@ -16,7 +16,7 @@ fn follow(tab: BrowserTab, beetle: Size) {
 }
 
 test "following a beetle tells its story, and brings it to the middle with a ring round it" {
-  set_time_limit(12m)
+  set_time_limit(30m)
   (tab, world) = (open_pond(is_drawn: true), twin(2))
   undrawn(tab, () => {
     tab.click("Pause")
@@ -47,7 +47,7 @@ test "following a beetle tells its story, and brings it to the middle with a rin
 }
 
 test "the card says what its beetle holds, which changes along with its hunger" {
-  set_time_limit(12m)
+  set_time_limit(30m)
   tab = open_pond()
   var pond = twin(2).pond
   beetle = pond.larder.reserves.find(30) else panic("some beetle holds 30")
@@ -68,7 +68,7 @@ test "the card says what its beetle holds, which changes along with its hunger" 
 }
 
 test "a minute after its beetle is taken, the card still has its last amount" {
-  set_time_limit(20m)
+  set_time_limit(30m)
   tab = open_pond()
   var pond = twin(2).pond, before = copy pond.larder.reserves
   while pond.just_taken.is_empty() {
@@ -94,7 +94,7 @@ fn chart(tab: BrowserTab) -> List<Text> {
 }
 
 test "picking the followed beetle again keeps its card and its chart, which goes on" {
-  set_time_limit(20m)
+  set_time_limit(30m)
   tab = open_pond()
   follow(tab, 0)
   tab.press("p")
@@ -116,7 +116,7 @@ test "picking the followed beetle again keeps its card and its chart, which goes
 }
 
 test "the newcomer that has a taken beetle's number starts a new chart" {
-  set_time_limit(20m)
+  set_time_limit(30m)
   tab = open_pond()
   var pond = twin(2).pond
   while pond.just_taken.is_empty() { pond.step() }

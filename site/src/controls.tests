@@ -9,7 +9,7 @@ with test_tabs
 // ## Pausing and fast forward
 
 test "pausing holds the beetles still, and fast forward runs three times as fast" {
-  set_time_limit(12m)
+  set_time_limit(30m)
   tab = open_pond(is_drawn: true)
   undrawn(tab, () => {
     tab.click("Pause")
@@ -34,7 +34,7 @@ test "pausing holds the beetles still, and fast forward runs three times as fast
 }
 
 test "touching the water ends a pause, and following a beetle doesn't" {
-  set_time_limit(12m)
+  set_time_limit(30m)
   (tab, world) = (open_pond(), twin(2))
   for (tool, is_still_paused) in [("Crumbs", "false"), ("Slap", "false"), ("Follow", "true")] {
     tab.click("Pause")
@@ -48,7 +48,7 @@ test "touching the water ends a pause, and following a beetle doesn't" {
 // ## Taps and drags
 
 test "a tap that slips a little still drops crumbs" {
-  set_time_limit(12m)
+  set_time_limit(30m)
   tab = open_pond()
   tab.click("Pause")
   slide(tab, 8)
@@ -56,7 +56,7 @@ test "a tap that slips a little still drops crumbs" {
 }
 
 test "every press touches the water, however far it moves, unless it's canceled or a pinch" {
-  set_time_limit(12m)
+  set_time_limit(30m)
   tab = open_pond()
   for tool in ["Crumbs", "Slap"] {
     tab.click(tool)
@@ -81,7 +81,7 @@ test "every press touches the water, however far it moves, unless it's canceled 
 }
 
 test "with the follow tool, any short press picks a beetle, and a long one only looks around" {
-  set_time_limit(12m)
+  set_time_limit(30m)
   tab = open_pond()
   tab.click("Follow")
   for pixels in 0..=40 by 5 {
@@ -93,7 +93,7 @@ test "with the follow tool, any short press picks a beetle, and a long one only 
 }
 
 test "a drag sprinkles crumbs along its way, and midges fall by themselves" {
-  set_time_limit(12m)
+  set_time_limit(30m)
   (tab, world) = (open_pond(is_drawn: true), twin(2))
   var pond = copy world.pond
   undrawn(tab, () => {
@@ -118,7 +118,7 @@ test "a drag sprinkles crumbs along its way, and midges fall by themselves" {
 }
 
 test "a drag with the slap tool stirs up the beetles that it passes" {
-  set_time_limit(12m)
+  set_time_limit(30m)
   (tab, world) = (open_pond(), twin(2))
   tab.click("Follow")
   tap_at(tab, world, world.pond.beetles[0].at)
@@ -134,7 +134,7 @@ test "a drag with the slap tool stirs up the beetles that it passes" {
 }
 
 test "when there's no room for some of its crumbs, a tap or a drag is told so, once and briefly" {
-  set_time_limit(12m)
+  set_time_limit(30m)
   tab = open_pond()
 
   // No midge has fallen in the opening pond, so these make just 296.
@@ -160,7 +160,7 @@ test "when there's no room for some of its crumbs, a tap or a drag is told so, o
 // ## Pinches and the wheel
 
 test "a pinch zooms about the fingers, and the wheel zooms back out" {
-  set_time_limit(12m)
+  set_time_limit(30m)
   (tab, world) = (open_pond(is_drawn: true), twin(2))
   tab.click("Pause")
   tab.finger_down(canvas, 320.0, 200.0, finger: 1)

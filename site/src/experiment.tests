@@ -15,7 +15,7 @@ const panel = css(".experiment")
 fn chosen(tab: BrowserTab) -> List<Text> { tab.texts(css(".experiment [aria-pressed=true]")) }
 
 test "the panel is closed at first, and opens and closes from the toolbar or by E" {
-  set_time_limit(12m)
+  set_time_limit(30m)
   tab = open_pond()
   expect tab.count(panel) == 0
   tab.click("Experiment")
@@ -39,7 +39,7 @@ fn press_by_keys(tab: BrowserTab, control: Str) {
 }
 
 test "the panel works by the keys alone, and so do the tools while it has the focus" {
-  set_time_limit(12m)
+  set_time_limit(30m)
   tab = open_pond()
   tab.press("e")
   for control in ["Start again", "Swarm", "3 pike", "Wash off"] { press_by_keys(tab, control) }
@@ -52,7 +52,7 @@ test "the panel works by the keys alone, and so do the tools while it has the fo
 }
 
 test "starting again in a pause shows the opening pond, with no food, trails or dye, and stays paused" {
-  set_time_limit(20m)
+  set_time_limit(30m)
   (tab, opening, world) = (open_pond(is_drawn: true), twin(0), twin(2))
   var pond = copy world.pond
   tab.press("4")
@@ -89,7 +89,7 @@ fn path_of(tab: BrowserTab, line: Line) -> Text? {
 }
 
 test "the panel shows the record that was kept while it was closed, and starting again clears it" {
-  set_time_limit(20m)
+  set_time_limit(30m)
   tab = open_pond()
   var world = twin(2)
   play(tab, edit world, 98)
@@ -135,7 +135,7 @@ test "the panel shows the record that was kept while it was closed, and starting
 }
 
 test "a condition that's chosen just as the GPU goes still reaches the pond" {
-  set_time_limit(12m)
+  set_time_limit(30m)
   tab = open_pond()
   tab.press("e")
   tab.lose_gpu(missing_for: 3s)
@@ -151,7 +151,7 @@ fn is_inside(inner: BoundingBox, outer: BoundingBox) -> Bool {
 }
 
 test "on a phone, every button is in sight, and all of the panel can be reached while following" {
-  set_time_limit(20m)
+  set_time_limit(30m)
   (width, height) = each((390, 800), (800, 390), (360, 640))
   window = BoundingBox { x: 0.0, y: 0.0, width: F64(width), height: F64(height) }
   tab = open_pond(size: (width, height), has_touch_screen: true)
@@ -184,7 +184,7 @@ test "on a phone, every button is in sight, and all of the panel can be reached 
 }
 
 test "on a phone, the card is clear of the panel and the toolbar, and is as legible as the record" {
-  set_time_limit(20m)
+  set_time_limit(30m)
   (width, height) = each((390, 800), (800, 390), (360, 640), (667, 320))
   tab = open_pond(size: (width, height), has_touch_screen: true)
   crowd(tab)
@@ -204,7 +204,7 @@ test "on a phone, the card is clear of the panel and the toolbar, and is as legi
 }
 
 test "the panel says that it goes on below, for just as long as it does" {
-  set_time_limit(20m)
+  set_time_limit(30m)
   (width, height) = each((390, 800), (800, 390))
   tab = open_pond(size: (width, height), has_touch_screen: true)
   crowd(tab)
@@ -228,7 +228,7 @@ test "the panel says that it goes on below, for just as long as it does" {
 }
 
 test "Escape closes the panel after a click on the water or on a tool, and undoes neither" {
-  set_time_limit(20m)
+  set_time_limit(30m)
   (tab, world) = (open_pond(is_drawn: true), twin(2))
   var pond = copy world.pond
   undrawn(tab, () => {
@@ -252,7 +252,7 @@ test "Escape closes the panel after a click on the water or on a tool, and undoe
 }
 
 test "one Escape closes the help alone, a second closes the panel, and a third changes nothing" {
-  set_time_limit(20m)
+  set_time_limit(30m)
   tab = open_pond()
   press_keys(tab, ["p", "3", "x"])
   tab.click("Experiment")
@@ -275,7 +275,7 @@ test "one Escape closes the help alone, a second closes the panel, and a third c
 }
 
 test "whatever was last clicked, and even with a tooltip showing, Escape closes the topmost thing" {
-  set_time_limit(20m)
+  set_time_limit(30m)
   tab = open_pond()
   tab.resize(1000, 700)
   shows_tip = each(false, true)

@@ -32,7 +32,7 @@ fn is_in_sight(world: World, beetle: Size, layout: Layout) -> Bool {
 }
 
 test "on a phone, a beetle from the central raft is still above the panel after 42 seconds" {
-  set_time_limit(20m)
+  set_time_limit(30m)
   tab = open_pond(size: phone, has_touch_screen: true)
   var world = twin(2, size: phone)
   play(tab, edit world, 18)
@@ -44,7 +44,7 @@ test "on a phone, a beetle from the central raft is still above the panel after 
 }
 
 test "on a phone, a beetle from the bottom left is in sight, takes a tap, and gives the whole pond back" {
-  set_time_limit(20m)
+  set_time_limit(30m)
   tab = open_pond(size: phone, is_drawn: true, has_touch_screen: true)
   var world = twin(2, size: phone)
   press_keys(tab, ["p", "3"])
@@ -80,7 +80,7 @@ test "on a phone, a beetle from the bottom left is in sight, takes a tap, and gi
 }
 
 test "the keys go on acting on a followed beetle that the panel has moved from the middle" {
-  set_time_limit(20m)
+  set_time_limit(30m)
   tab = open_pond(size: phone, has_touch_screen: true)
   press_keys(tab, ["p", "3", "x", "e"])
   wait(5s)

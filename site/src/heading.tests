@@ -5,7 +5,7 @@ import ./helpers/visit { open_pond, twin }
 with test_tabs
 
 test "the heading tells how the rim and the middle are faring" {
-  set_time_limit(12m)
+  set_time_limit(30m)
   tab = open_pond()
   tab.resize(960, 600)
   wait(15s)
@@ -26,7 +26,7 @@ test "the heading tells how the rim and the middle are faring" {
 }
 
 test "the heading folds down to its title, and unfolds again" {
-  set_time_limit(12m)
+  set_time_limit(30m)
   tab = open_pond()
   (width, height) = each((960, 600), (390, 800))
   tab.resize(width, height)

@@ -4,7 +4,7 @@ import ./helpers/visit { open_pond }
 with test_tabs
 
 test "the help opens by its key, and closes again" {
-  set_time_limit(12m)
+  set_time_limit(30m)
   tab = open_pond()
   tab.press("?")
   expect tab.has_text(css("dialog"), "a full one slips back in")
@@ -15,7 +15,7 @@ test "the help opens by its key, and closes again" {
 }
 
 test "in a short window, the help opens at its title" {
-  set_time_limit(12m)
+  set_time_limit(30m)
   tab = open_pond()
   tab.press("?")
   expect tab.bounding_box(css("dialog h2")).y >= 0.0

@@ -7,7 +7,7 @@ import ./world { World }
 with test_tabs
 
 test "zooming in spreads the beetles out from the middle of the window" {
-  set_time_limit(12m)
+  set_time_limit(30m)
   (tab, world) = (open_pond(is_drawn: true), twin(2))
   tab.click("Pause")
   tab.press("i")
@@ -19,7 +19,7 @@ test "zooming in spreads the beetles out from the middle of the window" {
 }
 
 test "the arrows repeat when held, and show where they aim until the pointer takes over" {
-  set_time_limit(12m)
+  set_time_limit(30m)
   tab = open_pond()
   expect tab.count(css(".aim")) == 0
   press_arrows(tab, 0, -10)
@@ -42,7 +42,7 @@ fn followed_place(tab: BrowserTab, world: World) -> Vec2? {
 }
 
 test "the keys alone can follow a beetle of the raft at the bottom left" {
-  set_time_limit(12m)
+  set_time_limit(30m)
   (tab, world) = (open_pond(), twin(2))
   press_keys(tab, ["p", "3"])
   press_arrows(tab, -15, 12)
@@ -52,7 +52,7 @@ test "the keys alone can follow a beetle of the raft at the bottom left" {
 }
 
 test "the keys alone can follow, feed and slap at each of the rafts" {
-  set_time_limit(20m)
+  set_time_limit(30m)
   (tab, world) = (open_pond(), twin(2))
   home = world.pond.beetles[each(0, 130, 230, 340, 420)].at
   presses = home / world.pond.shore.half_size * 25
@@ -70,7 +70,7 @@ test "the keys alone can follow, feed and slap at each of the rafts" {
 }
 
 test "zoomed in, the arrows move the picture in every direction" {
-  set_time_limit(20m)
+  set_time_limit(30m)
   (tab, world) = (open_pond(), twin(2))
   (first, across, down) = each((130, -45, 45), (230, 45, -45))
   press_keys(tab, ["p", "3", "i", "i", "i"])

@@ -4,7 +4,7 @@ import ./helpers/visit { canvas, open_pond, slide }
 with test_tabs
 
 test "the toolbar fits a small phone" {
-  set_time_limit(12m)
+  set_time_limit(30m)
   tab = open_pond()
   tab.resize(340, 640)
   wait(200ms)
@@ -13,7 +13,7 @@ test "the toolbar fits a small phone" {
 }
 
 test "each tool's hint goes once that tool has been used, by a tap, a drag or a key" {
-  set_time_limit(12m)
+  set_time_limit(30m)
   tab = open_pond()
   pixels = each(some(0), some(40), none)
   for tool in Tool.all {

@@ -17,7 +17,7 @@ fn halos(tab: BrowserTab, world: World, beetles: [Int]) -> Int {
 }
 
 test "dye shows at once in a pause, with the colors on or off, and leaves hunger showing" {
-  set_time_limit(20m)
+  set_time_limit(30m)
   (tab, world) = (open_pond(is_drawn: true), twin(2))
   var dye = Dye()
   dye.dab(world.pond, world.pond.beetles[0].at)
@@ -57,7 +57,7 @@ test "dye shows by night too, with the colors on or off" {
 }
 
 test "a quick drag paints dye along all of its way, and doesn't end a pause" {
-  set_time_limit(20m)
+  set_time_limit(30m)
   (tab, world) = (open_pond(is_drawn: true), twin(2))
   tab.click("Pause")
   tab.click("Dye")

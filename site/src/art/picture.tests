@@ -21,7 +21,7 @@ fn contrast(colors: [TestColor]) -> Int {
 }
 
 test "the deep water is a smooth blue-green, and pebbles show in the shallows" {
-  set_time_limit(12m)
+  set_time_limit(30m)
   (tab, world) = (open_pond(is_drawn: true), twin(2))
   deep = colors_along(tab, world, vec2(-4, -30), 15)
   expect deep.all(color => color.b > color.r + 20 and color.g > color.r + 20)
@@ -30,7 +30,7 @@ test "the deep water is a smooth blue-green, and pebbles show in the shallows" {
 }
 
 test "the lilies have green leaves, and flowers with golden hearts" {
-  set_time_limit(12m)
+  set_time_limit(30m)
   (tab, world) = (open_pond(is_drawn: true), twin(2))
   pads = world.pond.shore.pads.filter(pad => world.pond.shore.has(pad.at * 1.03))
   expect pads.count(pad => pad.has_flower) >= 2 and pads.size > 15
@@ -44,7 +44,7 @@ test "the lilies have green leaves, and flowers with golden hearts" {
 }
 
 test "at night the water is dark blue, and the moon shows in it" {
-  set_time_limit(20m)
+  set_time_limit(30m)
   tab = open_pond(is_drawn: true)
   undrawn(tab, () => {
     tab.resize(160, 100)
@@ -64,14 +64,14 @@ test "at night the water is dark blue, and the moon shows in it" {
 // ## The beetles and the pike
 
 test "each beetle is drawn where it is, in the color of its hunger" {
-  set_time_limit(12m)
+  set_time_limit(30m)
   (tab, world) = (open_pond(is_drawn: true), twin(2))
   expect beetle_colors(tab, world, 85, 100).count(is_ember) >= 18
   expect beetle_colors(tab, world, 0, 15).count(is_ice) >= 18
 }
 
 test "with the colors off, no beetle shows its hunger" {
-  set_time_limit(12m)
+  set_time_limit(30m)
   tab = open_pond(is_drawn: true)
   tab.click("Color by hunger")
   wait(100ms)
@@ -80,7 +80,7 @@ test "with the colors off, no beetle shows its hunger" {
 }
 
 test "once the colors are off, paused or not, nothing across a raft shows hunger" {
-  set_time_limit(20m)
+  set_time_limit(30m)
   (tab, world) = (open_pond(is_drawn: true), twin(0))
   places = List.filled_by(30, k => world.pond.beetles[k * 4].at)
   wait(300ms)
@@ -92,7 +92,7 @@ test "once the colors are off, paused or not, nothing across a raft shows hunger
 }
 
 test "the pike is a dark shape behind its snout" {
-  set_time_limit(12m)
+  set_time_limit(30m)
   (tab, world) = (open_pond(is_drawn: true), twin(2))
   pike = world.pond.fish[0]
   back = pike.at - pike.heading * 10
@@ -101,7 +101,7 @@ test "the pike is a dark shape behind its snout" {
 }
 
 test "three pike are drawn, and go on being drawn as they leave" {
-  set_time_limit(20m)
+  set_time_limit(30m)
   tab = open_pond(is_drawn: true)
   press_keys(tab, ["p", "e"])
   for control in ["3 pike", "Start again", each("3 pike", "0 pike")] { tab.click(control) }
@@ -130,7 +130,7 @@ fn changes(before: [Int], after: [Int]) -> Int {
 }
 
 test "a tap drops bread there, which makes ripples" {
-  set_time_limit(12m)
+  set_time_limit(30m)
   (tab, world) = (open_pond(is_drawn: true), twin(2))
   var pond = copy world.pond
   still = levels_round(tab, world, open_water, 7.6)
@@ -146,7 +146,7 @@ test "a tap drops bread there, which makes ripples" {
 }
 
 test "a slap on open water throws up spray, and sends out a ring" {
-  set_time_limit(12m)
+  set_time_limit(30m)
   (tab, world) = (open_pond(is_drawn: true), twin(2))
   var pond = copy world.pond
   still = levels_round(tab, world, open_water, 13.6)
@@ -166,7 +166,7 @@ test "a slap on open water throws up spray, and sends out a ring" {
 }
 
 test "after a right click, the beetles leave sparks where they have just been" {
-  set_time_limit(12m)
+  set_time_limit(30m)
   (tab, world) = (open_pond(is_drawn: true), twin(2))
   var pond = copy world.pond
   middle = pond.beetles[0].at

@@ -125,7 +125,7 @@ fn starving_trails(tab: BrowserTab, earlier: Pond, world: World) -> List<TestCol
 }
 
 test "turning the colors off in a pause takes them out of the trails too" {
-  set_time_limit(12m)
+  set_time_limit(30m)
   (tab, earlier, world) = (open_pond(is_drawn: true), twin(2).pond, twin(5))
   wait(300ms)
   tab.press("p")

@@ -1,5 +1,10 @@
 // Helpers that open the page, act on it as a viewer does, and keep a twin of its world, which tells
 // a test where to look. colors.tests reads the picture.
+//
+// Every test that opens the pond begins with `set_time_limit(30m)`, which Stet needs as a literal
+// in the test itself. The slowest takes about five minutes on a busy machine with four cores, so
+// the limit only stops one that hangs, even on a much slower machine. It's no check of the page's
+// speed.
 import page { Rect }
 import shading { Vec2, vec2 }
 import test_tabs { BoundingBox, BrowserTab, css, open_blank_tab, wait }
