@@ -84,6 +84,24 @@ test "starting again in a pause shows the opening pond, with no food, trails or 
   expect beetle_colors(tab, opening, 85, 100).count(is_ember) >= 18
 }
 
+test "starting again leaves the tool, its hint, the colors, fast forward and the pause as they were" {
+  set_time_limit(30m)
+  tab = open_pond(size: (960, 600))
+  press_keys(tab, ["4", "x", "h", "f", "p", "e"])
+  tab.click("Start again")
+  wait(500ms)
+  pressed = ["Dye", "Color by hunger", "Fast forward", "Pause"].map(
+    control => tab.attribute(control, "aria-pressed") == "true"
+  )
+  expect pressed == [true, false, true, true] and tab.count(css(".hint")) == 0
+
+  // Every estimate starts blank, so nobody is in the middle until the pond has run a little.
+  hungers = css(".heading dd:first-of-type")
+  expect tab.texts(hungers) == ["43% hungry", "Nobody"]
+  press_keys(tab, ["f", "p"])
+  expect becomes_true(3s, () => tab.texts(hungers)[1].ends_with("% hungry"))
+}
+
 fn path_of(tab: BrowserTab, line: Line) -> Text? {
   tab.attribute(css("path.line-{line.name}"), "d")
 }
