@@ -24,7 +24,7 @@ const covers: List<Text> = [".heading", ".beetle", ".experiment", ".hint", ".too
 var screen: HTMLCanvasElement? = none
 var has_gpu: Bool? = none
 var zones: List<ZoneCensus> = []
-var story: Diary? = none
+var diary: Diary? = none
 var reading: Reading? = none
 var is_enlarged = false
 
@@ -93,7 +93,7 @@ task play {
     if now >= next_count or requests.any(request => request.is_from_panel()) {
       next_count = now + milliseconds_between_counts
       @zones = census.take_census(world.pond)
-      @story = world.diary
+      @diary = world.diary
       @reading = world.record.reading(world.pond, world.dye)
     }
   }
@@ -123,7 +123,7 @@ view Page() {
       <p class="notice">"This page needs WebGPU."</p>
     } else {
       <Heading zones={@zones} shows_hunger={controls.shows_hunger}/>
-      if @story is some(story) { <Card diary={story} on.close={controls.let_go()}/> }
+      if @diary is some(diary) { <Card diary={diary} on.close={controls.let_go()}/> }
       if experiment.is_open { <Experiment reading={@reading}/> }
       <Toolbar/>
       <toasts.ToastList/>

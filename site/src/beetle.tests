@@ -1,6 +1,6 @@
+import ./helpers/measures
 import ./pond { Pond }
 import ./ripple
-import ./helpers/measures
 
 // The proof of this holds only of ordinary numbers. These are the beetles of a real pond, calm and
 // bolting, in a raft and alone, with bread on all sides.
@@ -45,7 +45,7 @@ test "halfway into a raft, a starving beetle wishes to be well outward of a full
 }
 
 test "a beetle that circles against its raft falls in with the others" {
-  var pond = Pond(1, 1.6, rafts: [80], pike: 0)
+  var pond = Pond(1, 1.6, rafts: [80], pike_count: 0)
   measures.run_for(edit pond, 5)
   var rebel = Beetle { ..pond.beetles[0], spin: -1 }
   for _ in 0..120 {
@@ -60,7 +60,7 @@ test "a beetle that circles against its raft falls in with the others" {
 }
 
 test "a beetle that has felt the pike wishes further in than one that hasn't" {
-  var pond = Pond(1, 1.6, rafts: [80], pike: 0)
+  var pond = Pond(1, 1.6, rafts: [80], pike_count: 0)
   measures.run_for(edit pond, 5)
   k = pond.beetles.find_where(beetle => 45 <= beetle.place.depth() <= 65)
     else panic("some beetle is halfway in")

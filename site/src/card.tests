@@ -15,7 +15,7 @@ fn follow(tab: BrowserTab, beetle: Size) {
   expect tab.texts(css("aside h2")) == ["Beetle {beetle + 1}"]
 }
 
-test "following a beetle tells its story, and brings it to the middle with a ring round it" {
+test "following a beetle shows its card, and brings it to the middle with a ring round it" {
   set_time_limit(30m)
   (tab, world) = (open_pond(is_drawn: true), twin(2))
   undrawn(tab, () => {

@@ -1,9 +1,9 @@
 import shading { Vec2 }
 import ./census
-import ./fish { Fish, Mode }
-import ./lens { Lens }
-import ./pond { Pond, steps_a_second }
 import ./helpers/measures { run_for, total }
+import ./lens { Lens }
+import ./pike { Mode, Pike }
+import ./pond { Pond, steps_a_second }
 
 // The mean hunger at the rim, and in the middle.
 fn hungers(pond: Pond) -> List<Int?> { census.take_census(pond).map(zone => zone.hunger) }
@@ -29,7 +29,7 @@ test "midges fall at none, half, once or three times the usual rate" {
     (Midges.usual, 156, 236),
     (Midges.swarm, 518, 658),
   )
-  var pond = Pond(1, 1.6, rafts: [80], pike: 0)
+  var pond = Pond(1, 1.6, rafts: [80], pike_count: 0)
   pond.set_midges(midges)
   expect least <= count_midges(edit pond, 240) <= most
 }
@@ -75,7 +75,7 @@ test "bread is dropped as far as there's room, and any that's refused is reporte
 }
 
 // Whether any of its spine is in the window, as the lens has it when it shows the whole pond.
-fn shows(pond: Pond, aspect: F32, pike: Fish) -> Bool {
+fn shows(pond: Pond, aspect: F32, pike: Pike) -> Bool {
   half = Lens(pond.shore.half_size, aspect).camera().size / 2
   List
     .filled_by(31, k => pike.at - pike.heading * F32(k))
@@ -85,14 +85,14 @@ fn shows(pond: Pond, aspect: F32, pike: Fish) -> Bool {
 test "a pike that's removed as it lunges takes nobody, and three that are added take more than one did" {
   set_time_limit(10m)
   var pond = Pond(1, 1.6)
-  while pond.fish[0].mode != :lunging { pond.step() }
-  pond.set_pike(0)
-  expect pond.fish.is_empty() and shows(pond, 1.6, pond.leaving[0])
+  while pond.pikes[0].mode != :lunging { pond.step() }
+  pond.set_pike_count(0)
+  expect pond.pikes.is_empty() and shows(pond, 1.6, pond.leaving[0])
   run_for(edit pond, 300)
   expect total(pond.tally).taken == 0 and pond.leaving.is_empty()
 
   // One pike takes about 20 in ten minutes, and three about 60.
-  pond.set_pike(3)
+  pond.set_pike_count(3)
   run_for(edit pond, 600)
   expect total(pond.tally).taken > 40 and pond.tally.rim.taken > pond.tally.middle.taken * 4
   expect pond.beetles.size == 490
@@ -100,14 +100,14 @@ test "a pike that's removed as it lunges takes nobody, and three that are added 
 
 test "in a window of any shape, pike swim in from outside the picture, and go only once they're out of it" {
   aspect: F32 = each(0.2, 0.49, 1, 1.6, 2.05, 6)
-  var pond = Pond(1, aspect, rafts: [20], pike: 0)
-  pond.set_pike(3)
-  expect pond.fish.size == 3 and pond.fish.all(pike => not shows(pond, aspect, pike))
+  var pond = Pond(1, aspect, rafts: [20], pike_count: 0)
+  pond.set_pike_count(3)
+  expect pond.pikes.size == 3 and pond.pikes.all(pike => not shows(pond, aspect, pike))
   run_for(edit pond, 1)
-  expect pond.fish.all(pike => shows(pond, aspect, pike))
+  expect pond.pikes.all(pike => shows(pond, aspect, pike))
 
   run_for(edit pond, each(0, 12, 40))
-  pond.set_pike(0)
+  pond.set_pike_count(0)
   for _ in 0..20 * steps_a_second {
     before = copy pond.leaving
     pond.step()
@@ -119,29 +119,29 @@ test "in a window of any shape, pike swim in from outside the picture, and go on
 
 test "a slap doesn't turn a pike that's leaving back into a hunter" {
   var pond = Pond(1, 1.6, rafts: [80])
-  pond.set_pike(0)
+  pond.set_pike_count(0)
   pond.slap(pond.leaving[0].at)
   run_for(edit pond, 15)
-  expect pond.leaving.is_empty() and pond.fish.is_empty() and total(pond.tally).taken == 0
+  expect pond.leaving.is_empty() and pond.pikes.is_empty() and total(pond.tally).taken == 0
 }
 
 test "a slap drives off only the pike that it's near" {
-  var pond = Pond(1, 1.6, rafts: [20], pike: 3)
+  var pond = Pond(1, 1.6, rafts: [20], pike_count: 3)
   near = each(0..3)
-  pond.slap(pond.fish[near].at)
-  for k, pike in pond.fish {
+  pond.slap(pond.pikes[near].at)
+  for k, pike in pond.pikes {
     expect pike.mode == if k == near { Mode.diving } else { Mode.prowling }
   }
 }
 
 test "three pike go their own ways, and each of them hunts" {
   set_time_limit(5m)
-  var pond = Pond(1, 1.6, pike: 3), has_lunged = [false; 3], together = 0
+  var pond = Pond(1, 1.6, pike_count: 3), has_lunged = [false; 3], together = 0
   for _ in 0..120 * steps_a_second {
     pond.step()
-    for k, pike in pond.fish {
+    for k, pike in pond.pikes {
       if pike.mode == :lunging { has_lunged[k] = true }
-      if (pike.at - pond.fish[(k + 1) % 3].at).length() < 15 { together += 1 }
+      if (pike.at - pond.pikes[(k + 1) % 3].at).length() < 15 { together += 1 }
     }
   }
 
@@ -151,9 +151,9 @@ test "three pike go their own ways, and each of them hunts" {
 test "pike that are added and removed in a pause are never seen" {
   var pond = Pond(1, each(0.2, 1.6, 6), rafts: [])
   for _ in 0..10 {
-    pond.set_pike(3)
-    pond.set_pike(1)
+    pond.set_pike_count(3)
+    pond.set_pike_count(1)
   }
 
-  expect pond.leaving.is_empty() and pond.fish == [Fish(pond.shore, 0)]
+  expect pond.leaving.is_empty() and pond.pikes == [Pike(pond.shore, 0)]
 }

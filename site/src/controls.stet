@@ -26,7 +26,7 @@ pub var shows_hunger = true
 pub var is_paused = false
 pub var is_fast = false
 pub var midges = Midges.usual
-pub var pike: PikeCount = 1
+pub var pike_count: PikeCount = 1
 
 // The keys act at `resting_aim` until the arrows move them. It's the middle, or wherever a followed
 // beetle is kept.
@@ -69,7 +69,7 @@ pub fn toggle_fast() { @is_fast = not @is_fast }
 pub fn set(setting: Setting) {
   match setting {
     :midges(chosen) => @midges = chosen
-    :pike(count) => @pike = count
+    :pike(count) => @pike_count = count
   }
 
   @requests.push(:set(setting))

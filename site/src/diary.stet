@@ -1,4 +1,4 @@
-// The story of the one beetle that the viewer is following.
+// The diary of the one beetle that the viewer is following.
 import ./appetite { Depth, Hunger }
 import ./pond { Pond, steps_a_second }
 

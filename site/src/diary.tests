@@ -2,7 +2,7 @@ import ./helpers/measures
 
 test "a diary records a whole trip, out to the rim hungry and back in fed" {
   set_time_limit(2m)
-  var pond = Pond(1, 1.6, rafts: [80], pike: 0)
+  var pond = Pond(1, 1.6, rafts: [80], pike_count: 0)
   var diaries = List.filled_by(80, k => Diary(pond, k)), doings = List.filled(80, Set<Doing>())
   for _ in 0..250 * 60 {
     pond.step()

@@ -53,7 +53,7 @@ pub view Experiment(reading: Reading?) {
           <button
             class="small"
             aria-label="{count} pike"
-            aria-pressed={controls.pike == count}
+            aria-pressed={controls.pike_count == count}
             on.click={controls.set(:pike(PikeCount(count)))}
           >
             "{count}"

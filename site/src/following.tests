@@ -102,14 +102,14 @@ fn expect_in_sight(take world: World, beetle: Size, layout: Layout, frames: Int,
   var seen = 0, hidden = 0, hidden_on_end = 0
   for frame in 0..frames {
     world.advance(1 / F32(frames_a_second), pace)
-    story = world.diary else panic("it's followed")
-    expect story.beetle == beetle
-    if story.doing == :taken { break }
+    diary = world.diary else panic("it's followed")
+    expect diary.beetle == beetle
+    if diary.doing == :taken { break }
     if frame < 3 * frames_a_second { continue }
 
     is_seen = is_in_sight(world, beetle, layout)
     if is_seen { seen += 1 } else { hidden += 1 }
-    hidden_on_end = if is_seen or story.doing == :bolting { 0 } else { hidden_on_end + 1 }
+    hidden_on_end = if is_seen or diary.doing == :bolting { 0 } else { hidden_on_end + 1 }
     expect hidden_on_end <= 3 * frames_a_second
   }
 

@@ -1,12 +1,12 @@
 // The pond's account of food, in whole numbers. Other modules can change a Larder only through
-// these methods, so its rules hold whatever the beetles, the fish and the viewer do.
+// these methods, so its rules hold whatever the beetles, the pike and the viewer do.
 
 pub const most_held = 200
 
 pub type CrumbId = Size
 pub type Value = Int where 1 <= it <= 100
 
-// `reserves` has what each beetle is carrying. `lost` is food that sank, or that a fish took along
+// `reserves` has what each beetle is carrying. `lost` is food that sank, or that a pike took along
 // with a beetle.
 pub type Larder {
   pub readonly reserves: List<Size>,
@@ -111,7 +111,7 @@ pub fn Larder.digest(edit self, beetle: Size) {
   @burned += amount
 }
 
-// A fish has taken this beetle, so the one that takes its place starts with nothing.
+// A pike has taken this beetle, so the one that takes its place starts with nothing.
 pub fn Larder.forfeit(edit self, beetle: Size) {
   require beetle < @reserves.size
   claim @reserves.size == old @reserves.size and identical(@afloat, old @afloat)

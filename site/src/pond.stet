@@ -5,9 +5,9 @@ import shading { Vec2, direction, vec2 }
 import ./appetite { Hunger }
 import ./beetle { Beetle }
 import ./conditions { Midges, PikeCount }
-import ./fish { Fish }
 import ./food { Crumb }
 import ./larder { Larder, Value }
+import ./pike { Pike, bite_radius }
 import ./place
 import ./ripple { Ripple }
 import ./senses { Body }
@@ -41,7 +41,7 @@ const homes: List<Vec2> = [
   vec2(-0.52, -0.48),
 ]
 
-// A beetle has the same number in `beetles` as in the larder. `fish` are the pike that hunt, and
+// A beetle has the same number in `beetles` as in the larder. `pikes` are those that hunt, and
 // `leaving` are those that have been removed but may still be in sight. `just_taken` has the
 // beetles that were taken in the last step.
 pub type Pond {
@@ -49,8 +49,8 @@ pub type Pond {
   pub readonly beetles: List<Beetle>,
   pub readonly larder: Larder,
   pub readonly midges: Midges,
-  pub readonly fish: List<Fish>,
-  pub readonly leaving: List<Fish> = [],
+  pub readonly pikes: List<Pike>,
+  pub readonly leaving: List<Pike> = [],
   pub readonly tally: Tally = Tally {},
   pub readonly crumbs: List<Crumb> = [],
   pub readonly ripples: List<Ripple> = [],
@@ -77,7 +77,7 @@ pub fn Pond.new(
   aspect: F32,
   rafts: [Size] = [130, 100, 110, 80, 70],
   midges: Midges = :usual,
-  pike: PikeCount = 1,
+  pike_count: PikeCount = 1,
 ) -> Pond {
   shore = Shore(aspect)
   var rng = random.new(seed), beetles = List<Beetle>()
@@ -97,7 +97,7 @@ pub fn Pond.new(
     beetles,
     larder: Larder(reserves),
     midges,
-    fish: List.filled_by(pike, number => Fish(shore, number)),
+    pikes: List.filled_by(pike_count, number => Pike(shore, number)),
     rng,
   }
 }
@@ -190,7 +190,7 @@ pub fn Pond.step(edit self) {
   claim @tally.taken() == start.tally.taken() + @just_taken.size and are_distinct(@just_taken)
 
   // Only the viewer changes the conditions.
-  claim @midges == start.midges and @fish.size == start.fish.size
+  claim @midges == start.midges and @pikes.size == start.pikes.size
 
   @steps += 1
   @just_taken.clear()
@@ -199,8 +199,8 @@ pub fn Pond.step(edit self) {
   @think(bodies)
   @feed(bodies)
   @drop_midges(bodies)
-  @move_fish(bodies)
-  @see_fish_off()
+  @move_pikes(bodies)
+  @see_pikes_off()
   @swim()
 }
 
@@ -270,32 +270,32 @@ fn Pond.swim(edit self) {
 
 pub fn Pond.slap(edit self, at: Vec2, power: F32 = 1) {
   @ripples.push(Ripple { cause: :splash, origin: at, power })
-  for edit pike in @fish { pike.startle(at) }
+  for edit pike in @pikes { pike.startle(at) }
 }
 
 // The last pike to come is the first to go.
-pub fn Pond.set_pike(edit self, count: PikeCount) {
-  claim @fish.size == count
-  claim every k in 0..min(count, old @fish.size) { identical(@fish[k], (old @fish)[k]) }
+pub fn Pond.set_pike_count(edit self, count: PikeCount) {
+  claim @pikes.size == count
+  claim every k in 0..min(count, old @pikes.size) { identical(@pikes[k], (old @pikes)[k]) }
 
-  while @fish.size < count { @fish.push(Fish.arriving(@shore, @fish.size)) }
-  while @fish.size > count {
-    var pike = @fish.remove(@fish.size - 1)
+  while @pikes.size < count { @pikes.push(Pike.arriving(@shore, @pikes.size)) }
+  while @pikes.size > count {
+    var pike = @pikes.remove(@pikes.size - 1)
     pike.leave()
     if not pike.is_out_of_sight(@shore) { @leaving.push(pike) }
   }
 }
 
-fn Pond.move_fish(edit self, bodies: [Body]) {
+fn Pond.move_pikes(edit self, bodies: [Body]) {
   proved require @just_taken.is_empty() and bodies.size == @beetles.size
   claim every k in @just_taken {
     k < bodies.size
       and identical(@beetles[k].place, place.Place())
-      and (old @fish).any(pike => (bodies[k].at - pike.at).length() < fish.bite_radius)
+      and (old @pikes).any(pike => (bodies[k].at - pike.at).length() < bite_radius)
   }
 
   claim @tally.taken() == old @tally.taken() + @just_taken.size and are_distinct(@just_taken)
-  claim @tally.meals() == old @tally.meals() and @fish.size == old @fish.size
+  claim @tally.meals() == old @tally.meals() and @pikes.size == old @pikes.size
   claim @beetles.size == old @beetles.size
   claim every k, was in old @beetles { @just_taken.has(k) or identical(@beetles[k], was) }
   claim identical(@larder.afloat, old @larder.afloat)
@@ -303,10 +303,10 @@ fn Pond.move_fish(edit self, bodies: [Body]) {
     @larder.reserves[k] == if @just_taken.has(k) { 0 } else { reserve }
   }
 
-  for number in 0..@fish.size {
-    strike = @fish[number].hunt(step_seconds, bodies)
-    @fish[number].swim(step_seconds, @seconds(), @shore, bodies)
-    @fish[number].stir(step_seconds, edit @ripples)
+  for number in 0..@pikes.size {
+    strike = @pikes[number].hunt(step_seconds, bodies)
+    @pikes[number].swim(step_seconds, @seconds(), @shore, bodies)
+    @pikes[number].stir(step_seconds, edit @ripples)
 
     bite = strike else continue
     @ripples.push(Ripple { cause: :splash, origin: bite.at, power: 0.7 })
@@ -316,7 +316,7 @@ fn Pond.move_fish(edit self, bodies: [Body]) {
   }
 }
 
-fn Pond.see_fish_off(edit self) {
+fn Pond.see_pikes_off(edit self) {
   time = @seconds()
   for edit pike in @leaving {
     pike.swim(step_seconds, time, @shore, [])
@@ -483,7 +483,7 @@ spec fn is_moved_on(now: Beetle, was: Beetle, shore: Shore) -> Bool {
 }
 
 spec fn Pond.is_at_snout(self, k: Size) -> Bool {
-  k < @beetles.size and @fish.any(pike => (@beetles[k].at - pike.at).length() < fish.bite_radius)
+  k < @beetles.size and @pikes.any(pike => (@beetles[k].at - pike.at).length() < bite_radius)
 }
 
 spec fn are_afloat(crumbs: [Crumb], store: Larder) -> Bool {

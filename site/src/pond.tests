@@ -26,14 +26,14 @@ test "a raft holds together, and keeps swirling" {
 }
 
 test "hungry beetles work outward, and full ones slip inward" {
-  var pond = Pond(each(1, 2), 1.6, rafts: [80], pike: 0)
+  var pond = Pond(each(1, 2), 1.6, rafts: [80], pike_count: 0)
   run_for(edit pond, 20)
   expect distance_of(pond, 75, 100) > distance_of(pond, 0, 40) * 1.5
 }
 
 test "each beetle goes out to the rim to feed, and back in to digest" {
   set_time_limit(120s)
-  var pond = Pond(1, 1.6, rafts: [80], pike: 0)
+  var pond = Pond(1, 1.6, rafts: [80], pike_count: 0)
   var has_been_out = List.filled(80, false), has_come_back = List.filled(80, false)
   var meals = List<F32>(), everyone = List<F32>()
   for _ in 0..240 {
@@ -52,7 +52,7 @@ test "each beetle goes out to the rim to feed, and back in to digest" {
 }
 
 test "bread beside a raft is all found and eaten" {
-  var pond = Pond(1, 1.6, rafts: [80], pike: 0)
+  var pond = Pond(1, 1.6, rafts: [80], pike_count: 0)
   run_for(edit pond, 5)
   pond.drop_bread(measures.center(pond) + vec2(-20, 0), 6)
   run_for(edit pond, 15)
@@ -104,7 +104,7 @@ test "a slap scatters a raft, which then calms down and regroups" {
 }
 
 test "a slap across the pond goes unnoticed" {
-  var pond = Pond(1, 1.6, rafts: [80], pike: 0)
+  var pond = Pond(1, 1.6, rafts: [80], pike_count: 0)
   pond.slap(vec2(70, 0))
   for _ in 0..3 {
     run_for(edit pond, 1)
@@ -121,9 +121,9 @@ test "however much the water is slapped, the beetles stay on the pond" {
   }
 }
 
-test "the fish takes beetles from the rim, and newcomers keep up the numbers" {
+test "the pike takes beetles from the rim, and newcomers keep up the numbers" {
   set_time_limit(5m)
-  var ponds = lone_rafts(6, pike: 1)
+  var ponds = lone_rafts(6, pike_count: 1)
   run_all_for(edit ponds, 240)
   for pond in ponds {
     expect pond.tally.rim.taken >= 3
@@ -137,31 +137,31 @@ test "the fish takes beetles from the rim, and newcomers keep up the numbers" {
 }
 
 fn run_until_stalked(edit pond: Pond) {
-  while pond.fish[0].mode != :stalking { pond.step() }
+  while pond.pikes[0].mode != :stalking { pond.step() }
 }
 
-test "beetles feel the fish coming before it strikes" {
+test "beetles feel the pike coming before it strikes" {
   set_time_limit(2m)
-  var ponds = lone_rafts(8, pike: 1)
+  var ponds = lone_rafts(8, pike_count: 1)
   for edit pond in ponds {
     run_until_stalked(edit pond)
     expect pond.beetles.all(beetle => beetle.nerves.fear() == 0)
-    while pond.fish[0].mode == :stalking { pond.step() }
-    expect pond.fish[0].mode == :lunging and bolting(pond) == 0
+    while pond.pikes[0].mode == :stalking { pond.step() }
+    expect pond.pikes[0].mode == :lunging and bolting(pond) == 0
   }
 
   // About twelve in each raft are wary by now.
   expect ponds.sum(pond => pond.beetles.count(beetle => beetle.nerves.fear() > 10)) >= 8 * 6
 }
 
-test "a slap near the fish calls off its hunt, and a far one doesn't" {
+test "a slap near the pike calls off its hunt, and a far one doesn't" {
   var pond = Pond(1, 1.6, rafts: [80])
   run_until_stalked(edit pond)
-  snout = pond.fish[0].at
+  snout = pond.pikes[0].at
   pond.slap(snout + vec2(40, 0))
-  expect pond.fish[0].mode == :stalking
+  expect pond.pikes[0].mode == :stalking
   pond.slap(snout + vec2(10, 0))
-  expect pond.fish[0].mode == :diving
+  expect pond.pikes[0].mode == :diving
 }
 
 test "the rafts stay apart, and are neither all starving nor all full, some minutes on" {
@@ -193,7 +193,7 @@ test "a newcomer starts at the bank, with none of the food of the beetle that wa
 
 // A pond with nothing in it but beetles at these places.
 fn placed(places: [Vec2]) -> Pond {
-  var pond = Pond(1, 1.6, rafts: [places.size], pike: 0)
+  var pond = Pond(1, 1.6, rafts: [places.size], pike_count: 0)
   for k, at in places { pond.beetles[k] = Beetle(at, vec2(1, 0), 1, 0.5) }
   pond
 }
@@ -266,11 +266,11 @@ fn values_afloat(pond: Pond) -> List<Int> {
 }
 
 test "a followed beetle's diary has what it holds, along with its hunger" {
-  var pond = at_table([30], [55]), story = Diary(pond, 0)
-  expect (story.now.held, story.now.hunger) == (30, 70)
+  var pond = at_table([30], [55]), diary = Diary(pond, 0)
+  expect (diary.now.held, diary.now.hunger) == (30, 70)
   pond.step()
-  story.observe(pond)
-  expect (story.now.held, story.now.hunger) == (85, 15)
+  diary.observe(pond)
+  expect (diary.now.held, diary.now.hunger) == (85, 15)
 }
 
 test "a beetle can eat its way to exactly 200" {
@@ -382,13 +382,13 @@ test "the diary of a beetle that's taken keeps its last amount, whatever the new
   var (pond, victim) = about_to_lose()
   pond.crumbs.clear()
   pond.larder = Larder(List.filled(80, 12))
-  var story = Diary(pond, victim)
+  var diary = Diary(pond, victim)
   for step in 0..60 * steps_a_second {
     if step == 30 * steps_a_second { pond.drop(:midge, 100, pond.beetles[victim].at, Vec2.zero()) }
 
     pond.step()
-    story.observe(pond)
-    expect story.doing == :taken and story.now.held == 12
+    diary.observe(pond)
+    expect diary.doing == :taken and diary.now.held == 12
   }
 
   expect pond.larder.reserves[victim] > 50
@@ -441,7 +441,7 @@ test "with no other beetle on the pond, nothing gives one a place in a raft" (
 
 // How long a beetle that's set down here takes to join a raft in the middle, up to five minutes.
 fn seconds_to_rejoin(seed: Int, at: Vec2) -> Int {
-  var pond = Pond(seed, 1.6, rafts: [60], pike: 0), seconds = 0
+  var pond = Pond(seed, 1.6, rafts: [60], pike_count: 0), seconds = 0
   pond.beetles[0] = Beetle(at, direction(F32(seed)), 1, shading.random(seed))
   while seconds < 300 and (pond.beetles[0].at - measures.center(pond)).length() > 15 {
     run_for(edit pond, 1)
@@ -461,9 +461,9 @@ test "a stray finds its way back to a raft from anywhere on the pond" {
 
 test "a beetle that two pike strike together is taken once" {
   var (pond, victim) = about_to_lose()
-  pond.fish.push(pond.fish[0])
+  pond.pikes.push(pond.pikes[0])
   pond.step()
-  expect pond.fish.all(pike => pike.mode == :diving) and pond.just_taken == [victim]
+  expect pond.pikes.all(pike => pike.mode == :diving) and pond.just_taken == [victim]
   expect total(pond.tally).taken == 1
 }
 
@@ -472,14 +472,14 @@ test "two pike can each take a beetle in the same step" {
   other = (victim + 1) % 80
 
   // A second pike lunges at a beetle that's on its own, far from the first.
-  var lone = placed([vec2(60, 40)]), pike = Fish(lone.shore, 1)
+  var lone = placed([vec2(60, 40)]), pike = Pike(lone.shore, 1)
   while pike.mode != :lunging {
     _ = pike.hunt(step_seconds, lone.bodies())
     pike.swim(step_seconds, 0, lone.shore, lone.bodies())
   }
 
   pond.beetles[other] = Beetle(pike.at, vec2(1, 0), 1, 0.5)
-  pond.fish.push(pike)
+  pond.pikes.push(pike)
   pond.step()
   expect pond.just_taken == [victim, other]
   expect pond.hunger(victim) == 100 and pond.hunger(other) == 100

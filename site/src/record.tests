@@ -10,7 +10,7 @@ fn watch_for(edit pond: Pond, dye: Dye, edit record: Record, steps: Int) {
 
 test "at every step, the last minute has just the meals and the losses of its 3,600 steps" {
   set_time_limit(5m)
-  var pond = Pond(1, 1.6, rafts: [40], midges: :swarm, pike: 3), record = Record(pond)
+  var pond = Pond(1, 1.6, rafts: [40], midges: :swarm, pike_count: 3), record = Record(pond)
 
   // Each event is found from outside the tally, and kept with its step.
   var meals = List<Int>(), losses = List<Int>()
@@ -57,7 +57,7 @@ test "a point has the mean hungers and the dyed share of its own second" {
 }
 
 test "there's nothing to record where there's nobody to measure" {
-  var pond = Pond(1, 1.6, rafts: [1], pike: 0), record = Record(pond)
+  var pond = Pond(1, 1.6, rafts: [1], pike_count: 0), record = Record(pond)
   watch_for(edit pond, Dye(), edit record, 120)
   expect record.points.all(
     point => point.rim is not none and point.middle is none and point.dyed is none

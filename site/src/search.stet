@@ -1,4 +1,4 @@
-// A search of the whole pond. The fish and the viewer may use it, but a beetle never does.
+// A search of the whole pond. The pike and the viewer may use it, but a beetle never does.
 import shading { Vec2 }
 import ./senses { Body }
 

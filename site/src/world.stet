@@ -54,15 +54,20 @@ pub type World {
   // The record has seen each of the pond's steps once.
   claim @record.history.size == @pond.steps + 1 and @record.history[@pond.steps] == @pond.tally
   // For as long as the followed beetle lives, its diary has just what it holds.
-  claim if @diary is some(story) and story.doing != :taken {
-    @pond.larder.reserves.get(story.beetle) == story.now.held
+  claim if @diary is some(diary) and diary.doing != :taken {
+    @pond.larder.reserves.get(diary.beetle) == diary.now.held
   }
   // Only a request or the passing of time touches the diary.
   claim every pub method except [obey, advance] { identical(@diary, old @diary) }
 
 // `aspect` is the window's width over its height.
-pub fn World.new(seed: Int, aspect: F32, midges: Midges = :usual, pike: PikeCount = 1) -> World {
-  pond = Pond(seed, aspect, midges: midges, pike: pike)
+pub fn World.new(
+  seed: Int,
+  aspect: F32,
+  midges: Midges = :usual,
+  pike_count: PikeCount = 1,
+) -> World {
+  pond = Pond(seed, aspect, midges: midges, pike_count: pike_count)
   World { pond, record: Record(pond), seed, lens: Lens(pond.shore.half_size, aspect), aspect }
 }
 
@@ -90,7 +95,7 @@ pub fn World.obey(edit self, request: Request) -> ignorable Bool {
     if picked == old @followed() {
       identical(@diary, old @diary)
     } else {
-      @followed() == picked and @diary is some(story) and story.entries == [story.now]
+      @followed() == picked and @diary is some(diary) and diary.entries == [diary.now]
     }
   }
 
@@ -107,7 +112,7 @@ pub fn World.obey(edit self, request: Request) -> ignorable Bool {
     :wash_off => @dye.wash_off()
     :set(setting) => @set(setting)
     :start_again =>
-      self = World(@seed, @aspect, midges: @pond.midges, pike: PikeCount(@pond.fish.size))
+      self = World(@seed, @aspect, midges: @pond.midges, pike_count: PikeCount(@pond.pikes.size))
   }
 
   true
@@ -117,7 +122,7 @@ pub fn World.obey(edit self, request: Request) -> ignorable Bool {
 fn World.set(edit self, setting: Setting) {
   match setting {
     :midges(midges) if midges != @pond.midges => @pond.set_midges(midges)
-    :pike(count) if count != @pond.fish.size => @pond.set_pike(count)
+    :pike(count) if count != @pond.pikes.size => @pond.set_pike_count(count)
     else => return
   }
 
@@ -140,8 +145,8 @@ fn World.follow(edit self, beetle: Size) {
 
 // The beetle that's being followed, for as long as it lives.
 fn World.followed(self) -> Size? {
-  story = try @diary
-  if story.doing == :taken { none } else { story.beetle }
+  diary = try @diary
+  if diary.doing == :taken { none } else { diary.beetle }
 }
 
 // `covers` are the parts of the page that lie over the water.
@@ -178,7 +183,7 @@ fn World.step(edit self) {
   @pond.step()
   @dye.observe(@pond)
   @record.observe(@pond, @dye)
-  if edit @diary is some(story) { story.observe(@pond) }
+  if edit @diary is some(diary) { diary.observe(@pond) }
 }
 
 // Steps are all the same length. After a long gap, or on a slow machine, time is let slip.

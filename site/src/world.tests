@@ -69,7 +69,7 @@ test "each change of conditions is marked at its moment, and choosing the same a
   for setting in [Setting.midges(:usual), :pike(1), :midges(:absent)] { world.obey(:set(setting)) }
   play_until(edit world, 2)
   for setting in [Setting.pike(3), :midges(:usual), :pike(3)] { world.obey(:set(setting)) }
-  expect world.pond.midges == :usual and world.pond.fish.size == 3
+  expect world.pond.midges == :usual and world.pond.pikes.size == 3
   expect world.record.changes == [
     Change { step: 0, setting: :midges(:absent) },
     Change { step: 120, setting: :pike(3) },
@@ -110,9 +110,9 @@ test "starting again keeps the conditions, with every pike already on the pond" 
     world.obey(request)
   }
 
-  expect world.pond.midges == :swarm and world.pond.fish.size == count
+  expect world.pond.midges == :swarm and world.pond.pikes.size == count
   expect world.pond.leaving.is_empty()
-    and world.pond.fish.all(pike => world.pond.shore.has(pike.at))
+    and world.pond.pikes.all(pike => world.pond.shore.has(pike.at))
   expect world.pond.beetles == World(1, 1.6).pond.beetles and world.record.changes.is_empty()
 }
 

@@ -12,7 +12,7 @@ import ./glow
 import ./halos
 import ./lilies
 import ./marker
-import ./pike { Pike }
+import ./pike_figure { PikeFigure }
 import ./scene { Scene }
 import ./spray
 import ./trails { Trails }
@@ -66,10 +66,10 @@ fn draw_depths(edit pass: RenderPass, scene: Scene, pond: Pond, swimmers: gpu.Bu
     (pixel, _) => lilies.shadow_tint(pixel.uv).opaque(),
   )
   pass.draw_quads(
-    gpu.Buffer.of((pond.leaving + pond.fish).map(Pike.of)),
+    gpu.Buffer.of((pond.leaving + pond.pikes).map(PikeFigure.of)),
     :alpha,
-    hunter => hunter.quad(),
-    (pixel, hunter) => hunter.color_at(pixel.position_2d(), scene),
+    pike => pike.quad(),
+    (pixel, pike) => pike.color_at(pixel.position_2d(), scene),
   )
 }
 

@@ -94,7 +94,7 @@ test "once the colors are off, paused or not, nothing across a raft shows hunger
 test "the pike is a dark shape behind its snout" {
   set_time_limit(30m)
   (tab, world) = (open_pond(is_drawn: true), twin(2))
-  pike = world.pond.fish[0]
+  pike = world.pond.pikes[0]
   back = pike.at - pike.heading * 10
   beside = back + pike.heading.perpendicular() * 9
   expect brightness(color_at(tab, world, back)) < brightness(color_at(tab, world, beside)) - 25
@@ -109,7 +109,7 @@ test "three pike are drawn, and go on being drawn as they leave" {
   wait(100ms)
 
   world = twin(0)
-  for pike in Pond(1, 1.6, pike: 3).fish {
+  for pike in Pond(1, 1.6, pike_count: 3).pikes {
     back = pike.at - pike.heading * 9
     beside = back + pike.heading.perpendicular() * 7
     expect brightness(color_at(tab, world, back)) < brightness(color_at(tab, world, beside)) - 20

@@ -6,8 +6,8 @@ import ../tally { Score, Tally }
 
 // The least change sends every beetle down another path, so one raft's fate is partly luck. A test
 // of such a fate judges several ponds together, and leaves room for the spread between them.
-pub fn lone_rafts(count: Size, pike: PikeCount = 0) -> List<Pond> {
-  List.filled_by(count, k => Pond(k + 1, 1.6, rafts: [80], pike: pike))
+pub fn lone_rafts(count: Size, pike_count: PikeCount = 0) -> List<Pond> {
+  List.filled_by(count, k => Pond(k + 1, 1.6, rafts: [80], pike_count: pike_count))
 }
 
 pub fn run_all_for(edit ponds: List<Pond>, seconds: Int) {

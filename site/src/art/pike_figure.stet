@@ -3,7 +3,7 @@ import shading {
   Quad, Rgb, Rgba, Vec2, abs, black, direction, mix, noise, rgb, saturate, sin, smoothstep, sqrt,
   vec2,
 }
-import ../fish { Fish, length }
+import ../pike { Pike, length }
 import ./scene { Scene }
 
 const back = rgb(0.035, 0.07, 0.02)
@@ -12,27 +12,27 @@ const spots = rgb(0.5, 0.5, 0.16)
 const fin = rgb(0.36, 0.13, 0.035)
 const murk = rgb(0.001, 0.004, 0.005)
 
-pub data Pike { snout: Vec2, heading: Vec2, depth: F32, bend: F32, stroke: F32 }
+pub data PikeFigure { snout: Vec2, heading: Vec2, depth: F32, bend: F32, stroke: F32 }
 
-pub fn Pike.of(fish: Fish) -> Pike {
-  bend = (fish.turning / fish.speed * 4).clamp(-0.3, 0.3)
-  Pike { snout: fish.at, heading: fish.heading, depth: fish.depth, bend, stroke: fish.stroke }
+pub fn PikeFigure.of(pike: Pike) -> PikeFigure {
+  bend = (pike.turning / pike.speed * 4).clamp(-0.3, 0.3)
+  PikeFigure { snout: pike.at, heading: pike.heading, depth: pike.depth, bend, stroke: pike.stroke }
 }
 
-pub fn Pike.quad(self) -> Quad {
+pub fn PikeFigure.quad(self) -> Quad {
   Quad.square(@snout - @heading * (length * 0.5), length * 0.75)
 }
 
-// Straightens the fish out. x then runs from 0 at the snout to 1 at the tail, and y from the spine
+// Straightens the pike out. x then runs from 0 at the snout to 1 at the tail, and y from the spine
 // out to either side.
-fn Pike.unbend(self, at: Vec2) -> Vec2 {
+fn PikeFigure.unbend(self, at: Vec2) -> Vec2 {
   offset = (at - @snout) / (length * mix(1, 0.86, @depth))
   along = -offset.dot(@heading)
   spine = along * along * (@bend + sin(along * 6 - @stroke) * 0.065)
   vec2(along, @heading.cross(offset) - spine)
 }
 
-pub fn Pike.color_at(self, at: Vec2, scene: Scene) -> Rgba {
+pub fn PikeFigure.color_at(self, at: Vec2, scene: Scene) -> Rgba {
   local = @unbend(at)
   (x, y) = (local.x, abs(local.y))
   blur = scene.pixel / length + 0.001 + @depth * 0.012
@@ -67,7 +67,7 @@ fn skin(local: Vec2, across: F32) -> Rgb {
     .mix(black, smoothstep(0.009, 0.006, from_eye))
 }
 
-fn Pike.outside_fins(self, local: Vec2) -> F32 {
+fn PikeFigure.outside_fins(self, local: Vec2) -> F32 {
   flap = sin(@stroke) * 0.2
   chest = outside_oval(local, vec2(0.27, 0.06), 0.85 + flap, 0.06)
   belly = outside_oval(local, vec2(0.54, 0.055), 0.6 - flap, 0.045)

@@ -35,7 +35,7 @@ const habits: List<Habits> = [
 ]
 
 // `at` is the tip of its snout, and `stroke` is the angle that its tail has reached in its beat.
-pub type Fish {
+pub type Pike {
   pub readonly at: Vec2,
   pub readonly heading: Vec2,
   pub readonly mode: Mode = :prowling,
@@ -52,9 +52,9 @@ pub type Fish {
 pub data Strike { at: Vec2, victim: Size? }
 
 // The first, second or third pike of the opening pond. `number` counts from 0.
-pub fn Fish.new(shore: Shore, number: Size) -> Fish {
+pub fn Pike.new(shore: Shore, number: Size) -> Pike {
   own = habits[number]
-  Fish {
+  Pike {
     at: shore.half_size * own.start,
     heading: direction(own.angle),
     lead: own.lead,
@@ -63,29 +63,29 @@ pub fn Fish.new(shore: Shore, number: Size) -> Fish {
 }
 
 // One that's added later comes in from just outside the picture.
-pub fn Fish.arriving(shore: Shore, number: Size) -> Fish {
+pub fn Pike.arriving(shore: Shore, number: Size) -> Pike {
   outward = habits[number].start.normalize_or_zero()
   edge = outward / outward.max_abs_component() * shore.half_view
-  Fish { ..Fish(shore, number), at: edge + outward * 2, heading: outward * -1 }
+  Pike { ..Pike(shore, number), at: edge + outward * 2, heading: outward * -1 }
 }
 
-pub fn Fish.leave(edit self) { @begin(:leaving) }
+pub fn Pike.leave(edit self) { @begin(:leaving) }
 
 // Whether all of it is beyond one edge of the picture. Its tail is given room to swing.
-pub fn Fish.is_out_of_sight(self, shore: Shore) -> Bool {
+pub fn Pike.is_out_of_sight(self, shore: Shore) -> Bool {
   (snout, tail) = (@at.abs() - 1, (@at - @heading * length).abs() - length / 2)
   beyond = snout.min(tail) - shore.half_view
   max(beyond.x, beyond.y) > 0
 }
 
-// A fish that's slapped at gives up its hunt.
-pub fn Fish.startle(edit self, slap: Vec2) {
+// A pike that's slapped at gives up its hunt.
+pub fn Pike.startle(edit self, slap: Vec2) {
   if (slap - @at).length() < 28 and @mode != :diving { @begin(:diving) }
 }
 
-fn Fish.begin(edit self, mode: Mode) { (@mode, @in_mode) = (mode, 0) }
+fn Pike.begin(edit self, mode: Mode) { (@mode, @in_mode) = (mode, 0) }
 
-pub fn Fish.hunt(edit self, seconds: F32, bodies: [Body]) -> Strike? {
+pub fn Pike.hunt(edit self, seconds: F32, bodies: [Body]) -> Strike? {
   claim if result is some(strike) and strike.victim is some(k) {
     k < bodies.size and (bodies[k].at - old @at).length() < bite_radius
   }
@@ -109,7 +109,7 @@ pub fn Fish.hunt(edit self, seconds: F32, bodies: [Body]) -> Strike? {
   none
 }
 
-pub fn Fish.swim(edit self, seconds: F32, time: F32, shore: Shore, bodies: [Body]) {
+pub fn Pike.swim(edit self, seconds: F32, time: F32, shore: Shore, bodies: [Body]) {
   round = time + @lead
   var goal = shore.half_size * vec2((round * 0.11).sin(), (round * 0.17 + 1).sin()) * 0.8
   if @mode == :leaving { goal = @at * 2 }
@@ -128,7 +128,7 @@ pub fn Fish.swim(edit self, seconds: F32, time: F32, shore: Shore, bodies: [Body
 }
 
 // Near the surface it can't help making waves, which are all the warning that the beetles get.
-pub fn Fish.stir(edit self, seconds: F32, edit ripples: List<Ripple>) {
+pub fn Pike.stir(edit self, seconds: F32, edit ripples: List<Ripple>) {
   @since_ripple += seconds
   if @depth < 0.65 and @since_ripple > seconds_between_ripples {
     @since_ripple = 0
