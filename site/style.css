@@ -94,22 +94,23 @@ main > footer {
   .heading .tagline, .heading dl { display: none; }
 }
 
-.beetle { position: fixed; inset: 0.75rem 0.75rem auto auto; width: 16.5rem; padding: 0.5rem 0.9rem 0.7rem; font-size: 0.8rem; }
-.beetle header { display: flex; align-items: center; justify-content: space-between; }
-.beetle h2 { margin: 0; font-family: var(--font-heading); font-size: 1.1rem; font-weight: 500; }
-.beetle p { margin: 0; }
-.beetle .doing { color: var(--primary-text); font-weight: 600; }
-.beetle > svg { display: block; width: 100%; margin-top: 0.4rem; }
-.beetle rect { fill: rgb(255 255 255 / 0.05); }
-.beetle text { fill: var(--muted-foreground); font-size: 11.5px; }
-.beetle polyline { fill: none; stroke: #f0e6a0; stroke-linejoin: round; stroke-opacity: 0.7; }
-.beetle > svg circle { fill: white; }
+/* A plain `card` would get the rules that the look has for that class. */
+.follow-card { position: fixed; inset: 0.75rem 0.75rem auto auto; width: 16.5rem; padding: 0.5rem 0.9rem 0.7rem; font-size: 0.8rem; }
+.follow-card header { display: flex; align-items: center; justify-content: space-between; }
+.follow-card h2 { margin: 0; font-family: var(--font-heading); font-size: 1.1rem; font-weight: 500; }
+.follow-card p { margin: 0; }
+.follow-card .doing { color: var(--primary-text); font-weight: 600; }
+.follow-card > svg { display: block; width: 100%; margin-top: 0.4rem; }
+.follow-card rect { fill: rgb(255 255 255 / 0.05); }
+.follow-card text { fill: var(--muted-foreground); font-size: 11.5px; }
+.follow-card polyline { fill: none; stroke: #f0e6a0; stroke-linejoin: round; stroke-opacity: 0.7; }
+.follow-card > svg circle { fill: white; }
 
 /* The chart shrinks with the card, so its labels grow, to stay at about 12 pixels on the screen. */
 @media (max-width: 700px), (max-height: 560px) {
-  .beetle { width: 12.5rem; padding-block: 0.3rem 0.4rem; line-height: 1.3; }
-  .beetle text { font-size: 14.5px; }
-  main:has(.beetle) .heading { display: none; }
+  .follow-card { width: 12.5rem; padding-block: 0.3rem 0.4rem; line-height: 1.3; }
+  .follow-card text { font-size: 14.5px; }
+  main:has(.follow-card) .heading { display: none; }
 }
 
 /* The panel keeps clear of the middle of the window, which is where a followed beetle is. */
@@ -158,14 +159,14 @@ main > footer {
 .more button { position: absolute; inset: auto -0.65rem -0.6rem auto; gap: 0; height: 1.5rem; min-height: 0; padding: 0 0.15rem 0 0.4rem; border-radius: 1rem; font-size: 0.75rem; }
 
 /* It takes the card's corner, so the card goes under the heading, or in its place. */
-main:has(.experiment) .beetle { inset: 13rem auto auto 0.75rem; width: 15rem; }
+main:has(.experiment) .follow-card { inset: 13rem auto auto 0.75rem; width: 15rem; }
 
 @media (max-width: 700px), (max-height: 560px) {
-  main:has(.experiment) .beetle { top: 0.75rem; width: 12.5rem; }
+  main:has(.experiment) .follow-card { top: 0.75rem; width: 12.5rem; }
 }
 
 /* On a phone that's upright, it's a sheet above the toolbar. */
 @media (max-width: 700px) and (orientation: portrait) {
   .experiment { place-self: end center; width: min(26rem, 100vw - 1.5rem); max-height: min(max(100% - 51dvh, 13rem), 45dvh); }
-  main:has(.experiment) .beetle { inset: 0.75rem 0.75rem auto auto; }
+  main:has(.experiment) .follow-card { inset: 0.75rem 0.75rem auto auto; }
 }

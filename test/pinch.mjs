@@ -22,7 +22,7 @@ async function expectUsualSize(page, after) {
 
 async function theToolbarIsInSightAfterAPinch(page) {
   for (const [keys, part, closer] of [
-    [["3", "x", "1"], ".beetle > svg", ".beetle button"],
+    [["3", "x", "1"], ".follow-card > svg", ".follow-card button"],
     [["e"], ".chart svg", ".experiment .icon"],
     [["?"], "dialog p", null],
     [[], ".toolbar", null],
@@ -31,7 +31,7 @@ async function theToolbarIsInSightAfterAPinch(page) {
     const at = await page.middleOf(part);
     for (let k = 0; k < 2; k++) await pinch(page, at, 15, 70);
     await page.read(`document.querySelector('${closer ?? "dialog .primary"}')?.click()`);
-    await page.until("!document.querySelector('.beetle, .experiment, dialog')");
+    await page.until("!document.querySelector('.follow-card, .experiment, dialog')");
     for (let k = 0; k < 3; k++) await pinch(page, { x: 195, y: 400 }, 90, 15);
     await expectUsualSize(page, `a pinch on ${part}`);
   }
@@ -70,7 +70,7 @@ const places = `(() => {
 
 async function noPinchEnlargesThePage(page, spread) {
   const tried = new Set();
-  for (const [keys, part] of [[["p"], ".heading"], [["3", "x", "1", "e"], ".beetle"], [["?"], "dialog"]]) {
+  for (const [keys, part] of [[["p"], ".heading"], [["3", "x", "1", "e"], ".follow-card"], [["?"], "dialog"]]) {
     await page.press(...keys);
     await page.middleOf(part);
     for (const [name, at] of await page.read(places)) {

@@ -19,7 +19,7 @@ const milliseconds_between_counts = 400.0
 const notice_time = 3s
 
 // The parts of the page that lie over the water, and could hide a followed beetle.
-const covers: List<Text> = [".heading", ".beetle", ".experiment", ".hint", ".toolbar"]
+const covers: List<Text> = [".heading", ".follow-card", ".experiment", ".hint", ".toolbar"]
 
 var screen: HTMLCanvasElement? = none
 var has_gpu: Bool? = none

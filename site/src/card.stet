@@ -2,7 +2,7 @@
 // slow circulation shows as a loop.
 import icons { Icon }
 import ./diary { Diary, Entry }
-import ./larder { most_held }
+import ./larder { largest_reserve }
 
 fn x_of(entry: Entry) -> Int { 10 + (100 - entry.depth) * 18 / 10 }
 fn y_of(entry: Entry) -> Int { 110 - entry.hunger }
@@ -10,7 +10,7 @@ fn y_of(entry: Entry) -> Int { 110 - entry.hunger }
 pub view Card(diary: Diary, on.close) {
   path = diary.entries.map(entry => "{x_of(entry)},{y_of(entry)}").join(" ")
 
-  <aside class="panel beetle" aria-label="The beetle that you're following">
+  <aside class="panel follow-card" aria-label="The beetle that you're following">
     <header>
       <h2>"Beetle {diary.beetle + 1}"</h2>
       <button class="ghost icon small" aria-label="Stop following" on.click={on.close()}>
@@ -19,7 +19,7 @@ pub view Card(diary: Diary, on.close) {
     </header>
     <p class="doing">{diary.doing.label}</p>
     <p class="muted">"{diary.now.hunger}% hungry, feels {diary.now.depth}% of the way in"</p>
-    <p class="muted held">"Holds {diary.now.held} of {most_held}"</p>
+    <p class="muted reserve">"Holds {diary.now.reserve} of {largest_reserve}"</p>
     <svg
       viewBox="0 0 200 134"
       role="img"

@@ -61,9 +61,9 @@ test "the card says what its beetle holds, which changes along with its hunger" 
   wait(500ms)
   pond.drop_bread(pond.beetles[beetle].at, 8)
   for _ in 0..60 { pond.step() }
-  held = pond.larder.reserves[beetle]
-  expect held > 100
-  expect tab.texts(css(".held")) == ["Holds {held} of 200"]
+  reserve = pond.larder.reserves[beetle]
+  expect reserve > 100
+  expect tab.texts(css(".reserve")) == ["Holds {reserve} of 200"]
   expect tab.texts(css("aside p")).any(line => line.starts_with("0% hungry"))
 }
 
@@ -83,7 +83,7 @@ test "a minute after its beetle is taken, the card still has its last amount" {
   for time in [1s * (pond.steps / 60 + 1), 1m] {
     wait(time)
     expect tab.is_visible("Taken by the pike")
-    expect tab.texts(css(".held")) == ["Holds {before[victim]} of 200"]
+    expect tab.texts(css(".reserve")) == ["Holds {before[victim]} of 200"]
   }
 }
 

@@ -16,8 +16,8 @@ pub table Doing | label: Str {
   taken         | "Taken by the pike"
 }
 
-// `held` is the food in the beetle, and `depth` is its own estimate.
-pub data Entry { held: Size, hunger: Hunger, depth: Depth }
+// `reserve` is the food in the beetle, and `depth` is its own estimate.
+pub data Entry { reserve: Size, hunger: Hunger, depth: Depth }
 
 pub type Diary {
   pub readonly beetle: Size,
@@ -26,7 +26,7 @@ pub type Diary {
   pub readonly doing: Doing,
 }
   // The amount and the hunger are always of the same moment.
-  claim @now.hunger == max(100 - @now.held, 0)
+  claim @now.hunger == max(100 - @now.reserve, 0)
 
 pub fn Diary.new(pond: Pond, beetle: Size) -> Diary {
   claim result.beetle == beetle and result.doing != :taken
@@ -62,7 +62,7 @@ pub fn Diary.observe(edit self, pond: Pond) {
 
 fn entry_for(pond: Pond, beetle: Size) -> Entry {
   Entry {
-    held: pond.larder.reserves[beetle],
+    reserve: pond.larder.reserves[beetle],
     hunger: pond.hunger(beetle),
     depth: pond.beetles[beetle].place.depth(),
   }

@@ -209,7 +209,7 @@ test "on a phone, the card is clear of the panel and the toolbar, and is as legi
   card = tab.bounding_box(css("aside"))
   expect [panel, css(".toolbar")].all(other => not card.overlaps(tab.bounding_box(other)))
 
-  line = tab.bounding_box(css(".held"))
+  line = tab.bounding_box(css(".reserve"))
   expect is_inside(line, card) and 14.0 <= line.height < 20.0
 
   (labels, chart) = (tab.bounding_boxes(css("aside text")), tab.bounding_box(css("aside > svg")))

@@ -54,23 +54,29 @@ pub spec fn is_within_reach(crumb: Vec2, beetle: Vec2) -> Bool {
   gap(crumb, beetle) <= F32(1.3) * 1.3
 }
 
-// Whether this beetle has reached the crumb, and has room for all of it. `held` has what each
+// Whether this beetle has reached the crumb, and has room for all of it. `reserves` has what each
 // beetle holds.
-pub spec fn can_eat(crumb: Vec2, value: Int, bodies: [Body], held: [Int], beetle: Int) -> Bool {
-  0 <= beetle < min(bodies.size, held.size)
+pub spec fn can_eat(crumb: Vec2, value: Int, bodies: [Body], reserves: [Int], beetle: Int) -> Bool {
+  0 <= beetle < min(bodies.size, reserves.size)
     and is_within_reach(crumb, bodies[beetle].at)
-    and held[beetle] + value <= 200
+    and reserves[beetle] + value <= 200
 }
 
-pub spec fn can_any_eat(crumb: Vec2, value: Int, bodies: [Body], held: [Int]) -> Bool {
-  any k in 0..bodies.size { can_eat(crumb, value, bodies, held, k) }
+pub spec fn can_any_eat(crumb: Vec2, value: Int, bodies: [Body], reserves: [Int]) -> Bool {
+  any k in 0..bodies.size { can_eat(crumb, value, bodies, reserves, k) }
 }
 
 // Whether this beetle can eat the crumb, with none nearer that can. In a dead heat, the first one
 // wins.
-pub spec fn is_first_to(crumb: Vec2, value: Int, bodies: [Body], held: [Int], beetle: Int) -> Bool {
-  can_eat(crumb, value, bodies, held, beetle) and every k, rival in bodies {
-    if can_eat(crumb, value, bodies, held, k) {
+pub spec fn is_first_to(
+  crumb: Vec2,
+  value: Int,
+  bodies: [Body],
+  reserves: [Int],
+  beetle: Int,
+) -> Bool {
+  can_eat(crumb, value, bodies, reserves, beetle) and every k, rival in bodies {
+    if can_eat(crumb, value, bodies, reserves, k) {
       not (gap(crumb, rival.at) < gap(crumb, bodies[beetle].at))
         and not (k < beetle and gap(crumb, rival.at) == gap(crumb, bodies[beetle].at))
     }

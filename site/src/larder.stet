@@ -1,13 +1,13 @@
 // The pond's account of food, in whole numbers. Other modules can change a Larder only through
 // these methods, so its rules hold whatever the beetles, the pike and the viewer do.
 
-pub const most_held = 200
+pub const largest_reserve = 200
 
 pub type CrumbId = Size
 pub type Value = Int where 1 <= it <= 100
 
-// `reserves` has what each beetle is carrying. `lost` is food that sank, or that a pike took along
-// with a beetle.
+// `reserves` has the food that each beetle holds. `lost` is food that sank, or that a pike took
+// along with a beetle.
 pub type Larder {
   pub readonly reserves: List<Size>,
   pub readonly afloat: Map<CrumbId, Value> = Map(),
@@ -24,7 +24,7 @@ pub type Larder {
   claim every method { @keeps_gone(old self) }
 
 pub fn Larder.new(reserves: List<Size>) -> Larder {
-  require reserves.all(reserve => reserve <= most_held)
+  require reserves.all(reserve => reserve <= largest_reserve)
   claim result.reserves == reserves and result.afloat.is_empty()
 
   Larder { reserves, supplied: reserves.sum() }
@@ -60,7 +60,7 @@ pub fn Larder.drop(edit self, value: Value) -> CrumbId {
 
 // A crumb is never split, so a beetle needs room for all of it.
 pub fn Larder.has_room(self, beetle: Size, value: Value) -> Bool {
-  @reserves[beetle] <= most_held - value
+  @reserves[beetle] <= largest_reserve - value
 }
 
 // Gives a crumb's whole value to one beetle. Returns false if it isn't afloat, or doesn't fit.

@@ -13,12 +13,12 @@ test "a full beetle still gets the whole of a crumb" {
 }
 
 test "a crumb that would take a beetle past 200 stays whole, for one that has room" {
-  held = each(146, 170, 199, 200)
-  var larder = Larder.new([held, 145])
+  reserve = each(146, 170, 199, 200)
+  var larder = Larder.new([reserve, 145])
   crumb = larder.drop(55)
   expect not larder.eat(crumb, 0) and larder.afloat.get(crumb) == 55
   expect larder.eat(crumb, 1)
-  expect larder.reserves == [held, 200] and larder.lost == 0
+  expect larder.reserves == [reserve, 200] and larder.lost == 0
 }
 
 test "a crumb that has sunk feeds nobody" {

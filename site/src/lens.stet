@@ -26,9 +26,9 @@ pub fn Lens.place_of(self, spot: Vec2) -> Vec2 { @center + (spot - 0.5) * @whole
 
 // Zooms by `scale`, and moves so that the place that was at `from` in the window is now at `to`.
 pub fn Lens.drag(edit self, from: Vec2, to: Vec2, scale: F32) {
-  (held, overhang) = (@place_of(from), @overhang())
+  (grabbed, overhang) = (@place_of(from), @overhang())
   @zoom = clamp(@zoom * scale, 1, closest)
-  @center += held - @place_of(to)
+  @center += grabbed - @place_of(to)
   @keep_within(overhang)
 }
 

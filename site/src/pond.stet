@@ -147,7 +147,7 @@ pub fn Pond.step(edit self) {
 
   // A beetle gains the whole of each crumb that it's first to, of those that have room. It loses
   // food only by digesting in its turn, or by being taken.
-  claim every k, fed in start.held_after(start.crumbs.size, @seconds(), seen) {
+  claim every k, fed in start.reserves_after(start.crumbs.size, @seconds(), seen) {
     kept = if has_turn(k, @steps, steps_between_digesting) { larder.digested(fed) } else { fed }
     @larder.reserves[k] == if @just_taken.has(k) { 0 } else { kept }
   }
@@ -387,7 +387,7 @@ fn Pond.feed(edit self, bodies: [Body]) {
     identical(@beetles[k], was) or identical(@beetles[k], was.after_swallowing())
   }
 
-  claim @larder.reserves == start.held_after(start.crumbs.size, start.seconds(), bodies)
+  claim @larder.reserves == start.reserves_after(start.crumbs.size, start.seconds(), bodies)
   claim every j, crumb in start.crumbs {
     @larder.afloat.get(crumb.id) == start.left_of(j, start.seconds(), bodies)
   }
@@ -418,7 +418,7 @@ fn Pond.feed(edit self, bodies: [Body]) {
       identical(@beetles[k], was) or identical(@beetles[k], was.after_swallowing())
     }
 
-    invariant @larder.reserves == start.held_after(done, time, bodies)
+    invariant @larder.reserves == start.reserves_after(done, time, bodies)
     invariant every j, was in start.crumbs {
       if j < done {
         identical(@crumbs[j], was.drifted(time, step_seconds))
@@ -486,9 +486,9 @@ spec fn Pond.is_at_snout(self, k: Size) -> Bool {
   k < @beetles.size and @pikes.any(pike => (@beetles[k].at - pike.at).length() < bite_radius)
 }
 
-spec fn are_afloat(crumbs: [Crumb], store: Larder) -> Bool {
-  (every crumb in crumbs { store.afloat.has(crumb.id) and crumb.age < 2400 })
-    and (every id, _ in store.afloat { crumbs.any(crumb => crumb.id == id) })
+spec fn are_afloat(crumbs: [Crumb], larder: Larder) -> Bool {
+  (every crumb in crumbs { larder.afloat.has(crumb.id) and crumb.age < 2400 })
+    and (every id, _ in larder.afloat { crumbs.any(crumb => crumb.id == id) })
     and every later in 0..crumbs.size {
       every k in 0..later { crumbs[k].id != crumbs[later].id }
     }
@@ -500,20 +500,28 @@ spec fn begins_with(crumbs: [Crumb], earlier: [Crumb]) -> Bool {
 
 // What each beetle holds once the first `count` crumbs have been offered, in order. Each meal
 // leaves less room for the next.
-spec fn Pond.held_after(self, count: Int, time: F32, bodies: [Body]) -> [Int] {
+spec fn Pond.reserves_after(self, count: Int, time: F32, bodies: [Body]) -> [Int] {
   require 0 <= count <= @crumbs.size
   claim result.size == @larder.reserves.size
 
   if count == 0 { return @larder.reserves }
-  (crumb, held) = (@crumbs[count - 1], @held_after(count - 1, time, bodies))
-  range_list(0, held.size).map(k => held[k] + share(crumb, @larder, time, bodies, held, k))
+  (crumb, reserves) = (@crumbs[count - 1], @reserves_after(count - 1, time, bodies))
+  range_list(0, reserves.size)
+    .map(k => reserves[k] + share(crumb, @larder, time, bodies, reserves, k))
 }
 
 // What a beetle gets of a crumb: all of it, if it's the first with room to where the crumb drifts,
 // or else nothing.
-spec fn share(crumb: Crumb, store: Larder, time: F32, bodies: [Body], held: [Int], k: Int) -> Int {
-  value = store.afloat.get(crumb.id) else 0
-  if food.is_first_to(crumb.drifted(time, step_seconds).at, value, bodies, held, k) {
+spec fn share(
+  crumb: Crumb,
+  larder: Larder,
+  time: F32,
+  bodies: [Body],
+  reserves: [Int],
+  k: Int,
+) -> Int {
+  value = larder.afloat.get(crumb.id) else 0
+  if food.is_first_to(crumb.drifted(time, step_seconds).at, value, bodies, reserves, k) {
     value
   } else {
     0
@@ -538,7 +546,7 @@ spec fn Pond.is_eaten(self, j: Int, time: F32, bodies: [Body]) -> Bool {
       @crumbs[j].drifted(time, step_seconds).at,
       @larder.afloat.get(@crumbs[j].id) else 0,
       bodies,
-      @held_after(j, time, bodies),
+      @reserves_after(j, time, bodies),
     )
 }
 
@@ -548,8 +556,9 @@ spec fn Pond.meals_among(self, count: Int, time: F32, bodies: [Body]) -> Int {
 }
 
 // Whether a crumb is still afloat, though it drifted to within this beetle's reach.
-spec fn is_left_beside(body: Body, crumb: Crumb, store: Larder, time: F32) -> Bool {
-  store.afloat.has(crumb.id) and food.is_within_reach(crumb.drifted(time, step_seconds).at, body.at)
+spec fn is_left_beside(body: Body, crumb: Crumb, larder: Larder, time: F32) -> Bool {
+  larder.afloat.has(crumb.id)
+    and food.is_within_reach(crumb.drifted(time, step_seconds).at, body.at)
 }
 
 spec fn are_distinct(beetles: [Size]) -> Bool {

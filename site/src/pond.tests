@@ -253,10 +253,10 @@ test "a beetle that eats nothing burns 3 in four seconds, and a stuffed one twic
 
 // Beetles that hold these amounts, in a row, with crumbs of these values just beside the first. All
 // of them are within reach, and none digests in the next step.
-fn at_table(held: List<Size>, values: [Int], kind: food.Kind = :bread) -> Pond {
-  var pond = placed(List.filled_by(held.size, k => vec2(F32(k) * 0.3, 0)))
+fn at_table(reserves: List<Size>, values: [Int], kind: food.Kind = :bread) -> Pond {
+  var pond = placed(List.filled_by(reserves.size, k => vec2(F32(k) * 0.3, 0)))
   pond.set_midges(:absent)
-  pond.larder = Larder(held)
+  pond.larder = Larder(reserves)
   for value in values { pond.drop(kind, Value(value), vec2(-0.2, 0), Vec2.zero()) }
   pond
 }
@@ -267,10 +267,10 @@ fn values_afloat(pond: Pond) -> List<Int> {
 
 test "a followed beetle's diary has what it holds, along with its hunger" {
   var pond = at_table([30], [55]), diary = Diary(pond, 0)
-  expect (diary.now.held, diary.now.hunger) == (30, 70)
+  expect (diary.now.reserve, diary.now.hunger) == (30, 70)
   pond.step()
   diary.observe(pond)
-  expect (diary.now.held, diary.now.hunger) == (85, 15)
+  expect (diary.now.reserve, diary.now.hunger) == (85, 15)
 }
 
 test "a beetle can eat its way to exactly 200" {
@@ -287,10 +287,10 @@ test "an empty beetle eats three crumbs that it reaches together" {
 }
 
 test "bread or a midge that won't fit is left whole, and is no meal" {
-  held = each(126, 199, 200)
-  var pond = at_table([held], [75], kind: each(food.Kind.bread, food.Kind.midge))
+  reserve = each(126, 199, 200)
+  var pond = at_table([reserve], [75], kind: each(food.Kind.bread, food.Kind.midge))
   pond.step()
-  expect pond.larder.reserves == [held] and values_afloat(pond) == [75]
+  expect pond.larder.reserves == [reserve] and values_afloat(pond) == [75]
   expect total(pond.tally).meals == 0 and pond.beetles[0].since_meal > 2
 }
 
@@ -314,20 +314,20 @@ type Helpings = List<u8> where it.size <= 8
 type Diners = List<u8> where 1 <= it.size <= 3
 
 test "crumbs are shared out as a plain model says" (diners: Diners, helpings: Helpings) {
-  var held = diners.map(amount => Size(amount % 201)), left = List<Int>()
+  var reserves = diners.map(amount => Size(amount % 201)), left = List<Int>()
   values = helpings.map(helping => 100 - Int(helping) % 61)
-  var pond = at_table(held, values)
+  var pond = at_table(reserves, values)
   pond.step()
 
   for value in values {
-    if held.find_where(amount => amount + value <= 200) is some(k) {
-      held[k] += value
+    if reserves.find_where(amount => amount + value <= 200) is some(k) {
+      reserves[k] += value
     } else {
       left.push(value)
     }
   }
 
-  expect pond.larder.reserves == held and values_afloat(pond) == left
+  expect pond.larder.reserves == reserves and values_afloat(pond) == left
   expect total(pond.tally).meals == values.size - left.size
 }
 
@@ -388,7 +388,7 @@ test "the diary of a beetle that's taken keeps its last amount, whatever the new
 
     pond.step()
     diary.observe(pond)
-    expect diary.doing == :taken and diary.now.held == 12
+    expect diary.doing == :taken and diary.now.reserve == 12
   }
 
   expect pond.larder.reserves[victim] > 50

@@ -147,8 +147,8 @@ view Help() {
       "whirligig works its way outward, and a full one slips back in."
     </p>
     <p>
-      "A beetle never holds more than {larder.most_held}, where {appetite.full_reserve} is full, so it "
-      "leaves any crumb or midge that won't fit on the water for the others."
+      "A beetle never holds more than {larder.largest_reserve}, where {appetite.full_reserve} "
+      "is full, so it leaves any crumb or midge that won't fit on the water for the others."
     </p>
     <p>
       "None of them can see the raft. Each guesses its place from the bodies beside it and the "

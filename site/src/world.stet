@@ -55,7 +55,7 @@ pub type World {
   claim @record.history.size == @pond.steps + 1 and @record.history[@pond.steps] == @pond.tally
   // For as long as the followed beetle lives, its diary has just what it holds.
   claim if @diary is some(diary) and diary.doing != :taken {
-    @pond.larder.reserves.get(diary.beetle) == diary.now.held
+    @pond.larder.reserves.get(diary.beetle) == diary.now.reserve
   }
   // Only a request or the passing of time touches the diary.
   claim every pub method except [obey, advance] { identical(@diary, old @diary) }

@@ -217,11 +217,11 @@ test "a newcomer can be followed from the moment that it sets out" {
   var world = follow_until_taken()
   world.obey(:follow(spot_of(world, world.pond.beetles[first_taken].at)))
   expect world.diary is some(diary)
-    and (diary.beetle, diary.doing, diary.now.hunger, diary.now.held)
+    and (diary.beetle, diary.doing, diary.now.hunger, diary.now.reserve)
       == (first_taken, :lost, 100, 0)
 
   pass(edit world, 2)
-  expect world.diary is some(diary) and (diary.doing, diary.now.held) == (:eating, 79)
+  expect world.diary is some(diary) and (diary.doing, diary.now.reserve) == (:eating, 79)
 }
 
 test "fast forward is three times as fast from 30 frames a second, and slower under that" {
