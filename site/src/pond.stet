@@ -47,7 +47,7 @@ pub type Pond {
 }
   claim @beetles.size == @larder.reserves.size
   // The crumbs on the water are those in the larder, each of them once.
-  claim are_afloat(@crumbs, @larder) and @crumbs.size <= 300
+  claim are_afloat(@crumbs, @larder) and @crumbs.size <= promised_most_crumbs
   claim every method { @larder.keeps_gone(old @larder) }
   // The viewer acts on a beetle only through the water, and can add crumbs but not spoil any.
   claim every pub method except [step] {
@@ -104,79 +104,33 @@ pub fn Pond.seconds(self) -> F32 { F32(@steps) * step_seconds }
 
 pub fn Pond.reshape(edit self, aspect: F32) { @shore = Shore(aspect) }
 
+// The claims go by the rules in README.md, and pond/rules.stet spells each of them out.
 pub fn Pond.step(edit self) {
   spec start = old self
-  spec seen = start.bodies()
-  spec felt = ripple.after_spreading(start.ripples, step_seconds)
   claim @steps == start.steps + 1 and @beetles.size == start.beetles.size
 
-  // Unless it's taken, all that a beetle does is to think, perhaps swallow, and swim.
-  claim every k in 0..@beetles.size {
-    @just_taken.has(k) or is_moved_on(@beetles[k], start.after_turn(k, @steps, seen, felt), @shore)
-  }
-
-  // Of the whole pond, only the bodies and wakes that are truly near it can change its estimate.
-  claim every k, was in start.beetles {
-    near = senses.sense(
-      k,
-      was.at,
-      seen.filter(body => body.is_near(was.at)),
-      senses.passing_wakes(k, was.at, felt),
-    )
-    @just_taken.has(k)
-      or identical(
-        @beetles[k].place,
-        if has_turn(k, @steps, steps_between_thoughts) { was.place.after(near) } else { was.place },
-      )
-  } by {
+  // A beetle estimates its place only from nearby bodies and ripples.
+  claim every k, was in start.beetles { estimates_by_what_is_near(k, start, self) } by {
+    (seen, felt) = (start.bodies(), ripples_felt(start))
     place.only_near_bodies_and_wakes_tell_of_place(was.place, k, was.at, seen, felt)
   }
 
-  // A beetle gains the whole of each crumb that it's first to, of those that have room. It loses
-  // food only by digesting in its turn, or by being taken.
-  claim every k, fed in start.reserves_after(start.crumbs.size, @seconds(), seen) {
-    kept = if has_turn(k, @steps, steps_between_digesting) { larder.digested(fed) } else { fed }
-    @larder.reserves[k] == if @just_taken.has(k) { 0 } else { kept }
-  }
+  // Hunger moves a beetle only through its thoughts, and beetle.stet has the rule about those.
+  claim beetles_only_think_swallow_and_swim(start, self)
 
-  // No midge falls with None, or takes the count of crumbs over 200.
-  claim @crumbs.size
-    <= if @midges == :absent { start.crumbs.size } else { max(start.crumbs.size, 200) }
+  // Each crumb is eaten once, and its whole value goes to the beetle that reached it.
+  claim reserves_gain_whole_crumbs(start, self)
+  claim crumbs_stay_whole(start, self)
+  claim crumbs_only_drift(start, self)
+  claim crumbs_are_left_only_for_want_of_room(start, self)
 
-  // A crumb stays whole until it's eaten or sinks.
-  claim every j, crumb in start.crumbs {
-    @larder.afloat.get(crumb.id) == start.left_of(j, @seconds(), seen)
-  }
+  // The record counts each meal and each beetle taken exactly once.
+  claim each_meal_is_counted_once(start, self)
+  claim each_loss_is_counted_once(start, self)
 
-  // Nobody goes without food that it has room for, whoever else is in the way. A beetle may have
-  // burned up to 3 since it left a crumb.
-  claim every crumb in start.crumbs {
-    every k, body in seen {
-      if is_left_beside(body, crumb, @larder, @seconds()) and not @just_taken.has(k) {
-        @larder.reserves[k] + 3 + (@larder.afloat.get(crumb.id) else 0) > 200
-      }
-    }
-  }
-
-  // All that happens to a crumb that's left is that it drifts, and is one step older.
-  claim every crumb in start.crumbs {
-    every now in @crumbs {
-      now.id != crumb.id or identical(now, crumb.drifted(@seconds(), step_seconds))
-    }
-  }
-
-  // Only a beetle at a hunting pike's snout is taken, and its newcomer knows nothing of the pond.
-  claim every k in @just_taken {
-    start.is_at_snout(k) and identical(@beetles[k].place, place.Place())
-  }
-
-  // The tally gains one for each crumb that's eaten, and one for each beetle that's taken,
-  // however many pike strike it.
-  claim @tally.meals()
-    == start.tally.meals() + start.meals_among(start.crumbs.size, @seconds(), seen)
-  claim @tally.taken() == start.tally.taken() + @just_taken.size and are_distinct(@just_taken)
-
-  // Only the viewer changes the conditions.
+  // The conditions do as they say.
+  claim midges_keep_to_their_limit(start, self)
+  claim pikes_take_only_at_the_snout(start, self)
   claim @midges == start.midges and @pikes.size == start.pikes.size
 
   @steps += 1

@@ -14,7 +14,7 @@ pub fn Pond.set_midges(edit self, midges: Midges) { @midges = midges }
 
 // Scatters a pinch of bread around a place. Returns false if there wasn't room for all of it.
 pub fn Pond.drop_bread(edit self, at: Vec2, count: Size) -> ignorable Bool {
-  claim @crumbs.size == min(old @crumbs.size + count, 300)
+  claim @crumbs.size == min(old @crumbs.size + count, promised_most_crumbs)
   claim result == (@crumbs.size == old @crumbs.size + count)
 
   has_room = count <= most_crumbs - @crumbs.size
@@ -28,7 +28,8 @@ pub fn Pond.drop_bread(edit self, at: Vec2, count: Size) -> ignorable Bool {
 
 // A midge lands on open water upstream of some beetle, so food always drifts in from outside.
 fn Pond.drop_midges(edit self, bodies: [Body]) {
-  claim @crumbs.size <= old @crumbs.size or (@midges != :absent and @crumbs.size <= 200)
+  claim @crumbs.size <= old @crumbs.size
+    or (@midges != :absent and @crumbs.size <= promised_most_crumbs_for_midges)
   claim @larder.reserves == old @larder.reserves
   claim @larder.only_adds_to(old @larder) and begins_with(@crumbs, old @crumbs)
 
@@ -73,7 +74,7 @@ fn Pond.feed(edit self, bodies: [Body]) {
   claim every crumb in start.crumbs {
     every k, body in bodies {
       if is_left_beside(body, crumb, @larder, start.seconds()) {
-        @larder.reserves[k] + (@larder.afloat.get(crumb.id) else 0) > 200
+        @larder.reserves[k] + (@larder.afloat.get(crumb.id) else 0) > promised_largest_reserve
       }
     }
   }
@@ -103,7 +104,8 @@ fn Pond.feed(edit self, bodies: [Body]) {
     invariant every j in 0..done {
       every k, body in bodies {
         if is_left_beside(body, start.crumbs[j], @larder, time) {
-          @larder.reserves[k] + (@larder.afloat.get(start.crumbs[j].id) else 0) > 200
+          @larder.reserves[k] + (@larder.afloat.get(start.crumbs[j].id) else 0)
+            > promised_largest_reserve
         }
       }
     }
