@@ -6,6 +6,7 @@ import ./place { Place }
 import ./senses { Body, Senses }
 import ./spacing { Spacing }
 import ./steering { Mood }
+import ./tally { Zone }
 
 // `quirk` runs from 0 to 1, and keeps beetles from all wandering alike.
 pub type Beetle {
@@ -36,6 +37,9 @@ pub fn Beetle.body(self) -> Body {
 
   Body { at: @at, velocity: @heading * @speed }
 }
+
+// Rim or middle goes by its own estimate.
+pub fn Beetle.zone(self) -> Zone { tally.zone_at(@place.depth()) }
 
 pub fn Beetle.think(edit self, senses: Senses, hunger: Hunger) {
   claim identical(@place, (old @place).after(senses)) and identical(@at, old @at)

@@ -14,7 +14,7 @@ import ./senses { Body }
 import ./shore { Shore }
 import ./tally { Tally, Zone }
 
-part pond/turns, pond/feeding, pond/danger, pond/rules
+part pond/turns, pond/feeding, pond/danger, pond/rules, proofs/pond
 
 pub const steps_a_second = 60
 pub const step_seconds: F32 = 1.0 / 60.0
@@ -98,7 +98,7 @@ pub fn Pond.bodies(self) -> List<Body> {
 
 pub fn Pond.hunger(self, beetle: Size) -> Hunger { appetite.hunger_of(@larder.reserves[beetle]) }
 
-pub fn Pond.zone(self, beetle: Size) -> Zone { tally.zone_at(@beetles[beetle].place.depth()) }
+pub fn Pond.zone(self, beetle: Size) -> Zone { @beetles[beetle].zone() }
 
 pub fn Pond.seconds(self) -> F32 { F32(@steps) * step_seconds }
 

@@ -61,7 +61,7 @@ fn Pond.see_pikes_off(edit self) {
 
 // For each beetle that's taken, a starving newcomer sets out from the bank.
 fn Pond.lose(edit self, victim: Size) {
-  @tally.in_zone(@zone(victim)).taken += 1
+  @tally.in_zone(@beetles[victim].zone()).taken += 1
   @larder.forfeit(victim)
   @just_taken.push(victim)
   outward = @random_direction()

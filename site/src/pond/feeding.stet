@@ -52,73 +52,22 @@ fn Pond.drop(edit self, kind: food.Kind, value: Value, at: Vec2, toss: Vec2) {
   }
 }
 
+// Each crumb drifts, and is then offered to the beetles, in the order that they fell.
 fn Pond.feed(edit self, bodies: [Body]) {
   proved require bodies.size == @beetles.size
   spec start = old self
-  claim @beetles.size == start.beetles.size
-  claim every k, was in start.beetles {
-    identical(@beetles[k], was) or identical(@beetles[k], was.after_swallowing())
-  }
-
-  claim @larder.reserves == start.reserves_after(start.crumbs.size, start.seconds(), bodies)
-  claim every j, crumb in start.crumbs {
-    @larder.afloat.get(crumb.id) == start.left_of(j, start.seconds(), bodies)
-  }
-
-  claim every crumb in start.crumbs {
-    every now in @crumbs {
-      now.id != crumb.id or identical(now, crumb.drifted(start.seconds(), step_seconds))
-    }
-  }
-
-  claim every crumb in start.crumbs {
-    every k, body in bodies {
-      if is_left_beside(body, crumb, @larder, start.seconds()) {
-        @larder.reserves[k] + (@larder.afloat.get(crumb.id) else 0) > promised_largest_reserve
-      }
-    }
-  }
-
-  claim @crumbs.size <= start.crumbs.size and @tally.taken() == start.tally.taken()
-  claim @tally.meals()
-    == start.tally.meals() + start.meals_among(start.crumbs.size, start.seconds(), bodies)
+  claim are_served(start.crumbs.size, start, bodies, @beetles, @larder, @tally)
+  claim crumbs_only_drift(start, self) and @crumbs.size <= start.crumbs.size
 
   time = @seconds()
   for done, edit crumb in @crumbs {
-    invariant @beetles.size == @larder.reserves.size == bodies.size
-      and @crumbs.size == start.crumbs.size
-    invariant every k, was in start.beetles {
-      identical(@beetles[k], was) or identical(@beetles[k], was.after_swallowing())
-    }
-
-    invariant @larder.reserves == start.reserves_after(done, time, bodies)
-    invariant every j, was in start.crumbs {
-      if j < done {
-        identical(@crumbs[j], was.drifted(time, step_seconds))
-          and @larder.afloat.get(was.id) == start.left_of(j, time, bodies)
-      } else {
-        identical(@crumbs[j], was) and @larder.afloat.get(was.id) == start.larder.afloat.get(was.id)
-      }
-    }
-
-    invariant every j in 0..done {
-      every k, body in bodies {
-        if is_left_beside(body, start.crumbs[j], @larder, time) {
-          @larder.reserves[k] + (@larder.afloat.get(start.crumbs[j].id) else 0)
-            > promised_largest_reserve
-        }
-      }
-    }
-
-    invariant every id, _ in @larder.afloat { start.larder.afloat.has(id) }
-    invariant @larder.keeps_gone(start.larder)
-    invariant @tally.taken() == start.tally.taken()
-    invariant @tally.meals() == start.tally.meals() + start.meals_among(done, time, bodies)
+    invariant are_served(done, start, bodies, @beetles, @larder, @tally)
+    invariant have_drifted(done, start, @crumbs)
 
     crumb.drift(time, step_seconds, edit @ripples)
     if crumb.serve(bodies, edit @larder) is some(eater) {
       @beetles[eater].swallow()
-      @tally.in_zone(tally.zone_at(@beetles[eater].place.depth())).meals += 1
+      @tally.in_zone(@beetles[eater].zone()).meals += 1
     }
 
     if crumb.age >= food.steps_afloat { @larder.sink(crumb.id) }
