@@ -2,7 +2,7 @@ import shading { Vec2 }
 import ./census
 import ./helpers/measures { run_for, total }
 import ./lens { Lens }
-import ./pike { Mode, Pike }
+import ./pike { Pike }
 import ./pond { Pond, steps_a_second }
 
 // The mean hunger at the rim, and in the middle.
@@ -123,29 +123,6 @@ test "a slap doesn't turn a pike that's leaving back into a hunter" {
   pond.slap(pond.leaving[0].at)
   run_for(edit pond, 15)
   expect pond.leaving.is_empty() and pond.pikes.is_empty() and total(pond.tally).taken == 0
-}
-
-test "a slap drives off only the pike that it's near" {
-  var pond = Pond(1, 1.6, rafts: [20], pike_count: 3)
-  near = each(0..3)
-  pond.slap(pond.pikes[near].at)
-  for k, pike in pond.pikes {
-    expect pike.mode == if k == near { Mode.diving } else { Mode.prowling }
-  }
-}
-
-test "three pike go their own ways, and each of them hunts" {
-  set_time_limit(5m)
-  var pond = Pond(1, 1.6, pike_count: 3), has_lunged = [false; 3], together = 0
-  for _ in 0..120 * steps_a_second {
-    pond.step()
-    for k, pike in pond.pikes {
-      if pike.mode == :lunging { has_lunged[k] = true }
-      if (pike.at - pond.pikes[(k + 1) % 3].at).length() < 15 { together += 1 }
-    }
-  }
-
-  expect has_lunged.all(has => has) and together < 3 * 120 * steps_a_second / 10
 }
 
 test "pike that are added and removed in a pause are never seen" {

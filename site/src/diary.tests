@@ -1,4 +1,13 @@
 import ./helpers/measures
+import ./pond { about_to_lose, at_table, drop_on, restock }
+
+test "a followed beetle's diary has what it holds, along with its hunger" {
+  var pond = at_table([30], [55]), diary = Diary(pond, 0)
+  expect (diary.now.reserve, diary.now.hunger) == (30, 70)
+  pond.step()
+  diary.observe(pond)
+  expect (diary.now.reserve, diary.now.hunger) == (85, 15)
+}
 
 test "a diary records a whole trip, out to the rim hungry and back in fed" {
   set_time_limit(2m)
@@ -41,4 +50,20 @@ test "a diary ends with its beetle, and doesn't go on with the newcomer" {
   measures.run_for(edit pond, 1)
   last.observe(pond)
   expect last == ended[0]
+}
+
+test "the diary of a beetle that's taken keeps its last amount, whatever the newcomer eats" {
+  set_time_limit(2m)
+  var (pond, victim) = about_to_lose()
+  restock(edit pond, List.filled(80, 12))
+  var diary = Diary(pond, victim)
+  for step in 0..60 * steps_a_second {
+    if step == 30 * steps_a_second { drop_on(edit pond, victim, :midge, 100) }
+
+    pond.step()
+    diary.observe(pond)
+    expect diary.doing == :taken and diary.now.reserve == 12
+  }
+
+  expect pond.larder.reserves[victim] > 50
 }

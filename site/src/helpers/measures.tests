@@ -23,6 +23,8 @@ pub fn total(tally: Tally) -> Score {
   Score { meals: tally.rim.meals + tally.middle.meals, taken: tally.rim.taken + tally.middle.taken }
 }
 
+pub fn bolting(pond: Pond) -> Int { pond.beetles.count(beetle => beetle.nerves.is_bolting()) }
+
 pub fn center(pond: Pond) -> Vec2 {
   var sum = Vec2.zero()
   for beetle in pond.beetles { sum += beetle.at }
