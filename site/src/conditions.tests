@@ -75,8 +75,8 @@ test "bread is dropped as far as there's room, and any that's refused is reporte
 }
 
 // Whether any of its spine is in the window, as the lens has it when it shows the whole pond.
-fn shows(pond: Pond, aspect: F32, pike: Pike) -> Bool {
-  half = Lens(pond.shore.half_size, aspect).camera().size / 2
+fn shows(pond: Pond, pike: Pike) -> Bool {
+  half = Lens(pond.shore.half_view).camera().size / 2
   List
     .filled_by(31, k => pike.at - pike.heading * F32(k))
     .any(at => (at / half).max_abs_component() < 1)
@@ -87,7 +87,7 @@ test "a pike that's removed as it lunges takes nobody, and three that are added 
   var pond = Pond(1, 1.6)
   while pond.pikes[0].mode != :lunging { pond.step() }
   pond.set_pike_count(0)
-  expect pond.pikes.is_empty() and shows(pond, 1.6, pond.leaving[0])
+  expect pond.pikes.is_empty() and shows(pond, pond.leaving[0])
   run_for(edit pond, 300)
   expect total(pond.tally).taken == 0 and pond.leaving.is_empty()
 
@@ -102,16 +102,16 @@ test "in a window of any shape, pike swim in from outside the picture, and go on
   aspect: F32 = each(0.2, 0.49, 1, 1.6, 2.05, 6)
   var pond = Pond(1, aspect, rafts: [20], pike_count: 0)
   pond.set_pike_count(3)
-  expect pond.pikes.size == 3 and pond.pikes.all(pike => not shows(pond, aspect, pike))
+  expect pond.pikes.size == 3 and pond.pikes.all(pike => not shows(pond, pike))
   run_for(edit pond, 1)
-  expect pond.pikes.all(pike => shows(pond, aspect, pike))
+  expect pond.pikes.all(pike => shows(pond, pike))
 
   run_for(edit pond, each(0, 12, 40))
   pond.set_pike_count(0)
   for _ in 0..20 * steps_a_second {
     before = copy pond.leaving
     pond.step()
-    expect before.count(pike => shows(pond, aspect, pike)) <= pond.leaving.size
+    expect before.count(pike => shows(pond, pike)) <= pond.leaving.size
   }
 
   expect pond.leaving.is_empty()

@@ -1,19 +1,17 @@
 // Which part of the pond the window shows. A spot in the window runs from (0, 0) to (1, 1).
-import shading { Camera2d, Vec2, clamp, exp, mix, vec2 }
+import shading { Camera2d, Vec2, clamp, exp, mix }
 
 const closest: F32 = 8
 
 // `whole` is the size of what's shown at a zoom of 1. Only `track` takes the picture beyond that.
 pub type Lens { whole: Vec2, center: Vec2 = Vec2.zero(), pub readonly zoom: F32 = 1 }
 
-// `aspect` is the window's width over its height.
-pub fn Lens.new(pond_half_size: Vec2, aspect: F32) -> Lens {
-  Lens { whole: vec2(aspect, 1) * (2 * max(pond_half_size.y, pond_half_size.x / aspect)) }
-}
+// `half_view` is half the size of the whole picture, as the shore has it.
+pub fn Lens.new(half_view: Vec2) -> Lens { Lens { whole: half_view * 2 } }
 
-pub fn Lens.refit(edit self, pond_half_size: Vec2, aspect: F32) {
+pub fn Lens.refit(edit self, half_view: Vec2) {
   overhang = @overhang()
-  @whole = Lens(pond_half_size, aspect).whole
+  @whole = half_view * 2
   @keep_within(overhang)
 }
 

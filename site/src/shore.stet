@@ -30,12 +30,17 @@ pub type Shore {
   pub readonly pads: List<Pad>,
 }
 
-// The pond takes the window's shape, within reason, and always has the same area.
+// The pond takes the window's shape, within reason, and always has the same area. `aspect` is the
+// window's width over its height.
 pub fn Shore.new(aspect: F32) -> Shore {
   stretch = aspect.clamp(0.4, 2.5).sqrt()
   half_size = vec2(stretch, 1 / stretch) * (area.sqrt() / 2)
-  half_view = vec2(aspect, 1) * max(half_size.y, half_size.x / aspect)
-  Shore { half_size, half_view, pads: grow_lilies(half_size) }
+  Shore { half_size, half_view: half_view_of(half_size, aspect), pads: grow_lilies(half_size) }
+}
+
+// The smallest picture of the window's shape that has all of the pond in it.
+fn half_view_of(half_size: Vec2, aspect: F32) -> Vec2 {
+  vec2(aspect, 1) * max(half_size.y, half_size.x / aspect)
 }
 
 // Each pad takes the first free place on a spiral out from the middle of its bed.

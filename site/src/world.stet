@@ -68,14 +68,14 @@ pub fn World.new(
   pike_count: PikeCount = 1,
 ) -> World {
   pond = Pond(seed, aspect, midges: midges, pike_count: pike_count)
-  World { pond, record: Record(pond), seed, lens: Lens(pond.shore.half_size, aspect), aspect }
+  World { pond, record: Record(pond), seed, lens: Lens(pond.shore.half_view), aspect }
 }
 
 pub fn World.resize(edit self, aspect: F32) {
   if aspect == @aspect { return }
   @aspect = aspect
   @pond.reshape(aspect)
-  @lens.refit(@pond.shore.half_size, aspect)
+  @lens.refit(@pond.shore.half_view)
 }
 
 // Returns false if it asked for crumbs, and there wasn't room for them all.
