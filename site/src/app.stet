@@ -85,7 +85,7 @@ task play {
       world.keep_clear_of(covers.filter_map(part => page.rect(part)), water)
     }
 
-    controls.rest_aim_at(world.focus())
+    controls.rest_aim_at(world.viewpoint.focus())
     world.advance(seconds, controls.pace())
     world.draw(canvas, controls.shows_hunger, controls.is_paused)
 

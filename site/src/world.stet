@@ -1,17 +1,16 @@
 // The pond together with the viewer's window on it. app.stet calls these methods.
 import browser
 import page { Rect }
-import shading { Vec2, smoothstep }
+import shading { Vec2 }
 import ./art/picture
 import ./art/trails { Trails }
-import ./clearing
 import ./conditions { Midges, PikeCount, Setting }
 import ./diary { Diary }
 import ./dye { Dye }
-import ./lens { Lens }
 import ./pond { Pond, step_seconds }
 import ./record { Record }
 import ./search
+import ./viewpoint { Viewpoint }
 
 // A Vec2 here is a spot in the window, from (0, 0) to (1, 1). `sprinkle` and `stir` are the gentler
 // forms of `feed` and `slap`, for a drag.
@@ -32,21 +31,16 @@ pub type Request =
 // The others are all about what's in the picture.
 pub fn Request.is_from_panel(self) -> Bool { self is :wash_off | :set(_) | :start_again }
 
-const following_zoom: F32 = 2.8
 const longest_frame: F32 = 0.1
 
-// `wanted_zoom` is what the lens is gliding to, and is none while the viewer steers it.
-// `clear_spot` is where a followed beetle is kept. `unspent` is time that has passed, but isn't yet
-// enough for a step.
+// `unspent` is time that has passed, but isn't yet enough for a step.
 pub type World {
   pub readonly pond: Pond,
   pub readonly diary: Diary? = none,
   pub readonly dye: Dye = Dye(),
   pub readonly record: Record,
+  pub readonly viewpoint: Viewpoint,
   seed: Int,
-  pub readonly lens: Lens,
-  wanted_zoom: F32? = none,
-  clear_spot: Vec2 = clearing.middle,
   aspect: F32,
   trails: Trails = Trails(),
   unspent: F32 = step_seconds / 4,
@@ -57,6 +51,9 @@ pub type World {
   claim if @diary is some(diary) and diary.doing != :taken {
     @pond.larder.reserves.get(diary.beetle) == diary.now.reserve
   }
+  // The picture follows the diary's beetle for as long as that lives, and no other.
+  claim @viewpoint.followed()
+    == if @diary is some(diary) and diary.doing != :taken { some(diary.beetle) } else { none }
   // Only a request or the passing of time touches the diary.
   claim every pub method except [obey, advance] { identical(@diary, old @diary) }
 
@@ -68,14 +65,14 @@ pub fn World.new(
   pike_count: PikeCount = 1,
 ) -> World {
   pond = Pond(seed, aspect, midges: midges, pike_count: pike_count)
-  World { pond, record: Record(pond), seed, lens: Lens(pond.shore.half_view), aspect }
+  World { pond, record: Record(pond), viewpoint: Viewpoint(pond), seed, aspect }
 }
 
 pub fn World.resize(edit self, aspect: F32) {
   if aspect == @aspect { return }
   @aspect = aspect
   @pond.reshape(aspect)
-  @lens.refit(@pond.shore.half_view)
+  @viewpoint.refit(@pond)
 }
 
 // Returns false if it asked for crumbs, and there wasn't room for them all.
@@ -86,29 +83,29 @@ pub fn World.obey(edit self, request: Request) -> ignorable Bool {
 
   // Zooming, moving the picture and following only look.
   claim if request is :look(_, _, _) | :follow(_) | :let_go {
-    identical(self, World { ..old self, lens: @lens, wanted_zoom: @wanted_zoom, diary: @diary })
+    identical(self, World { ..old self, viewpoint: @viewpoint, diary: @diary })
   }
 
   // A chart is kept for as long as its beetle is followed, and any other beetle starts a new one.
   claim if request is not :follow(_) | :let_go | :start_again { identical(@diary, old @diary) }
   claim if request is :follow(spot) and old @beetle_near(spot) is some(picked) {
-    if picked == old @followed() {
+    if picked == old @viewpoint.followed() {
       identical(@diary, old @diary)
     } else {
-      @followed() == picked and @diary is some(diary) and diary.entries == [diary.now]
+      @viewpoint.followed() == picked and @diary is some(diary) and diary.entries == [diary.now]
     }
   }
 
   match request {
-    :feed(spot) => return @pond.drop_bread(@lens.place_of(spot), 8)
-    :sprinkle(spot) => return @pond.drop_bread(@lens.place_of(spot), 1)
-    :slap(spot) => @pond.slap(@lens.place_of(spot))
-    :stir(spot) => @pond.slap(@lens.place_of(spot), power: 0.35)
-    :look(from, to, scale) => @look(from, to, scale)
+    :feed(spot) => return @pond.drop_bread(@place_of(spot), 8)
+    :sprinkle(spot) => return @pond.drop_bread(@place_of(spot), 1)
+    :slap(spot) => @pond.slap(@place_of(spot))
+    :stir(spot) => @pond.slap(@place_of(spot), power: 0.35)
+    :look(from, to, scale) => @viewpoint.steer(from, to, scale)
     :follow(spot) => if @beetle_near(spot) is some(beetle) { @follow(beetle) }
-    :let_go => (@diary, @wanted_zoom) = (none, 1)
-    :dab(spot) => @dye.dab(@pond, @lens.place_of(spot))
-    :paint(from, to) => @dye.paint(@pond, @lens.place_of(from), @lens.place_of(to))
+    :let_go => @let_go()
+    :dab(spot) => @dye.dab(@pond, @place_of(spot))
+    :paint(from, to) => @dye.paint(@pond, @place_of(from), @place_of(to))
     :wash_off => @dye.wash_off()
     :set(setting) => @set(setting)
     :start_again =>
@@ -129,60 +126,32 @@ fn World.set(edit self, setting: Setting) {
   @record.mark(@pond, setting)
 }
 
-fn World.look(edit self, from: Vec2, to: Vec2, scale: F32) {
-  @lens.drag(from, to, scale)
-  @wanted_zoom = if @followed() is none { none } else { @lens.zoom }
-}
+fn World.place_of(self, spot: Vec2) -> Vec2 { @viewpoint.lens.place_of(spot) }
 
-fn World.beetle_near(self, spot: Vec2) -> Size? {
-  search.nearest(@lens.place_of(spot), @pond.bodies())
-}
+fn World.beetle_near(self, spot: Vec2) -> Size? { search.nearest(@place_of(spot), @pond.bodies()) }
 
 fn World.follow(edit self, beetle: Size) {
-  if beetle != @followed() { @diary = Diary(@pond, beetle) }
-  @wanted_zoom = max(@lens.zoom, following_zoom)
+  if beetle != @viewpoint.followed() { @diary = Diary(@pond, beetle) }
+  @viewpoint.follow(beetle)
 }
 
-// The beetle that's being followed, for as long as it lives.
-fn World.followed(self) -> Size? {
-  diary = try @diary
-  if diary.doing == :taken { none } else { diary.beetle }
+fn World.let_go(edit self) {
+  @diary = none
+  @viewpoint.go_home()
 }
 
 // `covers` are the parts of the page that lie over the water.
 pub fn World.keep_clear_of(edit self, covers: [Rect], window: Rect) {
-  claim identical(self, World { ..old self, clear_spot: @clear_spot })
+  claim identical(self, World { ..old self, viewpoint: @viewpoint })
 
-  if @followed() is not none { @clear_spot = clearing.find(window, covers) }
-}
-
-// The spot in the window that the picture is about.
-pub fn World.focus(self) -> Vec2 {
-  if @followed() is none { clearing.middle } else { @clear_spot }
-}
-
-fn World.move_lens(edit self, seconds: F32, pace: F32) {
-  claim identical(self, World { ..old self, lens: @lens })
-
-  real_seconds = min(seconds, longest_frame)
-  zoom = @wanted_zoom else return @lens.come_inside(real_seconds)
-  if @diary is none { @lens.go_home(real_seconds) }
-  beetle = @followed() else return
-
-  // It keeps up with fast forward. A viewer who has zoomed right out still gets the whole pond.
-  @lens.track(
-    @pond.beetles[beetle].at,
-    @clear_spot,
-    zoom,
-    smoothstep(1, following_zoom, zoom),
-    min(seconds * max(pace, 1), longest_frame),
-  )
+  @viewpoint.keep_clear_of(covers, window)
 }
 
 fn World.step(edit self) {
   @pond.step()
   @dye.observe(@pond)
   @record.observe(@pond, @dye)
+  @viewpoint.observe(@pond)
   if edit @diary is some(diary) { diary.observe(@pond) }
 }
 
@@ -194,11 +163,17 @@ pub fn World.advance(edit self, seconds: F32, pace: F32) {
     @unspent -= step_seconds
   }
 
-  @move_lens(seconds, pace)
+  @viewpoint.glide(@pond, seconds, pace)
 }
 
 pub fn World.draw(edit self, canvas: HTMLCanvasElement, shows_hunger: Bool, is_paused: Bool) {
-  shot = picture.Shot { camera: @lens.camera(), shows_hunger, is_paused, followed: @followed() }
+  shot = picture.Shot {
+    camera: @viewpoint.lens.camera(),
+    shows_hunger,
+    is_paused,
+    followed: @viewpoint.followed(),
+  }
+
   picture.draw(canvas, @pond, @dye, shot, edit @trails)
 }
 
@@ -229,12 +204,9 @@ pub proof fn looking_changes_nothing(one: World, other: World) {
 
 spec fn World.is_like(self, other: World) -> Bool {
   identical(@pond, other.pond)
-    and identical(@lens, other.lens)
+    and identical(@viewpoint, other.viewpoint)
     and identical(@diary, other.diary)
-    and identical(
-      (@seed, @aspect, @unspent, @wanted_zoom, @clear_spot),
-      (other.seed, other.aspect, other.unspent, other.wanted_zoom, other.clear_spot),
-    )
+    and identical((@seed, @aspect, @unspent), (other.seed, other.aspect, other.unspent))
 }
 
 // These two are optional, since a spec function can't take it that a call which edits returns.

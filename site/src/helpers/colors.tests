@@ -25,7 +25,7 @@ pub fn color_at(tab: BrowserTab, world: World, place: Vec2) -> TestColor {
 
 // The colors at every other pixel along a row, starting from this place.
 pub fn colors_along(tab: BrowserTab, world: World, from: Vec2, count: Size) -> List<TestColor> {
-  gap = 2 * world.lens.camera().size.x / window_size(tab).x
+  gap = 2 * world.viewpoint.lens.camera().size.x / window_size(tab).x
   colors_at(tab, world, List.filled_by(count, k => from + vec2(F32(k) * gap, 0)))
 }
 

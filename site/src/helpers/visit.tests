@@ -84,7 +84,7 @@ pub fn keep_clear(edit world: World, layout: Layout) {
 
 // Where a place on the pond is in the window, from (0, 0) to (1, 1).
 pub fn spot_of(world: World, place: Vec2) -> Vec2 {
-  camera = world.lens.camera()
+  camera = world.viewpoint.lens.camera()
   (place - camera.top_left) / camera.size
 }
 
