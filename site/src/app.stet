@@ -4,6 +4,8 @@ import gpu
 import graphics
 import page
 import widgets/toasts
+import ./art/picture { Shot }
+import ./art/trails { Trails }
 import ./card { Card }
 import ./census { ZoneCensus }
 import ./controls
@@ -53,6 +55,17 @@ fn fit(canvas: HTMLCanvasElement) -> F32 {
   F32(max(canvas.width, 1)) / F32(max(canvas.height, 1))
 }
 
+fn draw(canvas: HTMLCanvasElement, world: World, edit trails: Trails) {
+  shot = Shot {
+    camera: world.viewpoint.lens.camera(),
+    shows_hunger: controls.shows_hunger,
+    is_paused: controls.is_paused,
+    followed: world.viewpoint.followed(),
+  }
+
+  picture.draw(canvas, world.pond, world.dye, shot, edit trails)
+}
+
 // A drag is refused many times a second, and one notice does for them all.
 action say_pond_is_full() {
   skip if running
@@ -66,7 +79,7 @@ task play {
   run while @screen is some(canvas)
 
   var last_frame = await Window.next_frame(), next_count = last_frame
-  var world = World(seed, fit(canvas))
+  var world = World(seed, fit(canvas)), trails = Trails()
   loop {
     now = await Window.next_frame()
     seconds = F32(now - replace(edit last_frame, now)) / 1000
@@ -79,6 +92,7 @@ task play {
     requests = controls.take_requests()
     for request in requests {
       if not world.obey(request) { say_pond_is_full() }
+      if request is :start_again { trails = Trails() }
     }
 
     if page.rect("canvas") is some(water) {
@@ -87,7 +101,7 @@ task play {
 
     controls.rest_aim_at(world.viewpoint.focus())
     world.advance(seconds, controls.pace())
-    world.draw(canvas, controls.shows_hunger, controls.is_paused)
+    draw(canvas, world, edit trails)
 
     // Figures that changed on every frame couldn't be read, but the panel's buttons show at once.
     if now >= next_count or requests.any(request => request.is_from_panel()) {

@@ -1,9 +1,7 @@
-// The pond together with the viewer's window on it. app.stet calls these methods.
-import browser
+// The pond together with all that watches it, and what the viewer can ask of them. app.stet calls
+// these methods. Nothing here draws.
 import page { Rect }
 import shading { Vec2 }
-import ./art/picture
-import ./art/trails { Trails }
 import ./conditions { Midges, PikeCount, Setting }
 import ./diary { Diary }
 import ./dye { Dye }
@@ -42,7 +40,6 @@ pub type World {
   pub readonly viewpoint: Viewpoint,
   seed: Int,
   aspect: F32,
-  trails: Trails = Trails(),
   unspent: F32 = step_seconds / 4,
 }
   // The record has seen each of the pond's steps once.
@@ -164,17 +161,6 @@ pub fn World.advance(edit self, seconds: F32, pace: F32) {
   }
 
   @viewpoint.glide(@pond, seconds, pace)
-}
-
-pub fn World.draw(edit self, canvas: HTMLCanvasElement, shows_hunger: Bool, is_paused: Bool) {
-  shot = picture.Shot {
-    camera: @viewpoint.lens.camera(),
-    shows_hunger,
-    is_paused,
-    followed: @viewpoint.followed(),
-  }
-
-  picture.draw(canvas, @pond, @dye, shot, edit @trails)
 }
 
 // ## Dye and the record only watch
