@@ -126,7 +126,7 @@ view Page() {
       role="img"
       aria-label="Rafts of whirligig beetles, swirling on a pond"
       on.mount={@screen = element}
-      on.pointerdown={controls.press(event)}
+      on.pointerdown={controls.put_down(event)}
       on.pointermove={controls.move(event)}
       on.pointerup={controls.lift(event)}
       on.pointercancel={controls.cancel(event)}

@@ -4,18 +4,17 @@ import shading { Vec2, vec2 }
 import extra/gestures { Motion }
 import ./clearing { middle }
 import ./conditions { Midges, PikeCount, Setting }
+import ./press { Press }
 import ./world { Request }
 
-pub table Tool | label: Str | hint: Str {
-  crumbs       | "Crumbs"   | "Tap the water to drop crumbs, or drag to sprinkle them."
-  slap         | "Slap"     | "Tap to slap the water, or drag to stir it."
-  follow       | "Follow"   | "Tap a beetle to follow it. Scroll or pinch to zoom, and drag to look around."
-  dye          | "Dye"      | "Tap to dye some beetles, or drag to paint them."
+// A drag uses the tool once in every `spacing` pixels.
+pub table Tool | label: Str | spacing: F64 | hint: Str {
+  crumbs       | "Crumbs"   | 26           | "Tap the water to drop crumbs, or drag to sprinkle them."
+  slap         | "Slap"     | 26           | "Tap to slap the water, or drag to stir it."
+  follow       | "Follow"   | 0            | "Tap a beetle to follow it. Scroll or pinch to zoom, and drag to look around."
+  dye          | "Dye"      | 0            | "Tap to dye some beetles, or drag to paint them."
 }
 
-// A press is a tap until it has gone this many pixels. It's then a drag, which drops a crumb or
-// stirs each time that it goes that far.
-const drag_spacing = 26.0
 const fast_pace: F32 = 3
 
 // An arrow key moves the aim by this share of the window.
@@ -36,14 +35,7 @@ var resting_aim = middle
 var used_tools = Set<Tool>()
 var requests: List<Request> = []
 var pointers = gestures.Pointers.new()
-var dragged = 0.0
-var is_tap = false
-
-// Where a drag has got to. Until a press becomes a drag, it's where that began.
-var stroke_end = middle
-
-// This stays true until every finger is up, so that the last one to leave drops no crumbs.
-var is_pinching = false
+var last_press = Press.none_yet
 
 // A tool's hint shows until that tool has been used.
 pub live hint: Text? = if @used_tools.has(@tool) { none } else { @tool.hint }
@@ -80,44 +72,30 @@ pub fn wash_off() { @requests.push(:wash_off) }
 
 // ## The pointer
 
-pub fn press(event: PointerEvent) {
+pub fn put_down(event: PointerEvent) {
   @aim = none
   if event.button == 2 { return touch_water(:slap(spot(event.x, event.y, event))) }
   @pointers.press(event)
-  @is_pinching = @pointers.count() > 1
-  (@dragged, @is_tap) = (0.0, not @is_pinching)
-  @stroke_end = spot(event.x, event.y, event)
+  @last_press = Press(spot(event.x, event.y, event), @pointers.count())
 }
 
 pub fn move(event: PointerEvent) {
   motion = @pointers.move(event) else return
-  @dragged += motion.dx.hypot(motion.dy)
-  if @dragged >= drag_spacing { @is_tap = false }
-  if @is_pinching or @tool == :follow { look(motion, event) }
-  if @is_pinching or @is_tap { return }
-
-  @used_tools.add(@tool)
   at = spot(event.x, event.y, event)
-  from = replace(edit @stroke_end, at)
-  match @tool {
-    :crumbs | :slap if @dragged < drag_spacing => return
-    :crumbs => touch_water(:sprinkle(at))
-    :slap => touch_water(:stir(at))
-    :follow => {}
-    :dye => @requests.push(:paint(from, at))
-  }
-
-  @dragged = 0.0
+  due_from = @last_press.move(at, motion.dx.hypot(motion.dy), @tool.spacing)
+  if @last_press is :pinch or @tool == :follow { look(motion, event) }
+  if @last_press is :drag(_, _) { @used_tools.add(@tool) }
+  if due_from is some(from) { drag_tool(from, at) }
 }
 
 pub fn lift(event: PointerEvent) {
   @pointers.lift(event)
-  if replace(edit @is_tap, false) { use_tool(spot(event.x, event.y, event)) }
+  if @last_press.end() { use_tool(spot(event.x, event.y, event)) }
 }
 
 pub fn cancel(event: PointerEvent) {
   @pointers.cancel(event)
-  @is_tap = false
+  @last_press.end()
 }
 
 pub fn wheel(event: PointerEvent) {
@@ -132,6 +110,15 @@ fn use_tool(at: Vec2) {
     :slap => touch_water(:slap(at))
     :follow => @requests.push(:follow(at))
     :dye => @requests.push(:dab(at))
+  }
+}
+
+fn drag_tool(from: Vec2, to: Vec2) {
+  match @tool {
+    :crumbs => touch_water(:sprinkle(to))
+    :slap => touch_water(:stir(to))
+    :follow => {}
+    :dye => @requests.push(:paint(from, to))
   }
 }
 
