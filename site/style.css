@@ -113,7 +113,7 @@ main > footer {
   main:has(.follow-card) .heading { display: none; }
 }
 
-/* The panel keeps clear of the middle of the window, which is where a followed beetle is. */
+/* The panel takes under half of the window, so clearing.stet can find room for a followed beetle. */
 .experiment {
   position: relative;
   grid-row: 1;

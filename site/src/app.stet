@@ -12,6 +12,8 @@ import ./controls
 import ./diary { Diary }
 import ./experiment { Experiment }
 import ./heading { Heading }
+import ./help { Help }
+import ./keyboard
 import ./record { Reading }
 import ./toolbar { Toolbar }
 import ./world { World }
@@ -119,7 +121,7 @@ view Page() {
     class="dark"
     class.enlarged={@is_enlarged}
     on.mount={watch_page_size()}
-    on.keydown={toolbar.press_key(event)}
+    on.keydown={keyboard.press_key(event)}
     on.wheel={if event.ctrl { event.prevent_default() }}
   >
     <canvas
@@ -139,7 +141,8 @@ view Page() {
       <Heading zones={@zones} shows_hunger={controls.shows_hunger}/>
       if @diary is some(diary) { <Card diary={diary} on.close={controls.let_go()}/> }
       if experiment.is_open { <Experiment reading={@reading}/> }
-      <Toolbar/>
+      <Toolbar on.mount={keyboard.listen_for_escape()}/>
+      if help.is_open { <Help/> }
       <toasts.ToastList/>
       if controls.aim is some(aim) {
         <div class="aim" style.left="{aim.x * 100}%" style.top="{aim.y * 100}%"></div>
