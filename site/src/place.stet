@@ -75,8 +75,6 @@ pub proof fn only_near_bodies_and_wakes_tell_of_place(
 
   senses.wakes_are_felt_alone(beetle, at, bodies, ripples)
   senses.wakes_are_felt_alone(beetle, at, near, wakes)
-  prove identical(senses.passing_wakes(beetle, at, wakes), wakes)
   (all, few) = (senses.sense(beetle, at, bodies, ripples), senses.sense(beetle, at, near, wakes))
-  prove identical(all.neighbors, few.neighbors)
   prove identical(all.wakes(), few.wakes())
 }

@@ -184,8 +184,6 @@ pub proof fn looking_changes_nothing(one: World, other: World) {
   claim if (one.after_step(), other.after_step()) is (some(a), some(b)) {
     identical(a.pond, b.pond)
   }
-
-  proof maps_go_by_entries()
 }
 
 spec fn World.is_like(self, other: World) -> Bool {
