@@ -3,6 +3,7 @@ import test_tabs { BoundingBox, BrowserTab, becomes_true, css, role, wait }
 import ./helpers/colors {
   beetle_colors, brightness, color_at, colors_at, is_ember, is_golden, is_magenta,
 }
+import ./helpers/measures { central_raft }
 import ./helpers/visit {
   canvas, crowd, open_pond, open_water, play, press_keys, tap_at, twin, undrawn,
 }
@@ -150,6 +151,31 @@ test "the panel shows the record that was kept while it was closed, and starting
   expect chosen(tab) == ["None", "2"] and tab.count(css(".change")) == 0
   expect tab.texts(css(".figures dd")) == ["0 meals, 0 taken", "0 meals, 0 taken"]
   expect path_of(tab, :middle) == "" and path_of(tab, :dyed) == ""
+}
+
+// How many dyed beetles the panel says are alive, and how many are at the rim.
+fn dyed_figures(tab: BrowserTab) -> (Int, Int) {
+  numbers = tab.texts(css(".dyed p"))[0].words().list().filter_map(word => word.to_int())
+  (numbers[0], numbers[1])
+}
+
+test "the first visit in README.md goes as it says" {
+  set_time_limit(30m)
+  (tab, world) = (open_pond(), twin(300))
+  wait(29_800ms)
+  tab.press("p")
+  tab.click("Dye")
+  tap_at(tab, world, central_raft(world.pond))
+  tab.press("e")
+  wait(500ms)
+  (alive, at_rim) = dyed_figures(tab)
+  expect 12 <= alive <= 24 and at_rim <= 2
+
+  tab.press("p")
+  wait(1m)
+  expect dyed_figures(tab).1 * 2 >= alive
+  wait(2m)
+  expect dyed_figures(tab).1 * 2 < alive
 }
 
 test "a condition that's chosen just as the GPU goes still reaches the pond" {

@@ -1,4 +1,6 @@
 import shading { vec2 }
+import ./helpers/measures { central_raft }
+import ./helpers/visit { spot_of }
 import ./record { Change }
 import ./tally
 
@@ -7,13 +9,6 @@ const middle = vec2(0.5, 0.5)
 // Moves the world on to this second of the pond's time, at 60 frames a second.
 pub fn play_until(edit world: World, second: Int, pace: F32 = 1) {
   while world.pond.steps < second * 60 { world.advance(step_seconds, pace) }
-}
-
-// The spot in the window of the very middle of the central raft.
-fn central_raft(world: World) -> Vec2 {
-  var total = Vec2.zero()
-  for beetle in world.pond.beetles[..130] { total += beetle.at }
-  (total / 130 / world.pond.shore.half_size + 1) / 2
 }
 
 // The page's tests take a world for its twin, and rely on this.
@@ -33,7 +28,7 @@ test "beetles that are dyed in the middle come out to the rim, and go back in as
   set_time_limit(5m)
   var world = World(1, 1.6)
   play_until(edit world, 30)
-  world.obey(:dab(central_raft(world)))
+  world.obey(:dab(spot_of(world, central_raft(world.pond))))
   expect 15 <= world.dye.beetles.size <= 25 and world.dye.at_rim(world.pond) <= 2
   expect world.record.points.all(point => point.dyed is none)
 
@@ -96,7 +91,7 @@ test "after starting again, a pond that's dyed and watched runs just as an untou
   world.obey(:paint(vec2(0.4, 0.5), vec2(0.6, 0.5)))
   play_until(edit world, 50, pace: 3)
   world.obey(:wash_off)
-  world.obey(:dab(central_raft(world)))
+  world.obey(:dab(spot_of(world, central_raft(world.pond))))
   play_until(edit world, 120)
   expect not world.dye.beetles.is_empty()
   expect world.pond.beetles == untouched.pond.beetles and world.pond.larder == untouched.pond.larder

@@ -1,5 +1,6 @@
 // Helpers that run a pond with no page, and measure it from outside, as no beetle can.
 import shading { Vec2 }
+import ../beetle { Beetle }
 import ../conditions { PikeCount }
 import ../pond { Pond, steps_a_second }
 import ../tally { Score, Tally }
@@ -25,11 +26,16 @@ pub fn total(tally: Tally) -> Score {
 
 pub fn bolting(pond: Pond) -> Int { pond.beetles.count(beetle => beetle.nerves.is_bolting()) }
 
-pub fn center(pond: Pond) -> Vec2 {
+fn center_of(beetles: [Beetle]) -> Vec2 {
   var sum = Vec2.zero()
-  for beetle in pond.beetles { sum += beetle.at }
-  sum / F32(pond.beetles.size)
+  for beetle in beetles { sum += beetle.at }
+  sum / F32(beetles.size)
 }
+
+pub fn center(pond: Pond) -> Vec2 { center_of(pond.beetles) }
+
+// The very middle of the raft that begins in the middle of the page's pond.
+pub fn central_raft(pond: Pond) -> Vec2 { center_of(pond.beetles[..130]) }
 
 pub fn mean(numbers: [F32]) -> F32 { numbers.sum() / F32(numbers.size) }
 
